@@ -1,0 +1,2 @@
+# touchpad
+Turns finger contacts on a one-button touchpad into mouse events.
