@@ -1,0 +1,10 @@
+// Places and distances on the pad, all in micrometers. x grows to the right, and y toward the user.
+
+// The limit is a kilometer each way, which lets the square of any distance fit in an Int.
+pub type Coordinate = Int where -1_000_000_000 <= it <= 1_000_000_000
+pub type Offset = Int where -2_000_000_000 <= it <= 2_000_000_000
+
+pub data Point { x: Coordinate, y: Coordinate }
+pub data Step { x: Offset = 0, y: Offset = 0 }
+
+pub fn Point.step_to(self, other: Point) -> Step { Step { x: other.x - @x, y: other.y - @y } }

@@ -1,0 +1,47 @@
+// A pad for tests to touch. It sends a frame for each action, and collects the events.
+
+import touchpad { Contact, Event, Settings, Touchpad }
+
+pub const mm = 1_000
+
+pub type Rig { pub pad: Touchpad, pub contacts: List<Contact> = [], events: List<Event> = [] }
+
+pub fn Rig.new(settings: Settings = Settings {}) -> Rig { Rig { pad: Touchpad(settings) } }
+
+pub fn Rig.send_frame(edit self) { @events.append(@pad.update(@contacts)) }
+
+pub fn Rig.land(edit self, id: Int, x: Int, y: Int) {
+  @contacts.push(Contact { id, x, y })
+  @send_frame()
+}
+
+pub fn Rig.lift(edit self, id: Int) {
+  @contacts.retain(contact => contact.id != id)
+  @send_frame()
+}
+
+// Moves some contacts without sending a frame, so that it happens together with the next action.
+pub fn Rig.shift(edit self, ids: [Int], x: Int, y: Int) {
+  for edit contact in @contacts {
+    if ids.has(contact.id) {
+      contact.x += x
+      contact.y += y
+    }
+  }
+}
+
+// Moves some contacts by x and y in each of a number of frames.
+pub fn Rig.slide(edit self, ids: [Int], x: Int, y: Int, frames: Int = 1) {
+  for _ in 0..frames {
+    @shift(ids, x, y)
+    @send_frame()
+  }
+}
+
+// Returns the events since the last time that this was called.
+pub fn Rig.new_events(edit self) -> List<Event> { replace(edit @events, []) }
+
+pub fn total_move(events: [Event]) -> (Int, Int) {
+  moves = events.filter_map(event => if event is :move(x, y) { (x, y) } else { none })
+  (moves.sum(move => move.0), moves.sum(move => move.1))
+}
