@@ -1,4 +1,6 @@
 // Turns finger contacts on a one-button touchpad into the events of an ordinary mouse.
+//
+// It never reads a clock. Each call takes `now`, the time since any moment that the caller chooses.
 
 pub module
 
@@ -9,6 +11,7 @@ import ./src/events
 import ./src/geometry
 import ./src/hand { Hand, positions_by_id }
 import ./src/settings
+import ./src/speed { Speedometer, gain_at }
 
 pub type Contact = hand.Contact
 pub type Coordinate = geometry.Coordinate
@@ -17,16 +20,18 @@ pub type Event = events.Event
 pub type PixelsPerMeter = settings.PixelsPerMeter
 pub type Settings = settings.Settings
 
-pub type Touchpad { settings: Settings, hand: Hand, carry: Carry }
+pub type Touchpad { settings: Settings, hand: Hand, speedometer: Speedometer, carry: Carry }
 
 pub fn Touchpad.new(settings: Settings) -> Touchpad {
-  Touchpad { settings, hand: Hand(), carry: Carry() }
+  Touchpad { settings, hand: Hand(), speedometer: Speedometer(), carry: Carry() }
 }
 
 // Takes one frame from the pad, with everything that's touching it, in any order.
-pub fn Touchpad.update(edit self, contacts: [Contact]) -> List<Event> fails DuplicateContact {
-  fingers = @hand.follow(positions_by_id(contacts))
+pub fn Touchpad.update(edit self, now: Duration, contacts: [Contact]) -> List<Event>
+    fails DuplicateContact {
+  fingers = @hand.follow(now, positions_by_id(contacts))
   [step] = fingers.steps else return []
-  (x, y) = @carry.add(step.x * @settings.pointer_gain, step.y * @settings.pointer_gain)
+  gain = gain_at(@speedometer.measure(now, step), @settings)
+  (x, y) = @carry.add(step.x * gain, step.y * gain)
   if x == 0 and y == 0 { [] } else { [:move(x, y)] }
 }

@@ -26,20 +26,33 @@ pub fn positions_by_id(contacts: [Contact]) -> Map<Int, Point> fails DuplicateCo
 // Then there are none, because a pad often misplaces the other fingers at that moment.
 pub data Fingers { count: Size, steps: List<Step> }
 
+// No finger goes this far in one frame at over 2 m/s. When a contact seems to, one finger has
+// lifted as another landed, and the pad has given both the same id.
+const longest_step = 20_000
+
+fn is_leap(step: Step, elapsed: Duration) -> Bool {
+  step.length() > longest_step and step.length() > 2 * elapsed.micros()
+}
+
 type Touch { position: Point }
 
-pub type Hand { touches: Map<Int, Touch> }
+pub type Hand { touches: Map<Int, Touch>, seen_at: Duration }
 
-pub fn Hand.new() -> Hand { Hand { touches: Map() } }
+pub fn Hand.new() -> Hand { Hand { touches: Map(), seen_at: 0s } }
 
-pub fn Hand.follow(edit self, positions: Map<Int, Point>) -> Fingers {
+pub fn Hand.follow(edit self, now: Duration, positions: Map<Int, Point>) -> Fingers {
   var touches = Map<Int, Touch>(), steps = List<Step>()
   for id, position in positions {
-    if @touches.get(id) is some(before) { steps.push(before.position.step_to(position)) }
+    if @touches.get(id) is some(before) {
+      step = before.position.step_to(position)
+      if not is_leap(step, now - @seen_at) { steps.push(step) }
+    }
+
     touches[id] = Touch { position }
   }
 
   if steps.size != touches.size or steps.size != @touches.size { steps.clear() }
   @touches = touches
+  @seen_at = now
   Fingers { count: @touches.size, steps }
 }

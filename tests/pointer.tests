@@ -1,8 +1,8 @@
-import touchpad { Contact, DuplicateContact }
-import ./rig { Rig, mm, total_move }
+import touchpad { Contact, DuplicateContact, Settings }
+import ./rig { Rig, flat, mm, total_move }
 
-fn with_one_finger() -> Rig {
-  var rig = Rig()
+fn with_one_finger(settings: Settings = flat) -> Rig {
+  var rig = Rig(settings)
   rig.land(1, 30 * mm, 20 * mm)
   rig
 }
@@ -45,10 +45,51 @@ test "the pointer stays put when one finger replaces another in a single frame" 
   expect rig.new_events() == []
 }
 
+test "the pointer stays put when the pad gives a new finger the old one's id" {
+  var rig = with_one_finger()
+  rig.slide([1], 40 * mm, 0)
+  expect rig.new_events() == []
+  rig.slide([1], 250, 0)
+  expect rig.new_events() == [:move(1, 0)]
+}
+
+test "a long step counts if a finger could have made it in the time" {
+  var rig = with_one_finger()
+  rig.frame_time = 50ms
+  rig.slide([1], 40 * mm, 0)
+  expect rig.new_events() == [:move(160, 0)]
+}
+
 test "a frame with the same id twice is refused, and changes nothing" {
   var rig = with_one_finger()
   twins = [Contact { id: 1, x: 0, y: 0 }, Contact { id: 1, x: mm, y: 0 }]
-  expect rig.pad.update(twins) fails DuplicateContact { id: 1 }
+  expect rig.pad.update(rig.now, twins) fails DuplicateContact { id: 1 }
   rig.slide([1], 250, 0)
   expect rig.new_events() == [:move(1, 0)]
+}
+
+// The pixels that one second of steady movement is worth, once the finger is up to speed.
+fn pixels_in_a_second(mm_per_second: Int, frame_time: Duration) -> Int {
+  var rig = with_one_finger(Settings {})
+  rig.frame_time = frame_time
+  rig.slide([1], mm_per_second * frame_time.ms(), 0, frames: 1s / frame_time)
+  _ = rig.new_events()
+  rig.slide([1], mm_per_second * frame_time.ms(), 0, frames: 1s / frame_time)
+  total_move(rig.new_events()).0
+}
+
+test "the gain rises with speed, and doesn't depend on the frame rate" {
+  frame_time = each(4ms, 10ms, 25ms)
+  expect pixels_in_a_second(10, frame_time) == 10 * 4
+  expect pixels_in_a_second(500, frame_time) == 500 * 20
+
+  // Halfway between, the measured speed is rounded down, which may cost one pixel.
+  expect pixels_in_a_second(160, frame_time) is 1_919 | 1_920
+}
+
+test "frames that arrive together or out of order still move the pointer" {
+  var rig = with_one_finger()
+  rig.frame_time = each(0ms, -1ms)
+  rig.slide([1], 250, 0, frames: 3)
+  expect total_move(rig.new_events()) == (3, 0)
 }

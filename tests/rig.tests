@@ -4,11 +4,23 @@ import touchpad { Contact, Event, Settings, Touchpad }
 
 pub const mm = 1_000
 
-pub type Rig { pub pad: Touchpad, pub contacts: List<Contact> = [], events: List<Event> = [] }
+// Four pixels for each millimeter, at any speed.
+pub const flat = Settings { slow_gain: 4_000, fast_gain: 4_000 }
 
-pub fn Rig.new(settings: Settings = Settings {}) -> Rig { Rig { pad: Touchpad(settings) } }
+pub type Rig {
+  pub pad: Touchpad,
+  pub now: Duration = 0s,
+  pub frame_time: Duration = 10ms,
+  pub contacts: List<Contact> = [],
+  events: List<Event> = [],
+}
 
-pub fn Rig.send_frame(edit self) { @events.append(@pad.update(@contacts)) }
+pub fn Rig.new(settings: Settings = flat) -> Rig { Rig { pad: Touchpad(settings) } }
+
+pub fn Rig.send_frame(edit self) {
+  @now += @frame_time
+  @events.append(@pad.update(@now, @contacts))
+}
 
 pub fn Rig.land(edit self, id: Int, x: Int, y: Int) {
   @contacts.push(Contact { id, x, y })
