@@ -6,12 +6,11 @@ pub module
 
 must not panic
 
-import ./src/carry { Carry }
 import ./src/events
 import ./src/geometry
 import ./src/hand { Hand, positions_by_id }
+import ./src/motion { Motion }
 import ./src/settings
-import ./src/speed { Speedometer, gain_at }
 
 pub type Contact = hand.Contact
 pub type Coordinate = geometry.Coordinate
@@ -20,18 +19,15 @@ pub type Event = events.Event
 pub type PixelsPerMeter = settings.PixelsPerMeter
 pub type Settings = settings.Settings
 
-pub type Touchpad { settings: Settings, hand: Hand, speedometer: Speedometer, carry: Carry }
+pub type Touchpad { settings: Settings, hand: Hand, motion: Motion }
 
 pub fn Touchpad.new(settings: Settings) -> Touchpad {
-  Touchpad { settings, hand: Hand(), speedometer: Speedometer(), carry: Carry() }
+  Touchpad { settings, hand: Hand(), motion: Motion() }
 }
 
 // Takes one frame from the pad, with everything that's touching it, in any order.
 pub fn Touchpad.update(edit self, now: Duration, contacts: [Contact]) -> List<Event>
     fails DuplicateContact {
   fingers = @hand.follow(now, positions_by_id(contacts))
-  [step] = fingers.steps else return []
-  gain = gain_at(@speedometer.measure(now, step), @settings)
-  (x, y) = @carry.add(step.x * gain, step.y * gain)
-  if x == 0 and y == 0 { [] } else { [:move(x, y)] }
+  if @motion.follow(now, fingers, @settings) is some(event) { [event] } else { [] }
 }

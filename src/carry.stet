@@ -1,7 +1,8 @@
 // Turns fine motion into whole pixels, and keeps the fraction that's left for next time.
 
-// Micrometers times pixels per meter gives millionths of a pixel, with nothing to round.
-pub const subpixels_per_pixel = 1_000_000
+// Micrometers times pixels per meter gives millionths of a pixel. A subpixel is half of that, so
+// that the average of two fingers has nothing to round either.
+pub const subpixels_per_pixel = 2_000_000
 
 pub type Subpixels = Int where -(1 << 62) <= it <= 1 << 62
 type Fraction = Int where -subpixels_per_pixel < it < subpixels_per_pixel
@@ -26,8 +27,8 @@ pub fn Carry.add(edit self, x: Subpixels, y: Subpixels) -> (Int, Int) {
 
 test "fractions add up in either direction, and cancel out" {
   var carry = Carry()
-  expect carry.add(600_000, -600_000) == (0, 0)
-  expect carry.add(600_000, -600_000) == (1, -1)
-  expect carry.add(-600_000, 600_000) == (0, 0)
-  expect carry.x == -400_000 and carry.y == 400_000
+  expect carry.add(1_200_000, -1_200_000) == (0, 0)
+  expect carry.add(1_200_000, -1_200_000) == (1, -1)
+  expect carry.add(-1_200_000, 1_200_000) == (0, 0)
+  expect carry.x == -800_000 and carry.y == 800_000
 }

@@ -1,2 +1,2 @@
 // What a mouse would report. Distances are in whole pixels, to the right and then down.
-pub type Event = move(Int, Int)
+pub type Event = move(Int, Int) | scroll(Int, Int)

@@ -5,4 +5,9 @@ pub data Settings {
   // The pointer's gain up to 20 mm/s, and from 300 mm/s. It changes evenly in between.
   slow_gain: PixelsPerMeter = 4_000,
   fast_gain: PixelsPerMeter = 20_000,
+
+  scroll_gain: PixelsPerMeter = 8_000,
+
+  // If true, the page follows the fingers, so moving them down scrolls up.
+  is_scroll_natural: Bool = false,
 }

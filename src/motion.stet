@@ -1,0 +1,51 @@
+// Turns the fingers' steps into pointer motion or scrolling.
+
+import ./carry { Carry }
+import ./events { Event }
+import ./geometry { Step }
+import ./hand { Fingers }
+import ./settings { Settings }
+import ./speed { Speedometer, gain_at }
+
+// Fingers seldom lift together. For this long after one of several lifts, the rest are taken to be
+// on their way up, so that the end of a scroll doesn't throw the pointer.
+const lift_time = 100ms
+
+pub type Motion {
+  speedometer: Speedometer = Speedometer(),
+  pointer_carry: Carry = Carry(),
+  scroll_carry: Carry = Carry(),
+  finger_count: Size = 0,
+  lifting_until: Duration? = none,
+}
+
+pub fn Motion.new() -> Motion { Motion {} }
+
+pub fn Motion.follow(edit self, now: Duration, fingers: Fingers, settings: Settings) -> Event? {
+  if fingers.count < @finger_count {
+    @lifting_until = if fingers.count > 0 { now + lift_time } else { none }
+  }
+
+  @finger_count = fingers.count
+  if @lifting_until is some(until) and now < until { return none }
+  @lifting_until = none
+
+  match fingers.steps {
+    [step] => @point(now, step, settings)
+    [first, second] => @scroll(first, second, settings)
+    else => none
+  }
+}
+
+fn Motion.point(edit self, now: Duration, step: Step, settings: Settings) -> Event? {
+  gain = gain_at(@speedometer.measure(now, step), settings)
+  (x, y) = @pointer_carry.add(2 * step.x * gain, 2 * step.y * gain)
+  if x == 0 and y == 0 { none } else { :move(x, y) }
+}
+
+// Scrolls by the average of two steps.
+fn Motion.scroll(edit self, first: Step, second: Step, settings: Settings) -> Event? {
+  gain = if settings.is_scroll_natural { -settings.scroll_gain } else { settings.scroll_gain }
+  (x, y) = @scroll_carry.add((first.x + second.x) * gain, (first.y + second.y) * gain)
+  if x == 0 and y == 0 { none } else { :scroll(x, y) }
+}
