@@ -6,12 +6,14 @@ pub module
 
 must not panic
 
+import ./src/buttons { Buttons }
 import ./src/events
 import ./src/geometry
 import ./src/hand { Hand, positions_by_id }
 import ./src/motion { Motion }
 import ./src/settings
 
+pub type Button = events.Button
 pub type Contact = hand.Contact
 pub type Coordinate = geometry.Coordinate
 pub type DuplicateContact = hand.DuplicateContact
@@ -19,15 +21,31 @@ pub type Event = events.Event
 pub type PixelsPerMeter = settings.PixelsPerMeter
 pub type Settings = settings.Settings
 
-pub type Touchpad { settings: Settings, hand: Hand, motion: Motion }
+pub type Touchpad { settings: Settings, hand: Hand, buttons: Buttons, motion: Motion }
 
 pub fn Touchpad.new(settings: Settings) -> Touchpad {
-  Touchpad { settings, hand: Hand(), motion: Motion() }
+  Touchpad { settings, hand: Hand(), buttons: Buttons(), motion: Motion() }
 }
 
-// Takes one frame from the pad, with everything that's touching it, in any order.
-pub fn Touchpad.update(edit self, now: Duration, contacts: [Contact]) -> List<Event>
-    fails DuplicateContact {
+// Takes one frame from the pad: everything that's touching it, in any order, and whether its
+// physical button is down.
+pub fn Touchpad.update(
+  edit self,
+  now: Duration,
+  contacts: [Contact],
+  is_pressed: Bool,
+) -> List<Event> fails DuplicateContact {
   fingers = @hand.follow(now, positions_by_id(contacts))
-  if @motion.follow(now, fingers, @settings) is some(event) { [event] } else { [] }
+  var events = @buttons.follow_click(is_pressed, fingers.count)
+  is_dragging = @buttons.held() is not none
+  if @motion.follow(now, fingers, is_dragging, @settings) is some(event) { events.push(event) }
+  events
+}
+
+// Releases any button that's down, and starts afresh. Call it when the pad stops sending frames,
+// as when it's unplugged or its connection drops.
+pub fn Touchpad.reset(edit self) -> List<Event> {
+  events = @buttons.release()
+  self = Touchpad(@settings)
+  events
 }

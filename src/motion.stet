@@ -21,12 +21,24 @@ pub type Motion {
 
 pub fn Motion.new() -> Motion { Motion {} }
 
-pub fn Motion.follow(edit self, now: Duration, fingers: Fingers, settings: Settings) -> Event? {
+pub fn Motion.follow(
+  edit self,
+  now: Duration,
+  fingers: Fingers,
+  is_dragging: Bool,
+  settings: Settings,
+) -> Event? {
   if fingers.count < @finger_count {
     @lifting_until = if fingers.count > 0 { now + lift_time } else { none }
   }
 
   @finger_count = fingers.count
+
+  // In a drag, one finger often holds the pad down while another moves, so follow the busiest.
+  if is_dragging {
+    return @point(now, try fingers.steps.max_by(step => step.length()), settings)
+  }
+
   if @lifting_until is some(until) and now < until { return none }
   @lifting_until = none
 

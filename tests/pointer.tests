@@ -63,7 +63,7 @@ test "a long step counts if a finger could have made it in the time" {
 test "a frame with the same id twice is refused, and changes nothing" {
   var rig = with_one_finger()
   twins = [Contact { id: 1, x: 0, y: 0 }, Contact { id: 1, x: mm, y: 0 }]
-  expect rig.pad.update(rig.now, twins) fails DuplicateContact { id: 1 }
+  expect rig.pad.update(rig.now, twins, false) fails DuplicateContact { id: 1 }
   rig.slide([1], 250, 0)
   expect rig.new_events() == [:move(1, 0)]
 }

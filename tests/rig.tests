@@ -12,6 +12,7 @@ pub type Rig {
   pub now: Duration = 0s,
   pub frame_time: Duration = 10ms,
   pub contacts: List<Contact> = [],
+  pub is_pressed: Bool = false,
   events: List<Event> = [],
 }
 
@@ -19,7 +20,7 @@ pub fn Rig.new(settings: Settings = flat) -> Rig { Rig { pad: Touchpad(settings)
 
 pub fn Rig.send_frame(edit self) {
   @now += @frame_time
-  @events.append(@pad.update(@now, @contacts))
+  @events.append(@pad.update(@now, @contacts, @is_pressed))
 }
 
 pub fn Rig.land(edit self, id: Int, x: Int, y: Int) {
@@ -29,6 +30,16 @@ pub fn Rig.land(edit self, id: Int, x: Int, y: Int) {
 
 pub fn Rig.lift(edit self, id: Int) {
   @contacts.retain(contact => contact.id != id)
+  @send_frame()
+}
+
+pub fn Rig.press(edit self) {
+  @is_pressed = true
+  @send_frame()
+}
+
+pub fn Rig.release(edit self) {
+  @is_pressed = false
   @send_frame()
 }
 

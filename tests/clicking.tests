@@ -1,0 +1,52 @@
+import touchpad { Button }
+import ./rig { Rig, mm }
+
+fn with_fingers(count: Int) -> Rig {
+  var rig = Rig()
+  for id in 1..=count { rig.land(id, id * 20 * mm, 20 * mm) }
+  rig
+}
+
+test "the number of fingers chooses the button" {
+  (count, button) = each((0, Button.left), (1, :left), (2, :right), (3, :middle), (4, :middle))
+  var rig = with_fingers(count)
+  rig.press()
+  expect rig.new_events() == [:press(button)]
+  rig.release()
+  expect rig.new_events() == [:release(button)]
+}
+
+test "a click is released as the same button after fingers land or lift" {
+  var rig = with_fingers(2)
+  rig.press()
+  if each(true, false) { rig.lift(1) } else { rig.land(3, 70 * mm, 20 * mm) }
+  rig.release()
+  expect rig.new_events() == [:press(:right), :release(:right)]
+}
+
+test "while one finger holds the click, another drags, lifts and drags again" {
+  var rig = with_fingers(1)
+  rig.press()
+  for id in [2, 3] {
+    rig.land(id, 60 * mm, 20 * mm)
+    rig.slide([id], mm, 0)
+    rig.lift(id)
+  }
+
+  rig.release()
+  expect rig.new_events() == [:press(:left), :move(4, 0), :move(4, 0), :release(:left)]
+}
+
+test "a click that lands with its fingers counts them" {
+  var rig = with_fingers(1)
+  rig.is_pressed = true
+  rig.land(2, 50 * mm, 20 * mm)
+  expect rig.new_events() == [:press(:right)]
+}
+
+test "reset releases a click" {
+  var rig = with_fingers(2)
+  rig.press()
+  expect rig.pad.reset() == [:release(:right)]
+  expect rig.pad.reset() == []
+}
