@@ -35,7 +35,7 @@ pub fn Touchpad.update(
   contacts: [Contact],
   is_pressed: Bool,
 ) -> List<Event> fails DuplicateContact {
-  fingers = @hand.follow(now, positions_by_id(contacts))
+  fingers = @hand.follow(now, positions_by_id(contacts), is_pressed)
   var events = @buttons.follow_click(is_pressed, fingers.count)
   is_dragging = @buttons.held() is not none
   if @motion.follow(now, fingers, is_dragging, @settings) is some(event) { events.push(event) }

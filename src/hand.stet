@@ -1,6 +1,7 @@
 // Follows each contact from one frame to the next, and says what the fingers did.
 
 import ./geometry { Coordinate, Point, Step }
+import ./touch { Touch }
 
 // One thing that's touching the pad, in micrometers. Its id stays the same until it lifts.
 pub data Contact { id: Int, x: Coordinate, y: Coordinate }
@@ -22,8 +23,8 @@ pub fn positions_by_id(contacts: [Contact]) -> Map<Int, Point> fails DuplicateCo
   positions
 }
 
-// What the fingers did in one frame. There's a step for each finger, unless one landed or lifted.
-// Then there are none, because a pad often misplaces the other fingers at that moment.
+// What the fingers did in one frame. There's a step for each finger, unless one landed or lifted,
+// or the physical button changed. Then there are none, because that shifts the other fingers too.
 pub data Fingers { count: Size, steps: List<Step> }
 
 // No finger goes this far in one frame at over 2 m/s. When a contact seems to, one finger has
@@ -34,25 +35,34 @@ fn is_leap(step: Step, elapsed: Duration) -> Bool {
   step.length() > longest_step and step.length() > 2 * elapsed.micros()
 }
 
-type Touch { position: Point }
+pub type Hand { touches: Map<Int, Touch> = Map(), seen_at: Duration = 0s, is_pressed: Bool = false }
 
-pub type Hand { touches: Map<Int, Touch>, seen_at: Duration }
+pub fn Hand.new() -> Hand { Hand {} }
 
-pub fn Hand.new() -> Hand { Hand { touches: Map(), seen_at: 0s } }
-
-pub fn Hand.follow(edit self, now: Duration, positions: Map<Int, Point>) -> Fingers {
+pub fn Hand.follow(
+  edit self,
+  now: Duration,
+  positions: Map<Int, Point>,
+  is_pressed: Bool,
+) -> Fingers {
   var touches = Map<Int, Touch>(), steps = List<Step>()
   for id, position in positions {
-    if @touches.get(id) is some(before) {
-      step = before.position.step_to(position)
-      if not is_leap(step, now - @seen_at) { steps.push(step) }
+    if @touches.get(id) is some(before)
+        and not is_leap(before.position.step_to(position), now - @seen_at) {
+      var touch = before
+      steps.push(touch.move_to(now, position))
+      touches[id] = touch
+    } else {
+      touches[id] = Touch(position)
     }
-
-    touches[id] = Touch { position }
   }
 
-  if steps.size != touches.size or steps.size != @touches.size { steps.clear() }
-  @touches = touches
-  @seen_at = now
+  has_clicked = is_pressed != @is_pressed
+  if has_clicked {
+    for _, edit touch in touches { touch.pin_for_click(now, is_pressed) }
+  }
+
+  if has_clicked or steps.size != touches.size or steps.size != @touches.size { steps.clear() }
+  self = Hand { touches, seen_at: now, is_pressed }
   Fingers { count: @touches.size, steps }
 }

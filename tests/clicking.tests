@@ -50,3 +50,36 @@ test "reset releases a click" {
   expect rig.pad.reset() == [:release(:right)]
   expect rig.pad.reset() == []
 }
+
+test "wobble during and after a click moves nothing, however long the click lasts" {
+  (count, button) = each((1, Button.left), (2, :right))
+  var rig = with_fingers(count)
+  rig.shift([1, 2], 0, 2 * mm)
+  rig.press()
+  for _ in 0..20 {
+    rig.slide([1, 2], 0, 500, frames: 3)
+    rig.slide([1, 2], 0, -500, frames: 3)
+  }
+
+  rig.shift([1, 2], 0, -2 * mm)
+  rig.release()
+  rig.slide([1, 2], -500, 0, frames: 3)
+  expect rig.new_events() == [:press(button), :release(button)]
+}
+
+test "a drag starts once the finger leaves its place, with no jump to catch up" {
+  var rig = with_fingers(1)
+  rig.press()
+  rig.slide([1], 500, 0, frames: 4)
+  rig.slide([1], -250, 0)
+  expect rig.new_events() == [:press(:left), :move(2, 0), :move(-1, 0)]
+}
+
+test "fine movement comes back soon after a click" {
+  var rig = with_fingers(1)
+  rig.press()
+  rig.release()
+  rig.slide([1], 0, 0, frames: 18)
+  rig.slide([1], 250, 0, frames: 2)
+  expect rig.new_events() == [:press(:left), :release(:left), :move(1, 0)]
+}
