@@ -12,19 +12,21 @@ import ./src/geometry
 import ./src/hand { Hand, positions_by_id }
 import ./src/motion { Motion }
 import ./src/settings
+import ./src/taps { Taps }
 
 pub type Button = events.Button
 pub type Contact = hand.Contact
 pub type Coordinate = geometry.Coordinate
+pub type Delay = settings.Delay
 pub type DuplicateContact = hand.DuplicateContact
 pub type Event = events.Event
 pub type PixelsPerMeter = settings.PixelsPerMeter
 pub type Settings = settings.Settings
 
-pub type Touchpad { settings: Settings, hand: Hand, buttons: Buttons, motion: Motion }
+pub type Touchpad { settings: Settings, hand: Hand, taps: Taps, buttons: Buttons, motion: Motion }
 
 pub fn Touchpad.new(settings: Settings) -> Touchpad {
-  Touchpad { settings, hand: Hand(), buttons: Buttons(), motion: Motion() }
+  Touchpad { settings, hand: Hand(), taps: Taps(), buttons: Buttons(), motion: Motion() }
 }
 
 // Takes one frame from the pad: everything that's touching it, in any order, and whether its
@@ -35,8 +37,12 @@ pub fn Touchpad.update(
   contacts: [Contact],
   is_pressed: Bool,
 ) -> List<Event> fails DuplicateContact {
-  fingers = @hand.follow(now, positions_by_id(contacts), is_pressed)
+  var fingers = @hand.follow(now, positions_by_id(contacts), is_pressed)
   var events = @buttons.follow_click(is_pressed, fingers.count)
+  if @taps.follow(now, fingers, @settings) is some(count) { events.append(@buttons.tap(count)) }
+
+  // A tap has to click where the pointer was before the finger landed.
+  if @taps.is_undecided() { fingers.steps.clear() }
   is_dragging = @buttons.held() is not none
   if @motion.follow(now, fingers, is_dragging, @settings) is some(event) { events.push(event) }
   events

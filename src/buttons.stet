@@ -31,6 +31,13 @@ pub fn Buttons.follow_click(edit self, is_pressed: Bool, finger_count: Size) -> 
   }
 }
 
+pub fn Buttons.tap(edit self, finger_count: Size) -> List<Event> {
+  // That many is more likely a hand being put down.
+  if finger_count > 3 { return [] }
+  events = @change_to(:click(button_for(finger_count)))
+  events + @release()
+}
+
 pub fn Buttons.release(edit self) -> List<Event> { @change_to(:nothing) }
 
 // Releases whatever is down, and presses what the new hold needs. Every button event comes from

@@ -23,9 +23,20 @@ pub fn positions_by_id(contacts: [Contact]) -> Map<Int, Point> fails DuplicateCo
   positions
 }
 
-// What the fingers did in one frame. There's a step for each finger, unless one landed or lifted,
-// or the physical button changed. Then there are none, because that shifts the other fingers too.
-pub data Fingers { count: Size, steps: List<Step> }
+// What the fingers did in one frame.
+pub data Fingers {
+  count: Size,
+
+  // None of them was down in the frame before.
+  are_new: Bool,
+
+  // They're all still where they landed, and the physical button is at rest.
+  are_calm: Bool,
+
+  // There's a step for each finger, unless one landed or lifted, or the physical button changed.
+  // Then there are none, because that shifts the other fingers too.
+  steps: List<Step>,
+}
 
 // No finger goes this far in one frame at over 2 m/s. When a contact seems to, one finger has
 // lifted as another landed, and the pad has given both the same id.
@@ -47,14 +58,14 @@ pub fn Hand.follow(
 ) -> Fingers {
   var touches = Map<Int, Touch>(), steps = List<Step>()
   for id, position in positions {
-    if @touches.get(id) is some(before)
-        and not is_leap(before.position.step_to(position), now - @seen_at) {
-      var touch = before
+    var touch = @touches.get(id) else Touch(position)
+    if is_leap(touch.position.step_to(position), now - @seen_at) {
+      touch = Touch.in_motion(position)
+    } else if @touches.has(id) {
       steps.push(touch.move_to(now, position))
-      touches[id] = touch
-    } else {
-      touches[id] = Touch(position)
     }
+
+    touches[id] = touch
   }
 
   has_clicked = is_pressed != @is_pressed
@@ -62,7 +73,9 @@ pub fn Hand.follow(
     for _, edit touch in touches { touch.pin_for_click(now, is_pressed) }
   }
 
+  are_new = steps.is_empty()
+  are_calm = not is_pressed and not has_clicked and touches.all((_, touch) => touch.has_stayed())
   if has_clicked or steps.size != touches.size or steps.size != @touches.size { steps.clear() }
   self = Hand { touches, seen_at: now, is_pressed }
-  Fingers { count: @touches.size, steps }
+  Fingers { count: @touches.size, are_new, are_calm, steps }
 }

@@ -1,6 +1,8 @@
 // How many pixels one meter of finger travel is worth. 4_000 is four pixels for each millimeter.
 pub type PixelsPerMeter = Int where 0 <= it <= 1_000_000_000
 
+pub type Delay = Duration where it >= 0s
+
 pub data Settings {
   // The pointer's gain up to 20 mm/s, and from 300 mm/s. It changes evenly in between.
   slow_gain: PixelsPerMeter = 4_000,
@@ -10,4 +12,9 @@ pub data Settings {
 
   // If true, the page follows the fingers, so moving them down scrolls up.
   is_scroll_natural: Bool = false,
+
+  is_tap_enabled: Bool = true,
+
+  // The longest that a tap may last.
+  tap_time: Delay = 200ms,
 }

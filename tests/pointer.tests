@@ -4,6 +4,7 @@ import ./rig { Rig, flat, mm, total_move }
 fn with_one_finger(settings: Settings = flat) -> Rig {
   var rig = Rig(settings)
   rig.land(1, 30 * mm, 20 * mm)
+  rig.rest()
   rig
 }
 
@@ -24,6 +25,7 @@ test "a fraction of a pixel is kept while the finger is off the pad" {
   rig.slide([1], 150, 0)
   rig.lift(1)
   rig.land(2, 10 * mm, 10 * mm)
+  rig.rest()
   expect rig.new_events() == []
   rig.slide([2], 100, 0)
   expect rig.new_events() == [:move(1, 0)]

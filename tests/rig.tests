@@ -61,6 +61,15 @@ pub fn Rig.slide(edit self, ids: [Int], x: Int, y: Int, frames: Int = 1) {
   }
 }
 
+// Lands some fingers one by one, and then lifts them in the same order. Their ids start at 1.
+pub fn Rig.tap(edit self, count: Int) {
+  for id in 1..=count { @land(id, id * 20 * mm, 20 * mm) }
+  for id in 1..=count { @lift(id) }
+}
+
+// Keeps everything as it is for a second, with frames still coming.
+pub fn Rig.rest(edit self) { @slide([], 0, 0, frames: 1s / @frame_time) }
+
 // Returns the events since the last time that this was called.
 pub fn Rig.new_events(edit self) -> List<Event> { replace(edit @events, []) }
 

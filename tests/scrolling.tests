@@ -5,6 +5,7 @@ fn with_two_fingers(settings: Settings = flat) -> Rig {
   var rig = Rig(settings)
   rig.land(1, 30 * mm, 20 * mm)
   rig.land(2, 50 * mm, 20 * mm)
+  rig.rest()
   rig
 }
 

@@ -1,0 +1,26 @@
+// Recognizes taps: fingers that land and lift quickly, without moving or pressing the pad.
+
+import ./hand { Fingers }
+import ./settings { Settings }
+
+// A touch that may still turn out to be a tap.
+data Attempt { since: Duration, most_fingers: Size }
+
+pub type Taps { attempt: Attempt? = none }
+
+pub fn Taps.new() -> Taps { Taps {} }
+
+pub fn Taps.is_undecided(self) -> Bool { @attempt is not none }
+
+// If this frame completes a tap, returns the most fingers that it had down at once.
+pub fn Taps.follow(edit self, now: Duration, fingers: Fingers, settings: Settings) -> Size? {
+  if settings.is_tap_enabled and fingers.count > 0 and fingers.are_new {
+    @attempt = Attempt { since: now, most_fingers: 0 }
+  }
+
+  Attempt { since, most_fingers } = try @attempt.take()
+  if not fingers.are_calm or now - since > settings.tap_time { return none }
+  if fingers.count == 0 { return most_fingers }
+  @attempt = Attempt { since, most_fingers: max(most_fingers, fingers.count) }
+  none
+}

@@ -1,0 +1,79 @@
+import touchpad { Button, Settings }
+import ./rig { Rig, flat, mm }
+
+test "the number of fingers in a tap chooses the button, though they land and lift in turn" {
+  (count, button) = each((1, Button.left), (2, :right), (3, :middle))
+  var rig = Rig()
+  rig.tap(count)
+  rig.rest()
+  expect rig.new_events() == [:press(button), :release(button)]
+}
+
+test "four fingers don't tap" {
+  var rig = Rig()
+  rig.tap(4)
+  rig.rest()
+  expect rig.new_events() == []
+}
+
+test "a tap that slips a little clicks where the pointer was" {
+  var rig = Rig()
+  rig.land(1, 30 * mm, 20 * mm)
+  rig.slide([1], 500, 0, frames: 3)
+  rig.lift(1)
+  rig.rest()
+  expect rig.new_events() == [:press(:left), :release(:left)]
+}
+
+test "a finger that moves away isn't a tap, even if it comes back" {
+  var rig = Rig()
+  rig.land(1, 30 * mm, 20 * mm)
+  rig.slide([1], 500, 0, frames: 4)
+  rig.slide([1], -2 * mm, 0)
+  rig.lift(1)
+  expect rig.new_events() == [:move(2, 0), :move(-8, 0)]
+}
+
+test "a tap lasts 200 ms at most, even if no frame comes in between" {
+  (length, clicks) = each((200ms, 1), (200_001us, 0))
+  var rig = Rig()
+  rig.land(1, 30 * mm, 20 * mm)
+  rig.frame_time = length
+  rig.lift(1)
+  expect rig.new_events().count(event => event is :press(_)) == clicks
+}
+
+test "a quick physical click isn't a tap as well" {
+  var rig = Rig()
+  rig.land(1, 30 * mm, 20 * mm)
+  rig.press()
+  rig.release()
+  rig.lift(1)
+  rig.rest()
+  expect rig.new_events() == [:press(:left), :release(:left)]
+}
+
+test "a finger that brushes the pad while another is pointing isn't a tap" {
+  var rig = Rig()
+  rig.land(9, 90 * mm, 20 * mm)
+  rig.rest()
+  rig.tap(1)
+  rig.lift(9)
+  expect rig.new_events() == []
+}
+
+test "a leap isn't a tap" {
+  var rig = Rig()
+  rig.land(1, 30 * mm, 20 * mm)
+  rig.slide([1], 40 * mm, 0)
+  rig.lift(1)
+  expect rig.new_events() == []
+}
+
+test "with taps off, nothing clicks and no motion is held back" {
+  var rig = Rig(Settings { ..flat, is_tap_enabled: false })
+  rig.land(1, 30 * mm, 20 * mm)
+  rig.slide([1], 250, 0)
+  rig.lift(1)
+  expect rig.new_events() == [:move(1, 0)]
+}
