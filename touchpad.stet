@@ -38,15 +38,25 @@ pub fn Touchpad.update(
   is_pressed: Bool,
 ) -> List<Event> fails DuplicateContact {
   var fingers = @hand.follow(now, positions_by_id(contacts), is_pressed)
-  var events = @buttons.follow_click(is_pressed, fingers.count)
-  if @taps.follow(now, fingers, @settings) is some(count) { events.append(@buttons.tap(count)) }
+  verdict = @taps.follow(now, fingers, @settings)
+
+  var events = @buttons.follow_time(now)
+  events.append(@buttons.follow_click(is_pressed, fingers.count))
+  events.append(@buttons.follow_fingers(now, fingers.count, verdict, @settings))
 
   // A tap has to click where the pointer was before the finger landed.
-  if @taps.is_undecided() { fingers.steps.clear() }
+  if verdict is :undecided { fingers.steps.clear() }
   is_dragging = @buttons.held() is not none
   if @motion.follow(now, fingers, is_dragging, @settings) is some(event) { events.push(event) }
   events
 }
+
+// Returns when to call `tick`, unless a frame comes first. It's none if nothing is waiting for the
+// time to pass. Any other call may change it.
+pub fn Touchpad.deadline(self) -> Duration? { @buttons.deadline() }
+
+// Lets time pass with no frame. It does no harm to call it early, late or often.
+pub fn Touchpad.tick(edit self, now: Duration) -> List<Event> { @buttons.follow_time(now) }
 
 // Releases any button that's down, and starts afresh. Call it when the pad stops sending frames,
 // as when it's unplugged or its connection drops.

@@ -1,9 +1,18 @@
 // Decides which mouse button is down. There's never more than one.
 
 import ./events { Button, Event }
+import ./settings { Settings }
+import ./taps { Verdict }
 
-// Why a button is down.
-type Hold = nothing | click(Button)
+// Why a button is down. All but a physical click hold the left one.
+type Hold =
+  | nothing
+  | click(Button)
+  | waiting(After, Duration)  // For a finger to land, until this deadline.
+  | touched(After)            // By a finger that landed in time, and may either tap or drag.
+  | dragging
+
+type After = tap | drag
 
 pub type Buttons { hold: Hold }
 
@@ -13,7 +22,12 @@ pub fn Buttons.held(self) -> Button? {
   match @hold {
     :nothing => none
     :click(button) => button
+    :waiting(_, _) | :touched(_) | :dragging => :left
   }
+}
+
+pub fn Buttons.deadline(self) -> Duration? {
+  if @hold is :waiting(_, deadline) { deadline } else { none }
 }
 
 // A click with no finger at all is a left click, since something pressed the pad.
@@ -23,19 +37,56 @@ table button_for(finger_count: Size) -> Button {
   else  => :middle
 }
 
+pub fn Buttons.follow_time(edit self, now: Duration) -> List<Event> {
+  if @deadline() is some(deadline) and now >= deadline { @release() } else { [] }
+}
+
 pub fn Buttons.follow_click(edit self, is_pressed: Bool, finger_count: Size) -> List<Event> {
   match @hold {
-    :nothing if is_pressed => @change_to(:click(button_for(finger_count)))
-    :click(_) if not is_pressed => @release()
-    else => []
+    :click(_) => if is_pressed { [] } else { @release() }
+    _ if not is_pressed => []
+
+    // Leaning on the pad in the middle of a drag mustn't drop what's being dragged.
+    :dragging => @keep_left_as(:click(:left))
+    :nothing | :waiting(_, _) | :touched(_) => @change_to(:click(button_for(finger_count)))
   }
 }
 
-pub fn Buttons.tap(edit self, finger_count: Size) -> List<Event> {
-  // That many is more likely a hand being put down.
-  if finger_count > 3 { return [] }
-  events = @change_to(:click(button_for(finger_count)))
-  events + @release()
+pub fn Buttons.follow_fingers(
+  edit self,
+  now: Duration,
+  count: Size,
+  verdict: Verdict,
+  settings: Settings,
+) -> List<Event> {
+  match (@hold, verdict) {
+    (:click(_), _) => []
+    (:nothing | :touched(:tap), :tap(fingers)) => @tap(now, fingers, settings)
+    (:nothing, _) => []
+
+    // A tap is how to end a drag without waiting, so it isn't a click as well.
+    (:touched(:drag) | :dragging, :tap(_)) => @release()
+    (:waiting(_, _), _) if count == 0 => []
+
+    // Several fingers have come to scroll or to tap, and not to drag.
+    (:waiting(_, _) | :touched(_), :undecided) if count > 1 => @release()
+    (:waiting(after, _) | :touched(after), :undecided) => @keep_left_as(:touched(after))
+    _ if count > 0 => @keep_left_as(:dragging)
+    else => @keep_left_as(:waiting(:drag, now + settings.reposition_time))
+  }
+}
+
+fn Buttons.tap(edit self, now: Duration, fingers: Size, settings: Settings) -> List<Event> {
+  match fingers {
+    1 => @change_to(:waiting(:tap, now + settings.drag_start_time))
+    2..=3 => {
+      events = @change_to(:click(button_for(fingers)))
+      events + @release()
+    }
+
+    // Any more are likely a hand being put down.
+    else => @release()
+  }
 }
 
 pub fn Buttons.release(edit self) -> List<Event> { @change_to(:nothing) }
@@ -48,4 +99,10 @@ fn Buttons.change_to(edit self, hold: Hold) -> List<Event> {
   @hold = hold
   if @held() is some(button) { events.push(:press(button)) }
   events
+}
+
+// Changes why the left button is down, which a mouse has no event for.
+fn Buttons.keep_left_as(edit self, hold: Hold) -> List<Event> {
+  @hold = hold
+  []
 }

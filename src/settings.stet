@@ -17,4 +17,10 @@ pub data Settings {
 
   // The longest that a tap may last.
   tap_time: Delay = 200ms,
+
+  // How long a tap keeps the left button down, in case a finger lands again to drag.
+  drag_start_time: Delay = 200ms,
+
+  // How long a drag goes on with no finger on the pad.
+  reposition_time: Delay = 500ms,
 }

@@ -3,6 +3,9 @@
 import ./hand { Fingers }
 import ./settings { Settings }
 
+// A tap that has just ended holds the most fingers that it had down at once.
+pub type Verdict = no_tap | undecided | tap(Size)
+
 // A touch that may still turn out to be a tap.
 data Attempt { since: Duration, most_fingers: Size }
 
@@ -10,17 +13,14 @@ pub type Taps { attempt: Attempt? = none }
 
 pub fn Taps.new() -> Taps { Taps {} }
 
-pub fn Taps.is_undecided(self) -> Bool { @attempt is not none }
-
-// If this frame completes a tap, returns the most fingers that it had down at once.
-pub fn Taps.follow(edit self, now: Duration, fingers: Fingers, settings: Settings) -> Size? {
+pub fn Taps.follow(edit self, now: Duration, fingers: Fingers, settings: Settings) -> Verdict {
   if settings.is_tap_enabled and fingers.count > 0 and fingers.are_new {
     @attempt = Attempt { since: now, most_fingers: 0 }
   }
 
-  Attempt { since, most_fingers } = try @attempt.take()
-  if not fingers.are_calm or now - since > settings.tap_time { return none }
-  if fingers.count == 0 { return most_fingers }
+  Attempt { since, most_fingers } = @attempt.take() else return :no_tap
+  if not fingers.are_calm or now - since > settings.tap_time { return :no_tap }
+  if fingers.count == 0 { return :tap(most_fingers) }
   @attempt = Attempt { since, most_fingers: max(most_fingers, fingers.count) }
-  none
+  :undecided
 }

@@ -1,0 +1,120 @@
+import touchpad { Event }
+import ./rig { Rig, mm }
+
+// Taps, lands again and drags by eight pixels.
+fn dragging() -> Rig {
+  var rig = Rig()
+  rig.tap(1)
+  rig.land(1, 20 * mm, 20 * mm)
+  rig.slide([1], 2 * mm, 0)
+  expect rig.new_events() == [:press(:left), :move(8, 0)]
+  rig
+}
+
+test "a tap presses at once, and releases at its deadline" {
+  var rig = Rig()
+  expect rig.pad.deadline() is none
+  rig.tap(1)
+  expect rig.new_events() == [:press(:left)]
+  expect rig.pad.deadline() == rig.now + 200ms
+  expect rig.pad.tick(rig.now + 199_999us) == []
+  expect rig.pad.tick(rig.now + 200ms) == [:release(:left)]
+  expect rig.pad.deadline() is none
+}
+
+test "two or three quick taps are as many clicks" {
+  var rig = Rig(), clicks = List<Event>()
+  for _ in 0..each(2, 3) {
+    rig.tap(1)
+    clicks.extend([:press(:left), :release(:left)])
+  }
+
+  rig.wait(200ms)
+  expect rig.new_events() == clicks
+}
+
+test "a drag goes on while the finger is repositioned, and ends when it stays away" {
+  var rig = dragging()
+  rig.lift(1)
+  rig.wait(480ms)
+  rig.land(2, 80 * mm, 40 * mm)
+  expect rig.pad.deadline() is none
+  rig.slide([2], 0, -2 * mm)
+  rig.rest()
+  rig.lift(2)
+  rig.wait(499ms)
+  expect rig.new_events() == [:move(0, -8)]
+  rig.wait(1ms)
+  expect rig.new_events() == [:release(:left)]
+}
+
+test "a finger that comes back too late only points, even if the deadline was missed" {
+  var rig = dragging()
+  rig.lift(1)
+  rig.now += 490ms
+  rig.land(2, 80 * mm, 40 * mm)
+  rig.slide([2], 2 * mm, 0)
+  expect rig.new_events() == [:release(:left), :move(8, 0)]
+}
+
+test "a tap ends a drag at once, without another click" {
+  var rig = dragging()
+  rig.lift(1)
+  rig.tap(1)
+  expect rig.new_events() == [:release(:left)]
+  expect rig.pad.deadline() is none
+}
+
+test "a second finger can take a drag over" {
+  var rig = dragging()
+  rig.land(2, 80 * mm, 40 * mm)
+  rig.slide([2], mm, 0)
+  rig.lift(1)
+  rig.slide([2], mm, 0)
+  expect rig.new_events() == [:move(4, 0), :move(4, 0)]
+}
+
+// Leaves the left button down, and no finger on the pad.
+fn waiting_for_a_finger(has_dragged: Bool) -> Rig {
+  var rig = if has_dragged { dragging() } else { Rig() }
+  if has_dragged { rig.lift(1) } else { rig.tap(1) }
+  _ = rig.new_events()
+  rig
+}
+
+test "two fingers right after a tap or a drag scroll, and don't drag" {
+  var rig = waiting_for_a_finger(each(false, true))
+  rig.land(1, 20 * mm, 20 * mm)
+  rig.land(2, 40 * mm, 20 * mm)
+  rig.slide([1, 2], 0, 2 * mm)
+  expect rig.new_events() == [:release(:left), :scroll(0, 16)]
+}
+
+test "a two-finger tap right after a tap or a drag is a right click" {
+  var rig = waiting_for_a_finger(each(false, true))
+  rig.tap(2)
+  expect rig.new_events() == [:release(:left), :press(:right), :release(:right)]
+}
+
+test "a physical click right after a tap or a drag is a click of its own" {
+  var rig = waiting_for_a_finger(each(false, true))
+  rig.land(1, 20 * mm, 20 * mm)
+  rig.press()
+  rig.release()
+  expect rig.new_events() == [:release(:left), :press(:left), :release(:left)]
+}
+
+test "pressing the pad in the middle of a drag keeps the drag until it's let up" {
+  var rig = dragging()
+  rig.land(2, 80 * mm, 40 * mm)
+  rig.press()
+  rig.rest()
+  expect rig.new_events() == []
+  rig.release()
+  expect rig.new_events() == [:release(:left)]
+}
+
+test "reset ends a drag" {
+  var rig = dragging()
+  expect rig.pad.reset() == [:release(:left)]
+}
