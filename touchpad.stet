@@ -37,7 +37,7 @@ pub fn Touchpad.update(
   contacts: [Contact],
   is_pressed: Bool,
 ) -> List<Event> fails DuplicateContact {
-  var fingers = @hand.follow(now, positions_by_id(contacts), is_pressed)
+  var fingers = @hand.follow(now, positions_by_id(contacts), is_pressed, @settings)
   verdict = @taps.follow(now, fingers, @settings)
 
   var events = @buttons.follow_time(now)

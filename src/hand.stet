@@ -1,7 +1,8 @@
 // Follows each contact from one frame to the next, and says what the fingers did.
 
 import ./geometry { Coordinate, Point, Step }
-import ./touch { Touch }
+import ./settings { Settings }
+import ./touch { Touch, find_thumbs }
 
 // One thing that's touching the pad, in micrometers. Its id stays the same until it lifts.
 pub data Contact { id: Int, x: Coordinate, y: Coordinate }
@@ -23,7 +24,7 @@ pub fn positions_by_id(contacts: [Contact]) -> Map<Int, Point> fails DuplicateCo
   positions
 }
 
-// What the fingers did in one frame.
+// What the fingers did in one frame. Thumbs are left out.
 pub data Fingers {
   count: Size,
 
@@ -42,8 +43,8 @@ pub data Fingers {
 // lifted as another landed, and the pad has given both the same id.
 const longest_step = 20_000
 
-fn is_leap(step: Step, elapsed: Duration) -> Bool {
-  step.length() > longest_step and step.length() > 2 * elapsed.micros()
+fn is_leap(distance: Int, elapsed: Duration) -> Bool {
+  distance > longest_step and distance > 2 * elapsed.micros()
 }
 
 pub type Hand { touches: Map<Int, Touch> = Map(), seen_at: Duration = 0s, is_pressed: Bool = false }
@@ -55,27 +56,43 @@ pub fn Hand.follow(
   now: Duration,
   positions: Map<Int, Point>,
   is_pressed: Bool,
+  settings: Settings,
 ) -> Fingers {
-  var touches = Map<Int, Touch>(), steps = List<Step>()
-  for id, position in positions {
-    var touch = @touches.get(id) else Touch(position)
-    if is_leap(touch.position.step_to(position), now - @seen_at) {
-      touch = Touch.in_motion(position)
-    } else if @touches.has(id) {
-      steps.push(touch.move_to(now, position))
-    }
-
-    touches[id] = touch
-  }
+  var touches = Map<Int, Touch>()
+  for id, position in positions { touches[id] = @touch_at(id, now, position, settings) }
 
   has_clicked = is_pressed != @is_pressed
   if has_clicked {
     for _, edit touch in touches { touch.pin_for_click(now, is_pressed) }
   }
 
-  are_new = steps.is_empty()
-  are_calm = not is_pressed and not has_clicked and touches.all((_, touch) => touch.has_stayed())
-  if has_clicked or steps.size != touches.size or steps.size != @touches.size { steps.clear() }
+  if settings.button_top is some(top) { find_thumbs(edit touches, now, top) }
+
+  count = finger_count(touches)
+  steps = touches.filter_map((_, touch) => touch.finger_step())
+  are_same = steps.size == count and count == finger_count(@touches)
+  have_stayed = touches.all((_, touch) => touch.has_stayed() or not touch.acts_as_finger())
   self = Hand { touches, seen_at: now, is_pressed }
-  Fingers { count: @touches.size, are_new, are_calm, steps }
+
+  Fingers {
+    count,
+    are_new: steps.is_empty(),
+    are_calm: have_stayed and not is_pressed and not has_clicked,
+    steps: if are_same and not has_clicked { steps } else { [] },
+  }
+}
+
+// Returns what the contact with this id becomes, now that it's been seen at this position.
+fn Hand.touch_at(self, id: Int, now: Duration, position: Point, settings: Settings) -> Touch {
+  var touch = @touches.get(id) else return Touch(now, position, settings.button_top)
+  if is_leap(touch.position.distance_to(position), now - @seen_at) {
+    return Touch.in_motion(now, position, settings.button_top)
+  }
+
+  touch.move_to(now, position)
+  touch
+}
+
+fn finger_count(touches: Map<Int, Touch>) -> Size {
+  touches.count((_, touch) => touch.acts_as_finger())
 }

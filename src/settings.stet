@@ -1,9 +1,15 @@
+import ./geometry { Coordinate }
+
 // How many pixels one meter of finger travel is worth. 4_000 is four pixels for each millimeter.
 pub type PixelsPerMeter = Int where 0 <= it <= 1_000_000_000
 
 pub type Delay = Duration where it >= 0s
 
 pub data Settings {
+  // The button is the strip of the pad from this y on, and a contact that lands there is taken for
+  // a thumb. Give none if thumbs have nowhere to rest, as on a phone's screen.
+  button_top: Coordinate?,
+
   // The pointer's gain up to 20 mm/s, and from 300 mm/s. It changes evenly in between.
   slow_gain: PixelsPerMeter = 4_000,
   fast_gain: PixelsPerMeter = 20_000,

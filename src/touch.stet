@@ -1,50 +1,104 @@
 // One contact, from when it lands until it lifts.
 
-import ./geometry { Point, Step }
+import ./geometry { Coordinate, Point, Step }
 
 // A finger rolls by up to this many micrometers when it's only meant to press or tap.
 const wobble = 1_500
 
+// A resting thumb drifts by up to this many.
+const drift = 4_000
+
 // How long a finger goes on rolling after it has let the physical button up.
 const release_time = 200ms
+
+// Contacts that land this close in time were put down together.
+const together_time = 80ms
+
+type Role =
+  | finger
+  | thumb(Point)  // It landed on the button, and rests at this place.
+  | stand_in      // It landed on the button, but is doing a finger's job.
 
 // A pinned touch doesn't count as moving until it leaves its place, or the pin runs out.
 data Pin { place: Point, until: Duration? }
 
 pub type Touch {
   pub readonly position: Point,
+  role: Role,
+  landed_at: Duration,
 
   // Where it landed, for as long as it has stayed there.
   landing: Point?,
   pin: Pin? = none,
+
+  // How it moved in the latest frame, if it was already acting as a finger before that.
+  step: Step? = none,
 }
 
-pub fn Touch.new(position: Point) -> Touch { Touch { position, landing: position } }
+pub fn Touch.new(now: Duration, position: Point, button_top: Coordinate?) -> Touch {
+  role: Role = if button_top is some(top) and position.y >= top {
+    :thumb(position)
+  } else {
+    :finger
+  }
+
+  Touch { position, role, landed_at: now, landing: position }
+}
 
 // Returns a touch that's met partway through a movement, and so can't be a tap.
-pub fn Touch.in_motion(position: Point) -> Touch { Touch { position, landing: none } }
+pub fn Touch.in_motion(now: Duration, position: Point, button_top: Coordinate?) -> Touch {
+  Touch { ..Touch(now, position, button_top), landing: none }
+}
+
+pub fn Touch.acts_as_finger(self) -> Bool { @role is :finger | :stand_in }
 
 pub fn Touch.has_stayed(self) -> Bool { @landing is not none }
 
-// Returns the part of the move that was meant. What a pin holds back is dropped, since making up
-// for it later would be a jump.
-pub fn Touch.move_to(edit self, now: Duration, position: Point) -> Step {
-  step = @position.step_to(position)
+pub fn Touch.finger_step(self) -> Step? {
+  if @acts_as_finger() { @step } else { none }
+}
+
+// What a pin holds back is dropped, since making up for it later would be a jump.
+pub fn Touch.move_to(edit self, now: Duration, position: Point) {
+  if @landing is some(landing) and landing.distance_to(position) > wobble { @landing = none }
+  if @pin is some(pin) and not pin.holds(now, position) { @pin = none }
+  step = if @pin is none { @position.step_to(position) } else { Step {} }
+  @step = if @acts_as_finger() { step } else { none }
   @position = position
-  if @landing is some(landing) and not is_near(landing, position) { @landing = none }
-  if @pin is some(pin) and pin.holds(now, position) { return Step {} }
-  @pin = none
-  step
 }
 
 // A press pins for as long as it lasts, since the finger also rolls just before it lets go.
 pub fn Touch.pin_for_click(edit self, now: Duration, is_pressed: Bool) {
   @pin = Pin { place: @position, until: if is_pressed { none } else { now + release_time } }
+  if @role is :thumb(_) { @role = :thumb(@position) }
 }
 
 fn Pin.holds(self, now: Duration, position: Point) -> Bool {
   if @until is some(until) and now >= until { return false }
-  is_near(@place, position)
+  @place.distance_to(position) <= wobble
 }
 
-fn is_near(place: Point, position: Point) -> Bool { place.step_to(position).length() <= wobble }
+// Decides which of the contacts that landed on the button are thumbs. People also point, scroll
+// and click from there, so one stands in for a finger if there's no other, and it slides or came
+// with a partner.
+pub fn find_thumbs(edit touches: Map<Int, Touch>, now: Duration, button_top: Coordinate) {
+  has_finger = touches.any((_, touch) => touch.role is :finger)
+  has_new_finger = touches.any((_, touch) => touch.role is :finger and touch.landed_at == now)
+  has_partners = touches.count((_, touch) => touch.is_new_on_button(now)) > 1
+
+  for _, edit touch in touches {
+    position = touch.position
+    touch.role = match touch.role {
+      :thumb(_) | :stand_in if position.y < button_top - drift => :finger
+      :thumb(_) if has_finger => :thumb(position)
+      :thumb(_) if has_partners and touch.is_new_on_button(now) => :stand_in
+      :thumb(place) if place.distance_to(position) > drift => :stand_in
+      :stand_in if has_new_finger => :thumb(position)
+      else => touch.role
+    }
+  }
+}
+
+fn Touch.is_new_on_button(self, now: Duration) -> Bool {
+  (@role is :thumb(_) | :stand_in) and now - @landed_at <= together_time
+}

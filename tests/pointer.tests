@@ -72,7 +72,7 @@ test "a frame with the same id twice is refused, and changes nothing" {
 
 // The pixels that one second of steady movement is worth, once the finger is up to speed.
 fn pixels_in_a_second(mm_per_second: Int, frame_time: Duration) -> Int {
-  var rig = with_one_finger(Settings {})
+  var rig = with_one_finger(Settings { button_top: none })
   rig.frame_time = frame_time
   rig.slide([1], mm_per_second * frame_time.ms(), 0, frames: 1s / frame_time)
   _ = rig.new_events()

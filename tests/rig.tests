@@ -5,7 +5,7 @@ import touchpad { Contact, Event, Settings, Touchpad }
 pub const mm = 1_000
 
 // Four pixels for each millimeter, at any speed.
-pub const flat = Settings { slow_gain: 4_000, fast_gain: 4_000 }
+pub const flat = Settings { button_top: 50 * mm, slow_gain: 4_000, fast_gain: 4_000 }
 
 pub type Rig {
   pub pad: Touchpad,

@@ -1,0 +1,99 @@
+import touchpad { Button, Settings }
+import ./rig { Rig, flat, mm }
+
+const thumb = 9
+
+// The button begins 50 mm down the pad.
+fn with_thumb() -> Rig {
+  var rig = Rig()
+  rig.land(thumb, 50 * mm, 55 * mm)
+  rig.rest()
+  rig
+}
+
+test "a thumb that lands, drifts and lifts does nothing" {
+  var rig = Rig()
+  rig.land(thumb, 50 * mm, 50 * mm)
+  rig.slide([thumb], 0, -mm, frames: each(0, 4))
+  rig.lift(thumb)
+  expect rig.new_events() == []
+}
+
+test "one finger points beside a thumb, however far the thumb drifts meanwhile" {
+  var rig = with_thumb()
+  rig.land(1, 20 * mm, 20 * mm)
+  rig.slide([1, thumb], 2 * mm, 0, frames: 3)
+  rig.lift(1)
+  rig.slide([thumb], mm, 0, frames: 2)
+  expect rig.new_events() == [:move(8, 0), :move(8, 0), :move(8, 0)]
+}
+
+test "a thumb isn't counted in a tap or a click" {
+  (count, button) = each((1, Button.left), (2, :right), (3, :middle))
+  var rig = with_thumb()
+  rig.tap(count)
+  rig.wait(1s)
+  for id in 1..=count { rig.land(id, id * 20 * mm, 20 * mm) }
+  rig.press()
+  expect rig.new_events() == [:press(button), :release(button), :press(button)]
+}
+
+test "a thumb can roll into a click without dragging" {
+  var rig = with_thumb()
+  rig.slide([thumb], mm, 0, frames: 3)
+  rig.press()
+  rig.slide([thumb], mm, 0, frames: 3)
+  rig.release()
+  expect rig.new_events() == [:press(:left), :release(:left)]
+}
+
+test "a lone contact on the button points once it slides, until a finger lands" {
+  var rig = with_thumb()
+  rig.slide([thumb], mm, 0, frames: 6)
+  expect rig.new_events() == [:move(4, 0)]
+  rig.tap(1)
+  expect rig.new_events() == [:press(:left)]
+}
+
+test "a contact that slides well off the button becomes a finger" {
+  var rig = with_thumb()
+  rig.land(1, 20 * mm, 40 * mm)
+  rig.rest()
+  rig.slide([thumb], 0, -10 * mm)
+  rig.slide([1, thumb], 0, -mm)
+  expect rig.new_events() == [:scroll(0, -8)]
+}
+
+test "a finger that slides onto the button is still a finger" {
+  var rig = Rig()
+  rig.land(1, 20 * mm, 45 * mm)
+  rig.slide([1], 0, 5 * mm, frames: 2)
+  rig.land(2, 40 * mm, 20 * mm)
+  rig.press()
+  expect rig.new_events() == [:move(0, 20), :move(0, 20), :press(:right)]
+}
+
+test "two contacts that land on the button together are fingers" {
+  (gap, button) = each((80ms, Button.right), (81ms, Button.left))
+  var rig = Rig()
+  rig.land(1, 20 * mm, 55 * mm)
+  rig.frame_time = gap
+  rig.land(2, 40 * mm, 55 * mm)
+  rig.press()
+  expect rig.new_events() == [:press(button)]
+}
+
+test "a scroll that starts on the button goes on as its fingers leave it in turn" {
+  var rig = Rig()
+  rig.land(1, 20 * mm, 51 * mm)
+  rig.land(2, 40 * mm, 58 * mm)
+  rig.slide([1, 2], 0, -2 * mm, frames: 10)
+  expect rig.new_events() == List.filled(10, :scroll(0, -16))
+}
+
+test "a pad with no button has no thumbs" {
+  var rig = Rig(Settings { ..flat, button_top: none })
+  rig.land(1, 50 * mm, 55 * mm)
+  rig.lift(1)
+  expect rig.new_events() == [:press(:left)]
+}
