@@ -51,6 +51,16 @@ pub fn Touchpad.update(
   events
 }
 
+// Reports that a key went down or repeated. Leave out Shift, Control and the like, which people
+// hold while they point. Deliver the events before the key, since they may finish a click.
+pub fn Touchpad.key_typed(edit self, now: Duration) -> List<Event> {
+  // A key in the middle of a drag is part of the drag, and isn't typing.
+  if @buttons.is_gripped() { return [] }
+  @hand.ignore_until(now + @settings.typing_pause)
+  @taps.cancel()
+  @buttons.release()
+}
+
 // Returns when to call `tick`, unless a frame comes first. It's none if nothing is waiting for the
 // time to pass. Any other call may change it.
 pub fn Touchpad.deadline(self) -> Duration? { @buttons.deadline() }

@@ -26,6 +26,9 @@ pub fn Buttons.held(self) -> Button? {
   }
 }
 
+// Whether a hand is keeping a button down on purpose.
+pub fn Buttons.is_gripped(self) -> Bool { @hold is :click(_) | :dragging }
+
 pub fn Buttons.deadline(self) -> Duration? {
   if @hold is :waiting(_, deadline) { deadline } else { none }
 }

@@ -24,7 +24,7 @@ pub fn positions_by_id(contacts: [Contact]) -> Map<Int, Point> fails DuplicateCo
   positions
 }
 
-// What the fingers did in one frame. Thumbs are left out.
+// What the fingers did in one frame. Thumbs and palms are left out.
 pub data Fingers {
   count: Size,
 
@@ -47,9 +47,20 @@ fn is_leap(distance: Int, elapsed: Duration) -> Bool {
   distance > longest_step and distance > 2 * elapsed.micros()
 }
 
-pub type Hand { touches: Map<Int, Touch> = Map(), seen_at: Duration = 0s, is_pressed: Bool = false }
+pub type Hand {
+  touches: Map<Int, Touch> = Map(),
+  seen_at: Duration = 0s,
+  is_pressed: Bool = false,
+  typing_until: Duration? = none,
+}
 
 pub fn Hand.new() -> Hand { Hand {} }
+
+// Takes whatever is on the pad for a palm, along with whatever lands before this time.
+pub fn Hand.ignore_until(edit self, until: Duration) {
+  @typing_until = until
+  for _, edit touch in @touches { touch.take_for_palm() }
+}
 
 pub fn Hand.follow(
   edit self,
@@ -62,8 +73,12 @@ pub fn Hand.follow(
   for id, position in positions { touches[id] = @touch_at(id, now, position, settings) }
 
   has_clicked = is_pressed != @is_pressed
-  if has_clicked {
-    for _, edit touch in touches { touch.pin_for_click(now, is_pressed) }
+
+  // Whoever presses the pad has stopped typing.
+  is_typing = not is_pressed and @typing_until is some(until) and now < until
+  for _, edit touch in touches {
+    if is_typing { touch.take_for_palm() } else { touch.wake_if_sliding(settings.button_top) }
+    if has_clicked { touch.pin_for_click(now, is_pressed) }
   }
 
   if settings.button_top is some(top) { find_thumbs(edit touches, now, top) }
@@ -72,7 +87,12 @@ pub fn Hand.follow(
   steps = touches.filter_map((_, touch) => touch.finger_step())
   are_same = steps.size == count and count == finger_count(@touches)
   have_stayed = touches.all((_, touch) => touch.has_stayed() or not touch.acts_as_finger())
-  self = Hand { touches, seen_at: now, is_pressed }
+  self = Hand {
+    touches,
+    seen_at: now,
+    is_pressed,
+    typing_until: if is_typing { @typing_until } else { none },
+  }
 
   Fingers {
     count,

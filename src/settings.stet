@@ -29,4 +29,7 @@ pub data Settings {
 
   // How long a drag goes on with no finger on the pad.
   reposition_time: Delay = 500ms,
+
+  // How long the pad ignores contacts after a key is typed.
+  typing_pause: Delay = 400ms,
 }

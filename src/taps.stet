@@ -13,6 +13,8 @@ pub type Taps { attempt: Attempt? = none }
 
 pub fn Taps.new() -> Taps { Taps {} }
 
+pub fn Taps.cancel(edit self) { @attempt = none }
+
 pub fn Taps.follow(edit self, now: Duration, fingers: Fingers, settings: Settings) -> Verdict {
   if settings.is_tap_enabled and fingers.count > 0 and fingers.are_new {
     @attempt = Attempt { since: now, most_fingers: 0 }

@@ -5,7 +5,7 @@ import ./geometry { Coordinate, Point, Step }
 // A finger rolls by up to this many micrometers when it's only meant to press or tap.
 const wobble = 1_500
 
-// A resting thumb drifts by up to this many.
+// A resting thumb or palm drifts by up to this many.
 const drift = 4_000
 
 // How long a finger goes on rolling after it has let the physical button up.
@@ -18,6 +18,7 @@ type Role =
   | finger
   | thumb(Point)  // It landed on the button, and rests at this place.
   | stand_in      // It landed on the button, but is doing a finger's job.
+  | palm(Point)   // It was down during typing, and rests at this place.
 
 // A pinned touch doesn't count as moving until it leaves its place, or the pin runs out.
 data Pin { place: Point, until: Duration? }
@@ -36,13 +37,11 @@ pub type Touch {
 }
 
 pub fn Touch.new(now: Duration, position: Point, button_top: Coordinate?) -> Touch {
-  role: Role = if button_top is some(top) and position.y >= top {
-    :thumb(position)
-  } else {
-    :finger
-  }
+  Touch { position, role: first_role(position, button_top), landed_at: now, landing: position }
+}
 
-  Touch { position, role, landed_at: now, landing: position }
+fn first_role(position: Point, button_top: Coordinate?) -> Role {
+  if button_top is some(top) and position.y >= top { :thumb(position) } else { :finger }
 }
 
 // Returns a touch that's met partway through a movement, and so can't be a tap.
@@ -71,6 +70,15 @@ pub fn Touch.move_to(edit self, now: Duration, position: Point) {
 pub fn Touch.pin_for_click(edit self, now: Duration, is_pressed: Bool) {
   @pin = Pin { place: @position, until: if is_pressed { none } else { now + release_time } }
   if @role is :thumb(_) { @role = :thumb(@position) }
+}
+
+pub fn Touch.take_for_palm(edit self) { @role = :palm(@position) }
+
+// What was taken for a palm may have been a finger that came early, which shows by sliding.
+pub fn Touch.wake_if_sliding(edit self, button_top: Coordinate?) {
+  if @role is :palm(place) and place.distance_to(@position) > drift {
+    @role = first_role(@position, button_top)
+  }
 }
 
 fn Pin.holds(self, now: Duration, position: Point) -> Bool {

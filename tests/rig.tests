@@ -43,6 +43,8 @@ pub fn Rig.release(edit self) {
   @send_frame()
 }
 
+pub fn Rig.type_key(edit self) { @events.append(@pad.key_typed(@now)) }
+
 // Moves some contacts without sending a frame, so that it happens together with the next action.
 pub fn Rig.shift(edit self, ids: [Int], x: Int, y: Int) {
   for edit contact in @contacts {

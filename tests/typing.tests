@@ -1,0 +1,75 @@
+import ./rig { Rig, mm }
+
+test "brushing the pad while typing does nothing" {
+  var rig = Rig()
+  rig.type_key()
+  rig.tap(each(1, 2))
+  rig.land(1, 20 * mm, 20 * mm)
+  rig.slide([1], 2 * mm, 0, frames: 20)
+  rig.lift(1)
+  expect rig.new_events() == []
+}
+
+test "taps work again 400 ms after the last key" {
+  (gap, clicks) = each((399ms, 0), (400ms, 1))
+  var rig = Rig()
+  rig.type_key()
+  rig.wait(300ms)
+  rig.type_key()
+  rig.wait(gap - rig.frame_time)
+  rig.tap(1)
+  expect rig.new_events().count(event => event is :press(_)) == clicks
+}
+
+test "a touch that began just before a key isn't a tap" {
+  var rig = Rig()
+  rig.land(1, 20 * mm, 20 * mm)
+  rig.type_key()
+  rig.lift(1)
+  expect rig.new_events() == []
+}
+
+test "a palm that stays down after typing isn't counted" {
+  var rig = Rig()
+  rig.land(9, 90 * mm, 10 * mm)
+  rig.type_key()
+  rig.rest()
+  rig.tap(1)
+  expect rig.new_events() == [:press(:left)]
+}
+
+test "a finger that landed too soon points once it slides" {
+  var rig = Rig()
+  rig.type_key()
+  rig.land(1, 20 * mm, 20 * mm)
+  rig.rest()
+  rig.slide([1], mm, 0, frames: 6)
+  expect rig.new_events() == [:move(4, 0)]
+}
+
+test "the physical click works while typing, and ends the pause" {
+  var rig = Rig()
+  rig.type_key()
+  rig.press()
+  rig.land(1, 20 * mm, 20 * mm)
+  rig.slide([1], mm, 0)
+  rig.release()
+  expect rig.new_events() == [:press(:left), :move(4, 0), :release(:left)]
+}
+
+test "a tap's click is finished before the key that follows it" {
+  var rig = Rig()
+  rig.tap(1)
+  expect rig.pad.key_typed(rig.now) == [:release(:left)]
+  expect rig.pad.deadline() is none
+}
+
+test "a key doesn't interrupt a drag" {
+  var rig = Rig()
+  if each(true, false) { rig.tap(1) } else { rig.press() }
+  rig.land(1, 20 * mm, 20 * mm)
+  rig.rest()
+  rig.type_key()
+  rig.slide([1], mm, 0)
+  expect rig.new_events() == [:press(:left), :move(4, 0)]
+}
