@@ -35,8 +35,10 @@ pub fn Motion.follow(
   @finger_count = fingers.count
 
   // In a drag, one finger often holds the pad down while another moves, so follow the busiest.
+  // Ties go by direction, so that the order of the contacts doesn't matter.
   if is_dragging {
-    return @point(now, try fingers.steps.max_by(step => step.length()), settings)
+    busiest = try fingers.steps.max_by(step => (step.length(), step.x, step.y))
+    return @point(now, busiest, settings)
   }
 
   if @lifting_until is some(until) and now < until { return none }

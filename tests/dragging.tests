@@ -74,6 +74,15 @@ test "a second finger can take a drag over" {
   expect rig.new_events() == [:move(4, 0), :move(4, 0)]
 }
 
+test "when two fingers drag equally far, their order doesn't matter" {
+  var rig = dragging()
+  rig.land(2, 80 * mm, 40 * mm)
+  if each(true, false) { rig.contacts.reverse() }
+  rig.shift([1], 0, mm)
+  rig.slide([2], mm, 0)
+  expect rig.new_events() == [:move(4, 0)]
+}
+
 // Leaves the left button down, and no finger on the pad.
 fn waiting_for_a_finger(has_dragged: Bool) -> Rig {
   var rig = if has_dragged { dragging() } else { Rig() }

@@ -1,0 +1,178 @@
+// Tries the rules of NOTES.md on generated sessions.
+
+import random
+import touchpad { Button, Contact, Coordinate, Event, Settings, Touchpad }
+import ./rig { Rig, flat, mm, total_move }
+
+type Id = Int where 1 <= it <= 3
+type Nudge = Int where -750 <= it <= 750
+
+type Action =
+  | land_or_lift(Id, Bool)  // If true, it lands on the button.
+  | slide(List<Id>, Int, Int)
+  | tap(Id)
+  | press_or_release
+  | type_key
+  | wait(Duration)
+
+// Makes a long session, in which gestures follow each other closely enough to interact.
+fn session(seed: u64) -> List<Action> {
+  var rng = random.new(seed), actions = List<Action>()
+  for _ in 0..300 {
+    id = 1 + rng.below(1 + rng.below(3))
+    ids: List<Id> = if rng.below(3) == 0 { [1, 2, 3] } else { [id] }
+    actions.push(match rng.below(20) {
+      0..=6 => :land_or_lift(id, rng.below(4) == 0)
+      7..=12 => :slide(ids, rng.below(6 * mm) - 3 * mm, rng.below(6 * mm) - 3 * mm)
+      13..=14 => :tap(id)
+      15 => :press_or_release
+      16 if rng.below(3) == 0 => :type_key
+      else => :wait(rng.below(60) * 10ms)
+    })
+  }
+
+  actions
+}
+
+fn act(edit rig: Rig, action: Action) {
+  match action {
+    :land_or_lift(id, _) if rig.contacts.any(contact => contact.id == id) => rig.lift(id)
+    :land_or_lift(id, is_on_button) =>
+      rig.land(id, id * 20 * mm, if is_on_button { 55 * mm } else { 20 * mm })
+    :slide(ids, x, y) => rig.slide(ids, x, y)
+    :tap(count) => {
+      for id in 1..=3 { rig.lift(id) }
+      rig.tap(count)
+    }
+    :press_or_release => if rig.is_pressed { rig.release() } else { rig.press() }
+    :type_key => rig.type_key()
+    :wait(time) => rig.wait(time)
+  }
+}
+
+// Returns the button that these events leave down, and expects them to make sense to a mouse.
+fn button_left_down(events: [Event]) -> Button? {
+  var down: Button? = none
+  for event in events {
+    match event {
+      :press(button) => expect replace(edit down, button) is none
+      :release(button) => expect down.take() == button
+      :move(x, y) | :scroll(x, y) => expect x != 0 or y != 0
+    }
+  }
+
+  down
+}
+
+test "sessions reach every kind of event" {
+  var rig = Rig()
+  for action in session(1) + session(2) { act(edit rig, action) }
+  events = rig.new_events()
+  expect Button.all.all(button => events.has(:press(button)))
+  expect events.any(event => event is :move(_, _)) and events.any(event => event is :scroll(_, _))
+}
+
+test "buttons pair up, and none is down half a second after the hand has gone" (seed: u64) {
+  var rig = Rig(), events = List<Event>()
+  for action in session(seed) {
+    act(edit rig, action)
+    events.append(rig.new_events())
+
+    var abandoned = copy rig
+    abandoned.contacts.clear()
+    abandoned.release()
+    abandoned.wait(500ms)
+    expect button_left_down(events + abandoned.new_events()) is none
+  }
+}
+
+test "only a slide moves or scrolls, and by no more than its own length" (seed: u64) {
+  var rig = Rig()
+  for action in session(seed) {
+    act(edit rig, action)
+    (x, y) = if action is :slide(_, x, y) { (x.abs(), y.abs()) } else { (0, 0) }
+    for event in rig.new_events() {
+      if event is :move(right, down) {
+        expect right.abs() <= x.ceil_div(250) and down.abs() <= y.ceil_div(250)
+      }
+
+      if event is :scroll(right, down) {
+        expect right.abs() <= x.ceil_div(125) and down.abs() <= y.ceil_div(125)
+      }
+    }
+  }
+}
+
+test "a thumb that comes, trembles and goes changes no event" (seed: u64) {
+  var bare = Rig(), with_thumb = Rig(), rng = random.new(seed)
+  for generated in session(seed) {
+    // A finger that landed on the button together with the thumb would be taken for its partner.
+    action: Action = if generated is :land_or_lift(id, _) {
+      :land_or_lift(id, false)
+    } else {
+      generated
+    }
+
+    with_thumb.contacts.retain(contact => contact.id != 9)
+    if rng.below(10) > 0 {
+      thumb = Contact { id: 9, x: 50 * mm + rng.below(2_800), y: 50 * mm + rng.below(2_800) }
+      with_thumb.contacts.insert(0, thumb)
+    }
+
+    act(edit bare, action)
+    act(edit with_thumb, action)
+    expect with_thumb.new_events() == bare.new_events()
+  }
+}
+
+test "after a key, nothing happens until the pause is over or the pad is pressed" (seed: u64) {
+  var rig = Rig(), events = List<Event>(), quiet_until = 0s
+  for action in session(seed) {
+    act(edit rig, action)
+    latest = rig.new_events()
+    if rig.is_pressed { quiet_until = 0s }
+    if rig.now < quiet_until { expect latest == [] }
+    events.extend(latest)
+    if action is :type_key and button_left_down(events) is none { quiet_until = rig.now + 400ms }
+  }
+}
+
+test "missed ticks and the order of contacts change no event" (seed: u64) {
+  var careful = Rig(), careless = Rig()
+  for action in session(seed) + [:press_or_release] {
+    act(edit careful, action)
+    careless.contacts.reverse()
+    if action is :wait(time) { careless.now += time } else { act(edit careless, action) }
+  }
+
+  expect careless.new_events() == careful.new_events()
+}
+
+test "the pointer stays within a pixel of a slow finger" (nudges: List<(Nudge, Nudge)>, gain: u16) {
+  var rig = Rig(Settings { ..flat, slow_gain: gain }), moved = List<Event>()
+  rig.frame_time = 100ms
+  rig.land(1, 0, 0)
+  rig.rest()
+  for (x, y) in nudges {
+    rig.slide([1], x, y)
+    moved.append(rig.new_events())
+    (right, down) = total_move(moved)
+    expect (right * 1_000_000 - rig.contacts[0].x * gain).abs() < 1_000_000
+    expect (down * 1_000_000 - rig.contacts[0].y * gain).abs() < 1_000_000
+  }
+}
+
+data Frame { now: Duration, touches: List<(Id, Coordinate, Coordinate)>, is_pressed: Bool }
+
+test "buttons pair up with any settings, times and places" (
+  settings: Settings,
+  frames: List<Frame>,
+) {
+  var pad = Touchpad(settings), events = List<Event>()
+  for frame in frames {
+    contacts = frame.touches.map(((id, x, y)) => Contact { id, x, y })
+    events.append(pad.update(frame.now, contacts, frame.is_pressed) catch _ { continue })
+  }
+
+  expect button_left_down(events + pad.reset()) is none
+}
