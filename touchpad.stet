@@ -7,9 +7,9 @@ pub module
 must not panic
 
 import ./src/buttons { Buttons }
-import ./src/events
+import ./src/events { leads }
 import ./src/geometry
-import ./src/hand { Hand, positions_by_id }
+import ./src/hand { Hand, have_distinct_ids, positions_by_id }
 import ./src/motion { Motion }
 import ./src/settings
 import ./src/taps { Taps }
@@ -37,16 +37,27 @@ pub fn Touchpad.update(
   contacts: [Contact],
   is_pressed: Bool,
 ) -> List<Event> fails DuplicateContact {
+  claim if succeeds { leads((old self).held_button(), result, @held_button()) }
+  claim if fails { identical(self, old self) }
+  claim succeeds == have_distinct_ids(contacts)
+
+  // The physical click always holds a button, and letting go of the pad starts a countdown.
+  claim if succeeds and is_pressed { @held_button() is not none and @deadline() is none }
+  claim if succeeds and contacts.size == 0 and not is_pressed {
+    @held_button() is none or @deadline() is not none
+  }
+
+  claim if @deadline() is some(deadline) and @deadline() != (old self).deadline() {
+    deadline <= now + max(@settings.drag_start_time, @settings.reposition_time)
+  }
+
   var fingers = @hand.follow(now, positions_by_id(contacts), is_pressed, @settings)
   verdict = @taps.follow(now, fingers, @settings)
-
-  var events = @buttons.follow_time(now)
-  events.append(@buttons.follow_click(is_pressed, fingers.count))
-  events.append(@buttons.follow_fingers(now, fingers.count, verdict, @settings))
+  var events = @buttons.follow_frame(now, is_pressed, fingers.count, verdict, @settings)
 
   // A tap has to click where the pointer was before the finger landed.
   if verdict is :undecided { fingers.steps.clear() }
-  is_dragging = @buttons.held() is not none
+  is_dragging = @held_button() is not none
   if @motion.follow(now, fingers, is_dragging, @settings) is some(event) { events.push(event) }
   events
 }
@@ -54,6 +65,8 @@ pub fn Touchpad.update(
 // Reports that a key went down or repeated. Leave out Shift, Control and the like, which people
 // hold while they point. Deliver the events before the key, since they may finish a click.
 pub fn Touchpad.key_typed(edit self, now: Duration) -> List<Event> {
+  claim leads((old self).held_button(), result, @held_button())
+
   // A key in the middle of a drag is part of the drag, and isn't typing.
   if @buttons.is_gripped() { return [] }
   @hand.ignore_until(now + @settings.typing_pause)
@@ -61,16 +74,30 @@ pub fn Touchpad.key_typed(edit self, now: Duration) -> List<Event> {
   @buttons.release()
 }
 
+// Returns the button that the events so far have left down.
+pub fn Touchpad.held_button(self) -> Button? { @buttons.held() }
+
 // Returns when to call `tick`, unless a frame comes first. It's none if nothing is waiting for the
 // time to pass. Any other call may change it.
 pub fn Touchpad.deadline(self) -> Duration? { @buttons.deadline() }
 
 // Lets time pass with no frame. It does no harm to call it early, late or often.
-pub fn Touchpad.tick(edit self, now: Duration) -> List<Event> { @buttons.follow_time(now) }
+pub fn Touchpad.tick(edit self, now: Duration) -> List<Event> {
+  claim leads((old self).held_button(), result, @held_button())
+  claim if (old self).deadline() is some(deadline) and now >= deadline {
+    @held_button() is none and @deadline() is none
+  } else {
+    result == [] and identical(self, old self)
+  }
+
+  @buttons.follow_time(now)
+}
 
 // Releases any button that's down, and starts afresh. Call it when the pad stops sending frames,
 // as when it's unplugged or its connection drops.
 pub fn Touchpad.reset(edit self) -> List<Event> {
+  claim leads((old self).held_button(), result, none) and @held_button() is none
+
   events = @buttons.release()
   self = Touchpad(@settings)
   events

@@ -1,6 +1,6 @@
 // Decides which mouse button is down. There's never more than one.
 
-import ./events { Button, Event }
+import ./events { Button, Event, events_join, leads, mouse_holding }
 import ./settings { Settings }
 import ./taps { Verdict }
 
@@ -40,11 +40,34 @@ table button_for(finger_count: Size) -> Button {
   else  => :middle
 }
 
+pub fn Buttons.follow_frame(
+  edit self,
+  now: Duration,
+  is_pressed: Bool,
+  count: Size,
+  verdict: Verdict,
+  settings: Settings,
+) -> List<Event> {
+  claim leads((old self).held(), result, @held())
+
+  spec start = mouse_holding(@held())
+  expired = @follow_time(now)
+  clicked = @follow_click(is_pressed, count)
+  touched = @follow_fingers(now, count, verdict, settings)
+  proof events_join(start, expired, clicked)
+  proof events_join(start, expired + clicked, touched)
+  expired + clicked + touched
+}
+
 pub fn Buttons.follow_time(edit self, now: Duration) -> List<Event> {
+  claim leads((old self).held(), result, @held())
+
   if @deadline() is some(deadline) and now >= deadline { @release() } else { [] }
 }
 
-pub fn Buttons.follow_click(edit self, is_pressed: Bool, finger_count: Size) -> List<Event> {
+fn Buttons.follow_click(edit self, is_pressed: Bool, finger_count: Size) -> List<Event> {
+  claim leads((old self).held(), result, @held())
+
   match @hold {
     :click(_) => if is_pressed { [] } else { @release() }
     _ if not is_pressed => []
@@ -55,13 +78,15 @@ pub fn Buttons.follow_click(edit self, is_pressed: Bool, finger_count: Size) -> 
   }
 }
 
-pub fn Buttons.follow_fingers(
+fn Buttons.follow_fingers(
   edit self,
   now: Duration,
   count: Size,
   verdict: Verdict,
   settings: Settings,
 ) -> List<Event> {
+  claim leads((old self).held(), result, @held())
+
   match (@hold, verdict) {
     (:click(_), _) => []
     (:nothing | :touched(:tap), :tap(fingers)) => @tap(now, fingers, settings)

@@ -14,9 +14,23 @@ DuplicateContact is Shown {
   fn text(self) -> Text { "two contacts in one frame have the id {@id}" }
 }
 
+pub spec fn have_distinct_ids(contacts: [Contact]) -> Bool {
+  every i in 0..contacts.size {
+    every j in 0..i { contacts[i].id != contacts[j].id }
+  }
+}
+
 pub fn positions_by_id(contacts: [Contact]) -> Map<Int, Point> fails DuplicateContact {
+  claim succeeds == have_distinct_ids(contacts)
+  claim if succeeds { result.size == contacts.size }
+
   var positions = Map<Int, Point>()
-  for contact in contacts {
+  for at, contact in contacts {
+    invariant positions.size == at and have_distinct_ids(contacts[..at])
+    invariant every id: Int {
+      positions.has(id) == any i in 0..at { contacts[i].id == id }
+    }
+
     if positions.has(contact.id) { fail DuplicateContact { id: contact.id } }
     positions[contact.id] = Point { x: contact.x, y: contact.y }
   }
@@ -69,6 +83,8 @@ pub fn Hand.follow(
   is_pressed: Bool,
   settings: Settings,
 ) -> Fingers {
+  claim if positions.size == 0 { result.count == 0 }
+
   var touches = Map<Int, Touch>()
   for id, position in positions { touches[id] = @touch_at(id, now, position, settings) }
 
