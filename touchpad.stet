@@ -7,7 +7,7 @@ pub module
 must not panic
 
 import ./src/buttons { Buttons }
-import ./src/events { leads }
+import ./src/events { has_no_move, leads }
 import ./src/geometry
 import ./src/hand { Hand, have_distinct_ids, positions_by_id }
 import ./src/motion { Motion }
@@ -41,6 +41,27 @@ pub fn Touchpad.update(
   claim if fails { identical(self, old self) }
   claim succeeds == have_distinct_ids(contacts)
 
+  // The pointer never jumps. It only moves when a contact that was in the frame before has moved,
+  // and no farther than that contact's own movement allows.
+  claim if succeeds {
+    every event in result {
+      if event is :move(x, y) {
+        any contact in contacts {
+          (old @hand).position_of(contact.id) is some(from)
+            and (contact.x != from.x or contact.y != from.y)
+            and @settings.allows(x, contact.x - from.x)
+            and @settings.allows(y, contact.y - from.y)
+        }
+      }
+    }
+  }
+
+  claim if succeeds {
+    every id: Int {
+      if @hand.position_of(id) is some(at) { contacts.has(Contact { id, x: at.x, y: at.y }) }
+    }
+  }
+
   // The physical click always holds a button, and letting go of the pad starts a countdown.
   claim if succeeds and is_pressed { @held_button() is not none and @deadline() is none }
   claim if succeeds and contacts.size == 0 and not is_pressed {
@@ -66,6 +87,8 @@ pub fn Touchpad.update(
 // hold while they point. Deliver the events before the key, since they may finish a click.
 pub fn Touchpad.key_typed(edit self, now: Duration) -> List<Event> {
   claim leads((old self).held_button(), result, @held_button())
+  claim has_no_move(result)
+  claim every id: Int { @hand.position_of(id) == (old @hand).position_of(id) }
 
   // A key in the middle of a drag is part of the drag, and isn't typing.
   if @buttons.is_gripped() { return [] }
@@ -84,6 +107,7 @@ pub fn Touchpad.deadline(self) -> Duration? { @buttons.deadline() }
 // Lets time pass with no frame. It does no harm to call it early, late or often.
 pub fn Touchpad.tick(edit self, now: Duration) -> List<Event> {
   claim leads((old self).held_button(), result, @held_button())
+  claim has_no_move(result) and identical(@hand, old @hand)
   claim if (old self).deadline() is some(deadline) and now >= deadline {
     @held_button() is none and @deadline() is none
   } else {
@@ -97,6 +121,7 @@ pub fn Touchpad.tick(edit self, now: Duration) -> List<Event> {
 // as when it's unplugged or its connection drops.
 pub fn Touchpad.reset(edit self) -> List<Event> {
   claim leads((old self).held_button(), result, none) and @held_button() is none
+  claim has_no_move(result) and every id: Int { @hand.position_of(id) is none }
 
   events = @buttons.release()
   self = Touchpad(@settings)

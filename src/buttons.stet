@@ -1,6 +1,6 @@
 // Decides which mouse button is down. There's never more than one.
 
-import ./events { Button, Event, events_join, leads, mouse_holding }
+import ./events { Button, Event, events_join, has_no_move, leads, mouse_holding }
 import ./settings { Settings }
 import ./taps { Verdict }
 
@@ -49,6 +49,7 @@ pub fn Buttons.follow_frame(
   settings: Settings,
 ) -> List<Event> {
   claim leads((old self).held(), result, @held())
+  claim has_no_move(result)
 
   spec start = mouse_holding(@held())
   expired = @follow_time(now)

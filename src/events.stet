@@ -31,3 +31,7 @@ pub proof fn events_join(start: Mouse, first: [Event], second: [Event]) {
 
   if second.size > 0 { events_join(start, first, second[..second.size - 1]) }
 }
+
+pub spec fn has_no_move(events: [Event]) -> Bool {
+  every event in events { event is not :move(_, _) }
+}

@@ -2,7 +2,7 @@
 
 import ./geometry { Coordinate, Point, Step }
 import ./settings { Settings }
-import ./touch { Touch, find_thumbs }
+import ./touch { Touch, are_unmoved, find_thumbs }
 
 // One thing that's touching the pad, in micrometers. Its id stays the same until it lifts.
 pub data Contact { id: Int, x: Coordinate, y: Coordinate }
@@ -20,13 +20,28 @@ pub spec fn have_distinct_ids(contacts: [Contact]) -> Bool {
   }
 }
 
+pub spec fn are_positions_of(positions: Map<Int, Point>, contacts: [Contact]) -> Bool {
+  (every contact in contacts {
+    positions.get(contact.id) == Point { x: contact.x, y: contact.y }
+  })
+    and every id, _ in positions {
+      any contact in contacts { contact.id == id }
+    }
+}
+
 pub fn positions_by_id(contacts: [Contact]) -> Map<Int, Point> fails DuplicateContact {
   claim succeeds == have_distinct_ids(contacts)
-  claim if succeeds { result.size == contacts.size }
+  claim if succeeds {
+    result.size == contacts.size and are_positions_of(result, contacts)
+  }
 
   var positions = Map<Int, Point>()
   for at, contact in contacts {
     invariant positions.size == at and have_distinct_ids(contacts[..at])
+    invariant every i in 0..at {
+      positions.get(contacts[i].id) == Point { x: contacts[i].x, y: contacts[i].y }
+    }
+
     invariant every id: Int {
       positions.has(id) == any i in 0..at { contacts[i].id == id }
     }
@@ -70,8 +85,13 @@ pub type Hand {
 
 pub fn Hand.new() -> Hand { Hand {} }
 
+// Where the contact with this id was in the latest frame.
+pub spec fn Hand.position_of(self, id: Int) -> Point? { @touches.get(id)?.position }
+
 // Takes whatever is on the pad for a palm, along with whatever lands before this time.
 pub fn Hand.ignore_until(edit self, until: Duration) {
+  claim every id: Int { @position_of(id) == (old self).position_of(id) }
+
   @typing_until = until
   for _, edit touch in @touches { touch.take_for_palm() }
 }
@@ -84,21 +104,29 @@ pub fn Hand.follow(
   settings: Settings,
 ) -> Fingers {
   claim if positions.size == 0 { result.count == 0 }
+  claim every id: Int { @position_of(id) == positions.get(id) }
+  claim every step in result.steps {
+    step == Step {} or any id, to in positions {
+      (old self).position_of(id) is some(from) and step == from.step_to(to)
+    }
+  }
 
-  var touches = Map<Int, Touch>()
-  for id, position in positions { touches[id] = @touch_at(id, now, position, settings) }
-
+  var touches = @touches_at(now, positions, settings)
+  spec moved = touches
   has_clicked = is_pressed != @is_pressed
 
   // Whoever presses the pad has stopped typing.
   is_typing = not is_pressed and @typing_until is some(until) and now < until
   for _, edit touch in touches {
+    invariant are_unmoved(moved, touches)
+
     if is_typing { touch.take_for_palm() } else { touch.wake_if_sliding(settings.button_top) }
     if has_clicked { touch.pin_for_click(now, is_pressed) }
   }
 
   if settings.button_top is some(top) { find_thumbs(edit touches, now, top) }
 
+  prove every id, touch in touches { @explains(id, touch) and positions.get(id) == touch.position }
   count = finger_count(touches)
   steps = touches.filter_map((_, touch) => touch.finger_step())
   are_same = steps.size == count and count == finger_count(@touches)
@@ -116,6 +144,26 @@ pub fn Hand.follow(
     are_calm: have_stayed and not is_pressed and not has_clicked,
     steps: if are_same and not has_clicked { steps } else { [] },
   }
+}
+
+fn Hand.touches_at(
+  self,
+  now: Duration,
+  positions: Map<Int, Point>,
+  settings: Settings,
+) -> Map<Int, Touch> {
+  claim every id: Int { result.get(id)?.position == positions.get(id) }
+  claim every id, touch in result { @explains(id, touch) }
+
+  var touches = Map<Int, Touch>()
+  for id, position in positions { touches[id] = @touch_at(id, now, position, settings) }
+  touches
+}
+
+// Whether a touch's step, if it made one, is from where the same contact was in the frame before.
+spec fn Hand.explains(self, id: Int, touch: Touch) -> Bool {
+  step = touch.step else return true
+  step == Step {} or @position_of(id) is some(from) and step == from.step_to(touch.position)
 }
 
 // Returns what the contact with this id becomes, now that it's been seen at this position.

@@ -28,6 +28,13 @@ pub fn Motion.follow(
   is_dragging: Bool,
   settings: Settings,
 ) -> Event? {
+  claim result is none | some(:move(_, _) | :scroll(_, _))
+  claim if result is some(:move(x, y)) {
+    any step in fingers.steps {
+      step != Step {} and settings.allows(x, step.x) and settings.allows(y, step.y)
+    }
+  }
+
   if fingers.count < @finger_count {
     @lifting_until = if fingers.count > 0 { now + lift_time } else { none }
   }
@@ -52,6 +59,11 @@ pub fn Motion.follow(
 }
 
 fn Motion.point(edit self, now: Duration, step: Step, settings: Settings) -> Event? {
+  claim result is none | some(:move(_, _))
+  claim if result is some(:move(x, y)) {
+    step != Step {} and settings.allows(x, step.x) and settings.allows(y, step.y)
+  }
+
   gain = gain_at(@speedometer.measure(now, step), settings)
   (x, y) = @pointer_carry.add(2 * step.x * gain, 2 * step.y * gain)
   if x == 0 and y == 0 { none } else { :move(x, y) }

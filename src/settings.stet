@@ -33,3 +33,9 @@ pub data Settings {
   // How long the pad ignores contacts after a key is typed.
   typing_pause: Delay = 400ms,
 }
+
+// Whether this many pixels could come from this many micrometers, with a fraction carried over.
+pub spec fn Settings.allows(self, pixels: Int, micrometers: Int) -> Bool {
+  (max(pixels, -pixels) - 1) * 1_000_000
+    < max(micrometers, -micrometers) * max(@slow_gain, @fast_gain)
+}

@@ -33,7 +33,7 @@ pub type Touch {
   pin: Pin? = none,
 
   // How it moved in the latest frame, if it was already acting as a finger before that.
-  step: Step? = none,
+  pub readonly step: Step? = none,
 }
 
 pub fn Touch.new(now: Duration, position: Point, button_top: Coordinate?) -> Touch {
@@ -86,10 +86,20 @@ fn Pin.holds(self, now: Duration, position: Point) -> Bool {
   @place.distance_to(position) <= wobble
 }
 
+// Whether these are the same touches, with the same positions and steps.
+pub spec fn are_unmoved(before: Map<Int, Touch>, after: Map<Int, Touch>) -> Bool {
+  every id: Int {
+    after.get(id)?.position == before.get(id)?.position
+      and after.get(id)?.step == before.get(id)?.step
+  }
+}
+
 // Decides which of the contacts that landed on the button are thumbs. People also point, scroll
 // and click from there, so one stands in for a finger if there's no other, and it slides or came
 // with a partner.
 pub fn find_thumbs(edit touches: Map<Int, Touch>, now: Duration, button_top: Coordinate) {
+  claim are_unmoved(old touches, touches)
+
   has_finger = touches.any((_, touch) => touch.role is :finger)
   has_new_finger = touches.any((_, touch) => touch.role is :finger and touch.landed_at == now)
   has_partners = touches.count((_, touch) => touch.is_new_on_button(now)) > 1
