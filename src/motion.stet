@@ -12,7 +12,7 @@ import ./speed { Speedometer, gain_at }
 const lift_time = 100ms
 
 pub type Motion {
-  speedometer: Speedometer = Speedometer(),
+  speedometer: Speedometer = Speedometer.at_rest(0s),
   pointer_carry: Carry = Carry(),
   scroll_carry: Carry = Carry(),
   finger_count: Size = 0,
@@ -40,6 +40,11 @@ pub fn Motion.follow(
   }
 
   @finger_count = fingers.count
+  if @lifting_until is some(until) and now >= until { @lifting_until = none }
+  if fingers.steps.is_empty() or (@lifting_until is not none and not is_dragging) {
+    @speedometer = Speedometer.at_rest(now)
+    return none
+  }
 
   // In a drag, one finger often holds the pad down while another moves, so follow the busiest.
   // Ties go by direction, so that the order of the contacts doesn't matter.
@@ -47,9 +52,6 @@ pub fn Motion.follow(
     busiest = try fingers.steps.max_by(step => (step.length(), step.x, step.y))
     return @point(now, busiest, settings)
   }
-
-  if @lifting_until is some(until) and now < until { return none }
-  @lifting_until = none
 
   match fingers.steps {
     [step] => @point(now, step, settings)

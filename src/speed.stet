@@ -12,18 +12,15 @@ const smoothing_micros = 20_000
 
 pub type Speed = Int where 0 <= it <= fast_speed
 
-pub type Speedometer { speed: Speed = 0, measured_at: Duration? = none }
+pub type Speedometer { speed: Speed = 0, measured_at: Duration }
 
-pub fn Speedometer.new() -> Speedometer { Speedometer {} }
+pub fn Speedometer.at_rest(now: Duration) -> Speedometer { Speedometer { measured_at: now } }
 
 pub fn Speedometer.measure(edit self, now: Duration, step: Step) -> Speed {
-  if @measured_at is some(before) {
-    // A frame that's out of order counts as having arrived together with the one before.
-    elapsed_micros = max(now - before, 0s).micros()
-    travel = @speed * smoothing_micros + step.length() * 1_000_000
-    @speed = min(travel / (smoothing_micros + elapsed_micros), fast_speed)
-  }
-
+  // A frame that's out of order counts as having arrived together with the one before.
+  elapsed_micros = max(now - @measured_at, 0s).micros()
+  travel = @speed * smoothing_micros + step.length() * 1_000_000
+  @speed = min(travel / (smoothing_micros + elapsed_micros), fast_speed)
   @measured_at = now
   @speed
 }

@@ -95,3 +95,17 @@ test "frames that arrive together or out of order still move the pointer" {
   rig.slide([1], 250, 0, frames: 3)
   expect total_move(rig.new_events()) == (3, 0)
 }
+
+test "a stroke's speed doesn't depend on the stroke before it" {
+  var rig = with_one_finger(Settings { button_top: none })
+  rig.slide([1], each(0, 5 * mm), 0, frames: 10)
+  rig.lift(1)
+  rig.wait(each(0s, 2s))
+  rig.land(2, 20 * mm, 20 * mm)
+  _ = rig.new_events()
+
+  // From rest, that averages out at 160 mm/s, where a millimeter is worth 12 pixels.
+  rig.frame_time = 80ms
+  rig.slide([2], 0, 16 * mm)
+  expect rig.new_events() == [:move(0, 192)]
+}
