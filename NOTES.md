@@ -2,15 +2,53 @@
 
 ## Open questions about the spec
 - **Where is "the button"?** The spec doesn't say how to tell a thumb from a finger. Here the caller
-  says where the button's strip begins, and a thumb is a contact that lands on that strip.
+  says where the button's strip begins, and a thumb is a contact that lands on that strip. So one
+  finger can't tap there.
 - **What should typing do?** The spec only lists it as an input. Here it makes the pad ignore hands
   that brush it, and never blocks the physical click.
+- **Should motion that was held back add up too?** Here it doesn't. Motion during a possible tap or
+  a click's wobble is dropped, since making up for it later would be a jump.
 
 ## Rules that must always hold
 1. Adding or lifting a finger never makes the pointer jump.
 2. A button is released as the same button that was pressed, even if the finger count changed.
 3. No button stays down after I've taken my hand away.
-4. Slow movement adds up: no fraction of a pixel is lost.
+4. Slow movement adds up: once the pointer is following my finger, no fraction of a pixel is lost.
 5. A thumb resting on the button changes nothing that my fingers do.
 6. A click lands where I aimed it, even if my finger wobbles.
 7. Brushing the pad while I type never clicks, scrolls or moves the pointer.
+
+## Other rules
+Motion
+- Nothing moves or scrolls in a frame in which a finger lands or lifts, or the physical button changes.
+- When one of several fingers lifts, the rest do nothing for 100 ms, unless they're dragging.
+- A contact that goes over 20 mm in one frame, at over 2 m/s, is taken for a new one, which can't tap.
+- Scrolling is by the two fingers' average, on both axes, with no acceleration and no coasting.
+- Three or more fingers neither point nor scroll.
+- While a button is down, the pointer follows whichever finger moved farthest in each frame.
+
+Clicks
+- A physical click with no finger is a left click, and with four or more it's a middle click.
+- After a press, each contact is held still until it has gone 1.5 mm. After a release it's the same,
+  but for 200 ms at most. Wobble that comes before the press is reported isn't suppressed.
+- A physical click during a tap-and-drag keeps the drag, and ends it on release.
+
+Taps and drags
+- A tap's fingers stay within 1.5 mm of where they landed. Nothing moves while a touch may be a tap.
+- A tap counts the most fingers that were down at once. Four or more don't click.
+- A one-finger tap presses as the finger lifts, and releases `drag_start_time` later. A tap with two
+  or three presses and releases at once, so only the left button drags by tapping.
+- Two fingers that land after a tap, or while a drag is waiting, release the left button, and then
+  scroll or tap as usual.
+
+Thumbs
+- A thumb becomes a finger once it's 4 mm above the strip. A finger that slides onto the strip stays
+  a finger.
+- If no finger is down, a contact on the strip acts as one after it slides 4 mm, or if it landed
+  within 80 ms of another there. It's a thumb again when a finger lands.
+
+Typing
+- Whatever touches the pad during the typing pause isn't counted, even in a physical click, until it
+  slides 4 mm after the pause. Pressing the pad ends the pause.
+- A key releases a button that a tap or a lifted drag has left down. During a physical click, or a
+  drag with a finger down, keys are ignored.
