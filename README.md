@@ -66,7 +66,7 @@ NOTES.md has the finer rules.
 ## What's proved
 For any settings and any calls:
 - **A button is released as the same button that was pressed,** and none is pressed while one is
-  down. While the pad is pressed, some button is down.
+  down. A physical click holds one button from start to finish, unless you call `reset`.
 - **No button sticks.** After a frame with no contact and no click, either every button is up or
   there's a deadline, and a tick at that deadline releases it. A deadline is never set further off
   than the longer of `drag_start_time` and `reposition_time`.

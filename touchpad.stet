@@ -62,8 +62,15 @@ pub fn Touchpad.update(
     }
   }
 
-  // The physical click always holds a button, and letting go of the pad starts a countdown.
+  // The physical click holds one button from start to finish, whatever the fingers do.
+  claim if succeeds { @buttons.is_clicked() == is_pressed }
+  claim if succeeds and is_pressed and (old @buttons).is_clicked() {
+    every event in result { event is :move(_, _) | :scroll(_, _) }
+  }
+
   claim if succeeds and is_pressed { @held_button() is not none and @deadline() is none }
+
+  // Letting go of the pad starts a countdown.
   claim if succeeds and contacts.size == 0 and not is_pressed {
     @held_button() is none or @deadline() is not none
   }
@@ -87,7 +94,8 @@ pub fn Touchpad.update(
 // hold while they point. Deliver the events before the key, since they may finish a click.
 pub fn Touchpad.key_typed(edit self, now: Duration) -> List<Event> {
   claim leads((old self).held_button(), result, @held_button())
-  claim has_no_move(result)
+  claim has_no_move(result) and @deadline() is none
+  claim if (old @buttons).is_clicked() { result == [] and identical(self, old self) }
   claim every id: Int { @hand.position_of(id) == (old @hand).position_of(id) }
 
   // A key in the middle of a drag is part of the drag, and isn't typing.
@@ -121,6 +129,7 @@ pub fn Touchpad.tick(edit self, now: Duration) -> List<Event> {
 // as when it's unplugged or its connection drops.
 pub fn Touchpad.reset(edit self) -> List<Event> {
   claim leads((old self).held_button(), result, none) and @held_button() is none
+  claim @deadline() is none
   claim has_no_move(result) and every id: Int { @hand.position_of(id) is none }
 
   events = @buttons.release()

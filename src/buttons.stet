@@ -26,6 +26,8 @@ pub fn Buttons.held(self) -> Button? {
   }
 }
 
+pub spec fn Buttons.is_clicked(self) -> Bool { @hold is :click(_) }
+
 // Whether a hand is keeping a button down on purpose.
 pub fn Buttons.is_gripped(self) -> Bool { @hold is :click(_) | :dragging }
 
@@ -50,6 +52,8 @@ pub fn Buttons.follow_frame(
 ) -> List<Event> {
   claim leads((old self).held(), result, @held())
   claim has_no_move(result)
+  claim @is_clicked() == is_pressed
+  claim if (old self).is_clicked() and is_pressed { result == [] and @held() == (old self).held() }
 
   spec start = mouse_holding(@held())
   expired = @follow_time(now)
