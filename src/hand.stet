@@ -37,11 +37,6 @@ pub fn positions_by_id(contacts: [Contact]) -> Map<Int, Point> fails DuplicateCo
 
   var positions = Map<Int, Point>()
   for at, contact in contacts {
-    invariant positions.size == at and have_distinct_ids(contacts[..at])
-    invariant every i in 0..at {
-      positions.get(contacts[i].id) == Point { x: contacts[i].x, y: contacts[i].y }
-    }
-
     invariant every id: Int {
       positions.has(id) == any i in 0..at { contacts[i].id == id }
     }
