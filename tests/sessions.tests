@@ -148,6 +148,38 @@ test "missed ticks and the order of contacts change no event" (seed: u64) {
   expect careless.new_events() == careful.new_events()
 }
 
+// Varies every setting, within a range that a session will notice.
+fn unusual_settings(seed: u64) -> Settings {
+  var rng = random.new(seed)
+  Settings {
+    button_top: if rng.below(4) == 0 { none } else { 45 * mm + rng.below(10 * mm) },
+    slow_gain: rng.below(30_000),
+    fast_gain: rng.below(30_000),
+    scroll_gain: rng.below(30_000),
+    is_scroll_natural: rng.below(2) == 0,
+    is_tap_enabled: rng.below(4) > 0,
+    tap_time: rng.below(70) * 10ms,
+    drag_start_time: rng.below(70) * 10ms,
+    reposition_time: rng.below(70) * 10ms,
+    typing_pause: rng.below(70) * 10ms,
+  }
+}
+
+test "after a reset, the pad acts like a new one with the same settings" (seed: u64) {
+  var used = Rig(unusual_settings(seed)), fresh = Rig(unusual_settings(seed))
+  for action in session(seed ^ 1) { act(edit used, action) }
+  _ = used.pad.reset()
+
+  // The clock starts over too.
+  var restarted = Rig()
+  restarted.pad = used.pad
+  for action in session(seed) {
+    act(edit restarted, action)
+    act(edit fresh, action)
+    expect restarted.new_events() == fresh.new_events()
+  }
+}
+
 test "the pointer stays within a pixel of a slow finger" (nudges: List<(Nudge, Nudge)>, gain: u16) {
   var rig = Rig(Settings { ..flat, slow_gain: gain }), moved = List<Event>()
   rig.frame_time = 100ms
