@@ -1,0 +1,112 @@
+// Tries each distance and time of NOTES.md at its limit, and just past it.
+
+import touchpad { Event, Settings }
+import ./rig { Rig, flat, mm }
+
+// A step of this length, in each direction along an axis, and on a 3-4-5 diagonal. The length has
+// to be a multiple of 5. If `is_past` is true, it goes just far enough to be a micrometer longer.
+fn each_step(length: Int, is_past: Bool) -> (Int, Int) {
+  (x, y) = each((5, 0), (-5, 0), (0, 5), (0, -5), (3, 4), (-4, -3))
+  excess = if is_past { 1 } else { 0 }
+  (x * length / 5 + x.sign() * excess, y * length / 5 + y.sign() * excess)
+}
+
+fn has_move(events: [Event]) -> Bool { events.any(event => event is :move(_, _)) }
+
+fn with_one_finger() -> Rig {
+  var rig = Rig(Settings { ..flat, button_top: none })
+  rig.land(1, 30 * mm, 20 * mm)
+  rig.rest()
+  rig
+}
+
+test "a press or a release holds a finger still for 1.5 mm" {
+  is_past = each(false, true)
+  (x, y) = each_step(1_500, is_past)
+  var rig = with_one_finger()
+  rig.press()
+  if each(false, true) { rig.release() }
+  rig.slide([1], x, y)
+  expect has_move(rig.new_events()) == is_past
+}
+
+test "a release holds a finger still for 200 ms" {
+  (time, moves) = each((199_999us, false), (200ms, true))
+  var rig = with_one_finger()
+  rig.press()
+  rig.release()
+  rig.frame_time = time
+  rig.slide([1], mm, 0)
+  expect has_move(rig.new_events()) == moves
+}
+
+test "a tap may slip by 1.5 mm" {
+  is_past = each(false, true)
+  (x, y) = each_step(1_500, is_past)
+  var rig = Rig()
+  rig.land(1, 30 * mm, 20 * mm)
+  rig.slide([1], x, y)
+  rig.lift(1)
+  events = rig.new_events()
+  expect events.has(:press(:left)) == not is_past
+  expect has_move(events) == is_past
+}
+
+test "a step of up to 20 mm is never a leap" {
+  is_past = each(false, true)
+  (x, y) = each_step(20 * mm, is_past)
+  var rig = with_one_finger()
+  rig.frame_time = each(0ms, 1ms, 10ms)
+  rig.slide([1], x, y)
+  expect has_move(rig.new_events()) == not is_past
+}
+
+test "a longer step is a leap if it's faster than 2 m/s" {
+  is_past = each(false, true)
+  (x, y) = each_step(60 * mm, is_past)
+  var rig = with_one_finger()
+  rig.frame_time = 30ms
+  rig.slide([1], x, y)
+  expect has_move(rig.new_events()) == not is_past
+}
+
+test "a thumb or a palm may drift by 4 mm" {
+  is_past = each(false, true)
+  (x, y) = each_step(4 * mm, is_past)
+  var rig = Rig()
+  is_palm = each(false, true)
+  rig.land(1, 30 * mm, if is_palm { 20 * mm } else { 60 * mm })
+  if is_palm { rig.type_key() }
+  rig.rest()
+  rig.slide([1], x, y)
+  rig.slide([1], -x / 10, -y / 10)
+  expect has_move(rig.new_events()) == is_past
+}
+
+test "the strip begins at button_top" {
+  (y, clicks) = each((50 * mm - 1, true), (50 * mm, false))
+  var rig = Rig()
+  rig.land(1, 30 * mm, y)
+  rig.lift(1)
+  expect rig.new_events().has(:press(:left)) == clicks
+}
+
+test "a thumb beside a finger stays a thumb until it's more than 4 mm above the strip" {
+  (y, event) = each((46 * mm, Event.press(:left)), (46 * mm - 1, :press(:right)))
+  var rig = Rig()
+  rig.land(1, 20 * mm, 20 * mm)
+  rig.land(2, 50 * mm, 55 * mm)
+  rig.slide([2], 0, y - 55 * mm)
+  rig.press()
+  expect rig.new_events() == [event]
+}
+
+test "the finger that's left does nothing for 100 ms after another lifts" {
+  (time, moves) = each((99_999us, false), (100ms, true))
+  var rig = with_one_finger()
+  rig.land(2, 50 * mm, 20 * mm)
+  rig.lift(2)
+  rig.frame_time = time
+  rig.slide([1], mm, 0)
+  expect has_move(rig.new_events()) == moves
+}
