@@ -1,5 +1,5 @@
 import touchpad { Event }
-import ./rig { Rig, mm }
+import ./rig { Rig, mm, total_move }
 
 // Taps, lands again and drags by eight pixels.
 fn dragging() -> Rig {
@@ -72,6 +72,26 @@ test "a second finger can take a drag over" {
   rig.lift(1)
   rig.slide([2], mm, 0)
   expect rig.new_events() == [:move(4, 0), :move(4, 0)]
+}
+
+test "a slow drag adds up, by a tap or by a click, and beside a finger that's still" {
+  var rig = dragging()
+  if each(false, true) {
+    rig.press()
+    rig.slide([1], 2 * mm, 0)
+    _ = rig.new_events()
+  }
+
+  if each(false, true) { rig.land(2, 80 * mm, 40 * mm) }
+  rig.slide([1], 7, -1, frames: 1_000)
+  expect total_move(rig.new_events()) == (28, -4)
+}
+
+test "a drag moves the pointer once in a frame, however many fingers move" {
+  var rig = dragging()
+  for id in 2..=each(2..=10) { rig.land(id, id * 10 * mm, 40 * mm) }
+  rig.slide(rig.contacts.map(contact => contact.id), mm, 0)
+  expect rig.new_events() == [:move(4, 0)]
 }
 
 test "when two fingers drag equally far, their order doesn't matter" {

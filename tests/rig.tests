@@ -85,3 +85,8 @@ pub fn total_move(events: [Event]) -> (Int, Int) {
   moves = events.filter_map(event => if event is :move(x, y) { (x, y) } else { none })
   (moves.sum(move => move.0), moves.sum(move => move.1))
 }
+
+pub fn total_scroll(events: [Event]) -> (Int, Int) {
+  scrolls = events.filter_map(event => if event is :scroll(x, y) { (x, y) } else { none })
+  (scrolls.sum(scroll => scroll.0), scrolls.sum(scroll => scroll.1))
+}

@@ -30,6 +30,19 @@ test "slow scrolling adds up, even with an odd gain" {
   expect rig.new_events() == [:scroll(0, 1)]
 }
 
+test "a fraction of a pixel of scrolling is kept while fingers land and lift" {
+  var rig = with_two_fingers()
+  rig.slide([1, 2], -100, 100)
+  rig.land(3, 70 * mm, 20 * mm)
+  for id in 1..=3 { rig.lift(id) }
+  rig.land(4, 30 * mm, 20 * mm)
+  rig.land(5, 50 * mm, 20 * mm)
+  rig.rest()
+  expect rig.new_events() == []
+  rig.slide([4, 5], -25, 25)
+  expect rig.new_events() == [:scroll(-1, 1)]
+}
+
 test "three fingers neither scroll nor point" {
   var rig = with_two_fingers()
   rig.land(3, 70 * mm, 20 * mm)

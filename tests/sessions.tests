@@ -2,7 +2,7 @@
 
 import random
 import touchpad { Button, Contact, Coordinate, Event, Settings, Touchpad }
-import ./rig { Rig, flat, mm, total_move }
+import ./rig { Rig, flat, mm, total_move, total_scroll }
 
 type Id = Int where 1 <= it <= 3
 type Nudge = Int where -750 <= it <= 750
@@ -192,6 +192,30 @@ test "the pointer stays within a pixel of a slow finger" (nudges: List<(Nudge, N
     expect (right * 1_000_000 - rig.contacts[0].x * gain).abs() < 1_000_000
     expect (down * 1_000_000 - rig.contacts[0].y * gain).abs() < 1_000_000
   }
+}
+
+// At the exact pad's gains, every step is a whole number of pixels, so it has no fraction to lose.
+test "through any gestures, what's sent stays within a pixel of the exact total" (seed: u64) {
+  settings = unusual_settings(seed)
+  gain = settings.slow_gain
+  var rounded = Rig(Settings { ..settings, fast_gain: gain })
+  var exact =
+    Rig(Settings { ..settings, slow_gain: 1_000_000, fast_gain: 1_000_000, scroll_gain: 2_000_000 })
+
+  var sent = List<Event>(), due = List<Event>()
+  for action in session(seed) {
+    act(edit rounded, action)
+    act(edit exact, action)
+    sent.append(rounded.new_events())
+    due.append(exact.new_events())
+    expect is_within_a_pixel(total_move(sent), total_move(due), gain, 1_000_000)
+    expect is_within_a_pixel(total_scroll(sent), total_scroll(due), settings.scroll_gain, 2_000_000)
+  }
+}
+
+fn is_within_a_pixel(sent: (Int, Int), due: (Int, Int), gain: Int, exact_gain: Int) -> Bool {
+  (sent.0 * exact_gain - due.0 * gain).abs() < exact_gain
+    and (sent.1 * exact_gain - due.1 * gain).abs() < exact_gain
 }
 
 data Frame { now: Duration, touches: List<(Id, Coordinate, Coordinate)>, is_pressed: Bool }
