@@ -74,6 +74,15 @@ test "a second finger can take a drag over" {
   expect rig.new_events() == [:move(4, 0), :move(4, 0)]
 }
 
+test "a drag stays put when a finger lands or lifts, even if the other one shifts" {
+  var rig = dragging()
+  rig.shift([1], 3 * mm, 0)
+  rig.land(2, 70 * mm, 10 * mm)
+  rig.shift([1, 2], -3 * mm, 0)
+  rig.lift(each(1, 2))
+  expect rig.new_events() == []
+}
+
 test "a slow drag adds up, by a tap or by a click, and beside a finger that's still" {
   var rig = dragging()
   if each(false, true) {

@@ -53,6 +53,14 @@ test "a quick physical click isn't a tap as well" {
   expect rig.new_events() == [:press(:left), :release(:left)]
 }
 
+test "a finger that lands just as a click is let up isn't a tap" {
+  var rig = Rig()
+  rig.press()
+  rig.is_pressed = false
+  rig.tap(1)
+  expect rig.new_events() == [:press(:left), :release(:left)]
+}
+
 test "a finger that brushes the pad while another is pointing isn't a tap" {
   var rig = Rig()
   rig.land(9, 90 * mm, 20 * mm)

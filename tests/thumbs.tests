@@ -83,6 +83,14 @@ test "two contacts that land on the button together are fingers" {
   expect rig.new_events() == [:press(button)]
 }
 
+test "a thumb that was already resting isn't one of the contacts that land together" {
+  var rig = with_thumb()
+  rig.land(1, 20 * mm, 55 * mm)
+  rig.land(2, 80 * mm, 55 * mm)
+  rig.press()
+  expect rig.new_events() == [:press(:right)]
+}
+
 test "a scroll that starts on the button goes on as its fingers leave it in turn" {
   var rig = Rig()
   rig.land(1, 20 * mm, 51 * mm)

@@ -38,6 +38,15 @@ test "a palm that stays down after typing isn't counted" {
   expect rig.new_events() == [:press(:left)]
 }
 
+test "a palm that's so still that the pad sends no frame during the pause isn't counted" {
+  var rig = Rig()
+  rig.land(9, 90 * mm, 10 * mm)
+  rig.type_key()
+  rig.wait(1s)
+  rig.tap(1)
+  expect rig.new_events() == [:press(:left)]
+}
+
 test "a finger that landed too soon points once it slides" {
   var rig = Rig()
   rig.type_key()
