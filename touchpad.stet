@@ -7,7 +7,7 @@ pub module
 must not panic
 
 import ./src/buttons { Buttons }
-import ./src/events { has_no_move, leads }
+import ./src/events { has_no_motion, is_motion, leads }
 import ./src/geometry
 import ./src/hand { Hand, have_distinct_ids, positions_by_id }
 import ./src/motion { Motion }
@@ -24,8 +24,11 @@ pub type PixelsPerMeter = settings.PixelsPerMeter
 pub type Settings = settings.Settings
 
 pub type Touchpad { settings: Settings, hand: Hand, taps: Taps, buttons: Buttons, motion: Motion }
+  claim every method { @settings == old @settings }
 
 pub fn Touchpad.new(settings: Settings) -> Touchpad {
+  claim result.settings == settings
+
   Touchpad { settings, hand: Hand(), taps: Taps(), buttons: Buttons(), motion: Motion() }
 }
 
@@ -40,6 +43,11 @@ pub fn Touchpad.update(
   claim if succeeds { leads((old self).held_button(), result, @held_button()) }
   claim if fails { identical(self, old self) }
   claim succeeds == have_distinct_ids(contacts)
+
+  // A frame moves or scrolls at most once, after any button has changed.
+  claim if succeeds {
+    every at, event in result { not is_motion(event) or at == result.size - 1 }
+  }
 
   // The pointer never jumps. It only moves when a contact that was in the frame before has moved,
   // and no farther than that contact's own movement allows.
@@ -65,7 +73,7 @@ pub fn Touchpad.update(
   // The physical click holds one button from start to finish, whatever the fingers do.
   claim if succeeds { @buttons.is_clicked() == is_pressed }
   claim if succeeds and is_pressed and (old @buttons).is_clicked() {
-    every event in result { event is :move(_, _) | :scroll(_, _) }
+    every event in result { is_motion(event) }
   }
 
   claim if succeeds and is_pressed { @held_button() is not none and @deadline() is none }
@@ -94,7 +102,7 @@ pub fn Touchpad.update(
 // hold while they point. Deliver the events before the key, since they may finish a click.
 pub fn Touchpad.key_typed(edit self, now: Duration) -> List<Event> {
   claim leads((old self).held_button(), result, @held_button())
-  claim has_no_move(result) and @deadline() is none
+  claim has_no_motion(result) and @deadline() is none
   claim if (old @buttons).is_clicked() { result == [] and identical(self, old self) }
   claim every id: Int { @hand.position_of(id) == (old @hand).position_of(id) }
 
@@ -115,7 +123,7 @@ pub fn Touchpad.deadline(self) -> Duration? { @buttons.deadline() }
 // Lets time pass with no frame. It does no harm to call it early, late or often.
 pub fn Touchpad.tick(edit self, now: Duration) -> List<Event> {
   claim leads((old self).held_button(), result, @held_button())
-  claim has_no_move(result) and identical(@hand, old @hand)
+  claim has_no_motion(result) and identical(@hand, old @hand)
   claim if (old self).deadline() is some(deadline) and now >= deadline {
     @held_button() is none and @deadline() is none
   } else {
@@ -130,7 +138,8 @@ pub fn Touchpad.tick(edit self, now: Duration) -> List<Event> {
 pub fn Touchpad.reset(edit self) -> List<Event> {
   claim leads((old self).held_button(), result, none) and @held_button() is none
   claim @deadline() is none
-  claim has_no_move(result) and every id: Int { @hand.position_of(id) is none }
+  claim has_no_motion(result) and every id: Int { @hand.position_of(id) is none }
+  claim identical(self, Touchpad(old @settings))
 
   events = @buttons.release()
   self = Touchpad(@settings)

@@ -1,6 +1,6 @@
 // Decides which mouse button is down. There's never more than one.
 
-import ./events { Button, Event, events_join, has_no_move, leads, mouse_holding }
+import ./events { Button, Event, events_join, has_no_motion, leads, mouse_holding }
 import ./settings { Settings }
 import ./taps { Verdict }
 
@@ -51,7 +51,7 @@ pub fn Buttons.follow_frame(
   settings: Settings,
 ) -> List<Event> {
   claim leads((old self).held(), result, @held())
-  claim has_no_move(result)
+  claim has_no_motion(result)
   claim @is_clicked() == is_pressed
   claim if (old self).is_clicked() and is_pressed { result == [] and @held() == (old self).held() }
 

@@ -32,6 +32,8 @@ pub proof fn events_join(start: Mouse, first: [Event], second: [Event]) {
   if second.size > 0 { events_join(start, first, second[..second.size - 1]) }
 }
 
-pub spec fn has_no_move(events: [Event]) -> Bool {
-  every event in events { event is not :move(_, _) }
+pub spec fn is_motion(event: Event) -> Bool { event is :move(_, _) | :scroll(_, _) }
+
+pub spec fn has_no_motion(events: [Event]) -> Bool {
+  every event in events { not is_motion(event) }
 }
