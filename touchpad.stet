@@ -8,7 +8,7 @@ must not panic
 
 import ./src/buttons { Buttons }
 import ./src/events { has_no_motion, is_motion, leads }
-import ./src/geometry
+import ./src/geometry { Point, Step }
 import ./src/hand { Hand, have_distinct_ids, positions_by_id }
 import ./src/motion { Motion }
 import ./src/settings
@@ -24,6 +24,7 @@ pub type PixelsPerMeter = settings.PixelsPerMeter
 pub type Settings = settings.Settings
 
 pub type Touchpad { settings: Settings, hand: Hand, taps: Taps, buttons: Buttons, motion: Motion }
+  claim @hand.is_pressed == @buttons.is_clicked()
   claim every method { @settings == old @settings }
 
 pub fn Touchpad.new(settings: Settings) -> Touchpad {
@@ -49,13 +50,20 @@ pub fn Touchpad.update(
     every at, event in result { not is_motion(event) or at == result.size - 1 }
   }
 
-  // The pointer never jumps. It only moves when a contact that was in the frame before has moved,
-  // and no farther than that contact's own movement allows.
+  // Nothing moves or scrolls as a finger lands or lifts, or as the physical button changes.
+  claim if succeeds and not has_no_motion(result) {
+    is_pressed == (old @buttons).is_clicked()
+      and every id: Int { @hand.is_finger(id) == (old @hand).is_finger(id) }
+  }
+
+  // The pointer never jumps. It only moves when a finger that was in the frame before has moved,
+  // and no farther than that finger's own movement allows.
   claim if succeeds {
     every event in result {
       if event is :move(x, y) {
         any contact in contacts {
-          (old @hand).position_of(contact.id) is some(from)
+          @hand.is_finger(contact.id)
+            and (old @hand).position_of(contact.id) is some(from)
             and (contact.x != from.x or contact.y != from.y)
             and @settings.allows(x, contact.x - from.x)
             and @settings.allows(y, contact.y - from.y)
@@ -64,9 +72,25 @@ pub fn Touchpad.update(
     }
   }
 
+  // Nor does the page. It takes just two fingers and no button, and goes no farther than they do.
+  claim if succeeds {
+    every event in result {
+      if event is :scroll(x, y) {
+        @held_button() is none and @fingers_allow_scroll(old self, x, y)
+      }
+    }
+  }
+
+  // The positions that these claims go by are the frame's own.
   claim if succeeds {
     every id: Int {
       if @hand.position_of(id) is some(at) { contacts.has(Contact { id, x: at.x, y: at.y }) }
+    }
+  }
+
+  claim if succeeds {
+    every contact in contacts {
+      @hand.position_of(contact.id) == Point { x: contact.x, y: contact.y }
     }
   }
 
@@ -144,4 +168,13 @@ pub fn Touchpad.reset(edit self) -> List<Event> {
   events = @buttons.release()
   self = Touchpad(@settings)
   events
+}
+
+spec fn Touchpad.fingers_allow_scroll(self, before: Touchpad, x: Int, y: Int) -> Bool {
+  [first_id, second_id] = @hand.finger_ids() else return false
+  first = @hand.travel_since(before.hand, first_id)
+  second = @hand.travel_since(before.hand, second_id)
+  (first != Step {} or second != Step {})
+    and @settings.allows_scroll(x, first.x, second.x)
+    and @settings.allows_scroll(y, first.y, second.y)
 }

@@ -1,5 +1,7 @@
 // Follows each contact from one frame to the next, and says what the fingers did.
 
+part proofs/counting
+
 import ./geometry { Coordinate, Point, Step }
 import ./settings { Settings }
 import ./touch { Touch, are_unmoved, find_thumbs }
@@ -74,7 +76,7 @@ fn is_leap(distance: Int, elapsed: Duration) -> Bool {
 pub type Hand {
   touches: Map<Int, Touch> = Map(),
   seen_at: Duration = 0s,
-  is_pressed: Bool = false,
+  pub readonly is_pressed: Bool = false,
   typing_until: Duration? = none,
 }
 
@@ -82,6 +84,26 @@ pub fn Hand.new() -> Hand { Hand {} }
 
 // Where the contact with this id was in the latest frame.
 pub spec fn Hand.position_of(self, id: Int) -> Point? { @touches.get(id)?.position }
+
+// Whether the contact with this id counted in the latest frame, which a thumb or a palm doesn't.
+pub spec fn Hand.is_finger(self, id: Int) -> Bool { is_finger_in(@touches, id) }
+
+pub spec fn Hand.finger_ids(self) -> [Int] { finger_ids_in(@touches) }
+
+// The step that this contact made in the latest frame, if it was a finger before that and still is.
+pub spec fn Hand.step_of(self, id: Int) -> Step? { step_in(@touches, id) }
+
+// How far this contact has gone between two frames, if it's in both.
+pub spec fn Hand.travel_since(self, before: Hand, id: Int) -> Step {
+  from = before.position_of(id) else return Step {}
+  to = @position_of(id) else return Step {}
+  Step { x: to.x - from.x, y: to.y - from.y }
+}
+
+// Whether no finger has landed or lifted, and the physical button is as it was.
+pub spec fn Hand.is_steady_since(self, before: Hand) -> Bool {
+  @is_pressed == before.is_pressed and have_same_fingers(before.touches, @touches)
+}
 
 // Takes whatever is on the pad for a palm, along with whatever lands before this time.
 pub fn Hand.ignore_until(edit self, until: Duration) {
@@ -100,11 +122,14 @@ pub fn Hand.follow(
 ) -> Fingers {
   claim if positions.size == 0 { result.count == 0 }
   claim every id: Int { @position_of(id) == positions.get(id) }
-  claim every step in result.steps {
-    step == Step {} or any id, to in positions {
-      (old self).position_of(id) is some(from) and step == from.step_to(to)
-    }
+  claim result.count == @finger_ids().size
+  claim every id: Int {
+    if @step_of(id) is some(step) { step == Step {} or step == @travel_since(old self, id) }
   }
+
+  claim @is_pressed == is_pressed
+  claim result.steps.size == if @is_steady_since(old self) { result.count } else { 0 }
+  claim every at, step in result.steps { @step_of(@finger_ids()[at]) == step }
 
   var touches = @touches_at(now, positions, settings)
   spec moved = touches
@@ -123,7 +148,8 @@ pub fn Hand.follow(
 
   prove every id, touch in touches { @explains(id, touch) and positions.get(id) == touch.position }
   count = finger_count(touches)
-  steps = touches.filter_map((_, touch) => touch.finger_step())
+  steps = finger_steps(touches)
+  proof counts_show_same_fingers(@touches, touches)
   are_same = steps.size == count and count == finger_count(@touches)
   have_stayed = touches.all((_, touch) => touch.has_stayed() or not touch.acts_as_finger())
   self = Hand {
@@ -158,7 +184,9 @@ fn Hand.touches_at(
 // Whether a touch's step, if it made one, is from where the same contact was in the frame before.
 spec fn Hand.explains(self, id: Int, touch: Touch) -> Bool {
   step = touch.step else return true
-  step == Step {} or @position_of(id) is some(from) and step == from.step_to(touch.position)
+  @is_finger(id)
+    and @position_of(id) is some(from)
+    and (step == Step {} or step == from.step_to(touch.position))
 }
 
 // Returns what the contact with this id becomes, now that it's been seen at this position.
@@ -173,5 +201,14 @@ fn Hand.touch_at(self, id: Int, now: Duration, position: Point, settings: Settin
 }
 
 fn finger_count(touches: Map<Int, Touch>) -> Size {
+  claim result == finger_ids_in(touches).size
+
   touches.count((_, touch) => touch.acts_as_finger())
+}
+
+fn finger_steps(touches: Map<Int, Touch>) -> List<Step> {
+  claim result.size == stepping_ids_in(touches).size
+  claim every at, step in result { step_in(touches, stepping_ids_in(touches)[at]) == step }
+
+  touches.filter_map((_, touch) => touch.finger_step())
 }

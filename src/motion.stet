@@ -35,6 +35,14 @@ pub fn Motion.follow(
     }
   }
 
+  claim if result is some(:scroll(x, y)) {
+    not is_dragging
+      and fingers.steps is [first, second]
+      and (first != Step {} or second != Step {})
+      and settings.allows_scroll(x, first.x, second.x)
+      and settings.allows_scroll(y, first.y, second.y)
+  }
+
   if fingers.count < @finger_count {
     @lifting_until = if fingers.count > 0 { now + lift_time } else { none }
   }
@@ -73,6 +81,13 @@ fn Motion.point(edit self, now: Duration, step: Step, settings: Settings) -> Eve
 
 // Scrolls by the average of two steps.
 fn Motion.scroll(edit self, first: Step, second: Step, settings: Settings) -> Event? {
+  claim result is none | some(:scroll(_, _))
+  claim if result is some(:scroll(x, y)) {
+    (first != Step {} or second != Step {})
+      and settings.allows_scroll(x, first.x, second.x)
+      and settings.allows_scroll(y, first.y, second.y)
+  }
+
   gain = if settings.is_scroll_natural { -settings.scroll_gain } else { settings.scroll_gain }
   (x, y) = @scroll_carry.add((first.x + second.x) * gain, (first.y + second.y) * gain)
   if x == 0 and y == 0 { none } else { :scroll(x, y) }

@@ -39,3 +39,9 @@ pub spec fn Settings.allows(self, pixels: Int, micrometers: Int) -> Bool {
   (max(pixels, -pixels) - 1) * 1_000_000
     < max(micrometers, -micrometers) * max(@slow_gain, @fast_gain)
 }
+
+// The same for scrolling, which goes by the average of two fingers' distances.
+pub spec fn Settings.allows_scroll(self, pixels: Int, first: Int, second: Int) -> Bool {
+  (max(pixels, -pixels) - 1) * 2_000_000
+    < (max(first, -first) + max(second, -second)) * @scroll_gain
+}
