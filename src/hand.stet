@@ -4,7 +4,7 @@ part proofs/counting
 
 import ./geometry { Coordinate, Point, Step }
 import ./settings { Settings }
-import ./touch { Touch, are_unmoved, find_thumbs }
+import ./touch { Touch, find_thumbs }
 
 // One thing that's touching the pad, in micrometers. Its id stays the same until it lifts.
 pub data Contact { id: Int, x: Coordinate, y: Coordinate }
@@ -131,22 +131,10 @@ pub fn Hand.follow(
   claim result.steps.size == if @is_steady_since(old self) { result.count } else { 0 }
   claim every at, step in result.steps { @step_of(@finger_ids()[at]) == step }
 
-  var touches = @touches_at(now, positions, settings)
-  spec moved = touches
   has_clicked = is_pressed != @is_pressed
-
-  // Whoever presses the pad has stopped typing.
-  is_typing = not is_pressed and @typing_until is some(until) and now < until
-  for _, edit touch in touches {
-    invariant are_unmoved(moved, touches)
-
-    if is_typing { touch.take_for_palm() } else { touch.wake_if_sliding(settings.button_top) }
-    if has_clicked { touch.pin_for_click(now, is_pressed) }
-  }
-
+  var touches = @touches_at(now, positions, is_pressed, settings)
   if settings.button_top is some(top) { find_thumbs(edit touches, now, top) }
 
-  prove every id, touch in touches { @explains(id, touch) and positions.get(id) == touch.position }
   count = finger_count(touches)
   steps = finger_steps(touches)
   proof counts_show_same_fingers(@touches, touches)
@@ -156,7 +144,7 @@ pub fn Hand.follow(
     touches,
     seen_at: now,
     is_pressed,
-    typing_until: if is_typing { @typing_until } else { none },
+    typing_until: if @is_typing(now, is_pressed) { @typing_until } else { none },
   }
 
   Fingers {
@@ -167,30 +155,52 @@ pub fn Hand.follow(
   }
 }
 
+// Whoever presses the pad has stopped typing.
+fn Hand.is_typing(self, now: Duration, is_pressed: Bool) -> Bool {
+  not is_pressed and @typing_until is some(until) and now < until
+}
+
 fn Hand.touches_at(
   self,
   now: Duration,
   positions: Map<Int, Point>,
+  is_pressed: Bool,
   settings: Settings,
 ) -> Map<Int, Touch> {
-  claim every id: Int { result.get(id)?.position == positions.get(id) }
-  claim every id, touch in result { @explains(id, touch) }
+  claim every id: Int { result.has(id) == positions.has(id) }
+  claim every id, position in positions {
+    result.get(id) == @touch_at(id, now, position, is_pressed, settings)
+  }
 
   var touches = Map<Int, Touch>()
-  for id, position in positions { touches[id] = @touch_at(id, now, position, settings) }
+  for id, position in positions {
+    touches[id] = @touch_at(id, now, position, is_pressed, settings)
+  }
+
   touches
 }
 
-// Whether a touch's step, if it made one, is from where the same contact was in the frame before.
-spec fn Hand.explains(self, id: Int, touch: Touch) -> Bool {
-  step = touch.step else return true
-  @is_finger(id)
-    and @position_of(id) is some(from)
-    and (step == Step {} or step == from.step_to(touch.position))
+// Returns what the contact with this id becomes, now that it's been seen at this position.
+fn Hand.touch_at(
+  self,
+  id: Int,
+  now: Duration,
+  position: Point,
+  is_pressed: Bool,
+  settings: Settings,
+) -> Touch {
+  var touch = @moved_touch(id, now, position, settings)
+  if @is_typing(now, is_pressed) {
+    touch.take_for_palm()
+  } else {
+    touch.wake_if_sliding(settings.button_top)
+  }
+
+  if is_pressed != @is_pressed { touch.pin_for_click(now, is_pressed) }
+  touch
 }
 
-// Returns what the contact with this id becomes, now that it's been seen at this position.
-fn Hand.touch_at(self, id: Int, now: Duration, position: Point, settings: Settings) -> Touch {
+fn Hand.moved_touch(self, id: Int, now: Duration, position: Point, settings: Settings) -> Touch {
   var touch = @touches.get(id) else return Touch(now, position, settings.button_top)
   if is_leap(touch.position.distance_to(position), now - @seen_at) {
     return Touch.in_motion(now, position, settings.button_top)

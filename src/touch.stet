@@ -86,11 +86,14 @@ fn Pin.holds(self, now: Duration, position: Point) -> Bool {
   @place.distance_to(position) <= wobble
 }
 
-// Whether these are the same touches, with the same positions and steps.
-pub spec fn are_unmoved(before: Map<Int, Touch>, after: Map<Int, Touch>) -> Bool {
+// Whether these are the same touches, apart from their roles.
+spec fn differ_only_in_role(before: Map<Int, Touch>, after: Map<Int, Touch>) -> Bool {
   every id: Int {
-    after.get(id)?.position == before.get(id)?.position
-      and after.get(id)?.step == before.get(id)?.step
+    if before.get(id) is some(was) {
+      after.get(id) is some(touch) and touch == Touch { ..was, role: touch.role }
+    } else {
+      not after.has(id)
+    }
   }
 }
 
@@ -98,7 +101,7 @@ pub spec fn are_unmoved(before: Map<Int, Touch>, after: Map<Int, Touch>) -> Bool
 // and click from there, so one stands in for a finger if there's no other, and it slides or came
 // with a partner.
 pub fn find_thumbs(edit touches: Map<Int, Touch>, now: Duration, button_top: Coordinate) {
-  claim are_unmoved(old touches, touches)
+  claim differ_only_in_role(old touches, touches)
 
   has_finger = touches.any((_, touch) => touch.role is :finger)
   has_new_finger = touches.any((_, touch) => touch.role is :finger and touch.landed_at == now)
