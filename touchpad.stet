@@ -7,10 +7,11 @@ pub module
 must not panic
 
 import ./src/buttons { Buttons }
+import ./src/carry { Travel }
 import ./src/events { has_no_motion, is_motion, leads }
 import ./src/geometry { Point, Step }
 import ./src/hand { Hand, have_distinct_ids, positions_by_id }
-import ./src/motion { Motion }
+import ./src/motion { Motion, scroll_for }
 import ./src/settings
 import ./src/taps { Taps }
 
@@ -81,6 +82,11 @@ pub fn Touchpad.update(
     }
   }
 
+  // No fraction is lost. What's sent and what's carried grow by just what the fingers' steps are
+  // worth if the pad is following them, and otherwise by nothing.
+  claim if succeeds { @has_moved_exactly(old self, result) }
+  claim if succeeds { @has_scrolled_exactly(old self, result) }
+
   // The positions that these claims go by are the frame's own.
   claim if succeeds {
     every id: Int {
@@ -126,7 +132,7 @@ pub fn Touchpad.update(
 // hold while they point. Deliver the events before the key, since they may finish a click.
 pub fn Touchpad.key_typed(edit self, now: Duration) -> List<Event> {
   claim leads((old self).held_button(), result, @held_button())
-  claim has_no_motion(result) and @deadline() is none
+  claim has_no_motion(result) and @motion == old @motion and @deadline() is none
   claim if (old @buttons).is_clicked() { result == [] and identical(self, old self) }
   claim every id: Int { @hand.position_of(id) == (old @hand).position_of(id) }
 
@@ -147,7 +153,7 @@ pub fn Touchpad.deadline(self) -> Duration? { @buttons.deadline() }
 // Lets time pass with no frame. It does no harm to call it early, late or often.
 pub fn Touchpad.tick(edit self, now: Duration) -> List<Event> {
   claim leads((old self).held_button(), result, @held_button())
-  claim has_no_motion(result) and identical(@hand, old @hand)
+  claim has_no_motion(result) and identical(self, Touchpad { ..old self, buttons: @buttons })
   claim if (old self).deadline() is some(deadline) and now >= deadline {
     @held_button() is none and @deadline() is none
   } else {
@@ -177,4 +183,34 @@ spec fn Touchpad.fingers_allow_scroll(self, before: Touchpad, x: Int, y: Int) ->
   (first != Step {} or second != Step {})
     and @settings.allows_scroll(x, first.x, second.x)
     and @settings.allows_scroll(y, first.y, second.y)
+}
+
+// The pointer follows a lone finger, or in a drag, the one that went farthest.
+spec fn Touchpad.has_moved_exactly(self, before: Touchpad, events: [Event]) -> Bool {
+  moved = @motion.moved_since(before.motion, events)
+  count = @hand.finger_ids().size
+  is_pointing = if @held_button() is none { count == 1 } else { count > 0 }
+  if not (is_pointing and @is_following_since(before)) { return moved == Travel {} }
+  any id in @hand.finger_ids() {
+    @hand.step_of(id) is some(step)
+      and @hand.is_longest(step)
+      and moved == @motion.move_for(step, @settings)
+  }
+}
+
+spec fn Touchpad.has_scrolled_exactly(self, before: Touchpad, events: [Event]) -> Bool {
+  scrolled = @motion.scrolled_since(before.motion, events)
+  ids = @hand.finger_ids()
+  is_scrolling = @held_button() is none and ids.size == 2
+  if not (is_scrolling and @is_following_since(before)) { return scrolled == Travel {} }
+  @hand.step_of(ids[0]) is some(first)
+    and @hand.step_of(ids[1]) is some(second)
+    and scrolled == scroll_for(first, second, @settings)
+}
+
+// Whether the latest frame's steps count, since they aren't part of a landing, a lift or a tap.
+spec fn Touchpad.is_following_since(self, before: Touchpad) -> Bool {
+  @hand.is_steady_since(before.hand)
+    and not @taps.is_undecided()
+    and (@held_button() is not none or not @motion.is_lifting())
 }

@@ -9,6 +9,14 @@ type Fraction = Int where -subpixels_per_pixel < it < subpixels_per_pixel
 
 pub type Carry { pub readonly x: Fraction = 0, pub readonly y: Fraction = 0 }
 
+// A distance on the screen, in subpixels.
+pub spec data Travel { x: Int = 0, y: Int = 0 }
+
+// What these whole pixels and the change in the fraction add up to.
+pub spec fn Carry.travel_since(self, before: Carry, x: Int, y: Int) -> Travel {
+  Travel { x: x * subpixels_per_pixel + @x - before.x, y: y * subpixels_per_pixel + @y - before.y }
+}
+
 pub fn Carry.new() -> Carry { Carry {} }
 
 // Returns the whole pixels that are now due on each axis. Rounding toward zero keeps a trembling

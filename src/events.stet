@@ -37,3 +37,19 @@ pub spec fn is_motion(event: Event) -> Bool { event is :move(_, _) | :scroll(_, 
 pub spec fn has_no_motion(events: [Event]) -> Bool {
   every event in events { not is_motion(event) }
 }
+
+pub spec data Pixels { x: Int, y: Int }
+
+pub spec fn pixels_moved(events: [Event]) -> Pixels {
+  Pixels {
+    x: events.sum(event => if event is :move(x, _) { x } else { 0 }),
+    y: events.sum(event => if event is :move(_, y) { y } else { 0 }),
+  }
+}
+
+pub spec fn pixels_scrolled(events: [Event]) -> Pixels {
+  Pixels {
+    x: events.sum(event => if event is :scroll(x, _) { x } else { 0 }),
+    y: events.sum(event => if event is :scroll(_, y) { y } else { 0 }),
+  }
+}

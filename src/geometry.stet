@@ -9,6 +9,10 @@ pub data Step { x: Offset = 0, y: Offset = 0 }
 
 pub fn Point.step_to(self, other: Point) -> Step { Step { x: other.x - @x, y: other.y - @y } }
 
-pub fn Step.length(self) -> Int { (@x * @x + @y * @y).isqrt() }
+pub fn Step.length(self) -> Int {
+  claim result >= 0 and result * result <= @x * @x + @y * @y < (result + 1) * (result + 1)
+
+  (@x * @x + @y * @y).isqrt()
+}
 
 pub fn Point.distance_to(self, other: Point) -> Int { @step_to(other).length() }

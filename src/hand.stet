@@ -75,7 +75,7 @@ fn is_leap(distance: Int, elapsed: Duration) -> Bool {
 
 pub type Hand {
   touches: Map<Int, Touch> = Map(),
-  seen_at: Duration = 0s,
+  pub readonly seen_at: Duration = 0s,
   pub readonly is_pressed: Bool = false,
   typing_until: Duration? = none,
 }
@@ -93,11 +93,27 @@ pub spec fn Hand.finger_ids(self) -> [Int] { finger_ids_in(@touches) }
 // The step that this contact made in the latest frame, if it was a finger before that and still is.
 pub spec fn Hand.step_of(self, id: Int) -> Step? { step_in(@touches, id) }
 
+pub spec fn Hand.is_longest(self, step: Step) -> Bool {
+  every id in @finger_ids() {
+    if @step_of(id) is some(other) { other.length() <= step.length() }
+  }
+}
+
+// Whether this contact is being held still, in case it's only wobbling in a click.
+pub spec fn Hand.is_pinned(self, id: Int) -> Bool {
+  @touches.get(id) is some(touch) and touch.is_pinned()
+}
+
 // How far this contact has gone between two frames, if it's in both.
 pub spec fn Hand.travel_since(self, before: Hand, id: Int) -> Step {
   from = before.position_of(id) else return Step {}
   to = @position_of(id) else return Step {}
   Step { x: to.x - from.x, y: to.y - from.y }
+}
+
+pub spec fn Hand.has_leaped(self, before: Hand, id: Int) -> Bool {
+  micrometers = @travel_since(before, id).length()
+  micrometers > 20_000 and micrometers > 2 * (@seen_at - before.seen_at).micros()
 }
 
 // Whether no finger has landed or lifted, and the physical button is as it was.
@@ -123,11 +139,21 @@ pub fn Hand.follow(
   claim if positions.size == 0 { result.count == 0 }
   claim every id: Int { @position_of(id) == positions.get(id) }
   claim result.count == @finger_ids().size
+  claim @is_pressed == is_pressed and @seen_at == now
+
+  // A finger that stays down makes a step, unless it leaps over 20 mm at over 2 m/s.
   claim every id: Int {
-    if @step_of(id) is some(step) { step == Step {} or step == @travel_since(old self, id) }
+    (@step_of(id) is not none)
+      == (@is_finger(id) and (old self).is_finger(id) and not @has_leaped(old self, id))
   }
 
-  claim @is_pressed == is_pressed
+  // That step is all of its movement, unless a click is holding it still.
+  claim every id: Int {
+    if @step_of(id) is some(step) and is_pressed == old @is_pressed {
+      step == if @is_pinned(id) { Step {} } else { @travel_since(old self, id) }
+    }
+  }
+
   claim result.steps.size == if @is_steady_since(old self) { result.count } else { 0 }
   claim every at, step in result.steps { @step_of(@finger_ids()[at]) == step }
 

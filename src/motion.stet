@@ -1,7 +1,7 @@
 // Turns the fingers' steps into pointer motion or scrolling.
 
-import ./carry { Carry }
-import ./events { Event }
+import ./carry { Carry, Travel }
+import ./events { Event, pixels_moved, pixels_scrolled }
 import ./geometry { Step }
 import ./hand { Fingers }
 import ./settings { Settings }
@@ -12,7 +12,7 @@ import ./speed { Speedometer, gain_at }
 const lift_time = 100ms
 
 pub type Motion {
-  speedometer: Speedometer = Speedometer.at_rest(0s),
+  pub readonly speedometer: Speedometer = Speedometer.at_rest(0s),
   pointer_carry: Carry = Carry(),
   scroll_carry: Carry = Carry(),
   finger_count: Size = 0,
@@ -20,6 +20,36 @@ pub type Motion {
 }
 
 pub fn Motion.new() -> Motion { Motion {} }
+
+// Whether one of several fingers has only just lifted.
+pub spec fn Motion.is_lifting(self) -> Bool { @lifting_until is not none }
+
+// How far the pointer has gone, counting both what these events sent and what's still carried.
+pub spec fn Motion.moved_since(self, before: Motion, events: [Event]) -> Travel {
+  sent = pixels_moved(events)
+  @pointer_carry.travel_since(before.pointer_carry, sent.x, sent.y)
+}
+
+// The same for the page.
+pub spec fn Motion.scrolled_since(self, before: Motion, events: [Event]) -> Travel {
+  sent = pixels_scrolled(events)
+  @scroll_carry.travel_since(before.scroll_carry, sent.x, sent.y)
+}
+
+// What a step is worth, at the speed that was last measured.
+pub spec fn Motion.move_for(self, step: Step, settings: Settings) -> Travel {
+  gain = gain_at(@speedometer.speed, settings)
+  Travel { x: 2 * step.x * gain, y: 2 * step.y * gain }
+}
+
+pub spec fn scroll_for(first: Step, second: Step, settings: Settings) -> Travel {
+  gain = if settings.is_scroll_natural { -settings.scroll_gain } else { settings.scroll_gain }
+  Travel { x: (first.x + second.x) * gain, y: (first.y + second.y) * gain }
+}
+
+pub spec fn listed(event: Event?) -> [Event] {
+  if event is some(only) { [only] } else { [] }
+}
 
 pub fn Motion.follow(
   edit self,
@@ -41,6 +71,22 @@ pub fn Motion.follow(
       and (first != Step {} or second != Step {})
       and settings.allows_scroll(x, first.x, second.x)
       and settings.allows_scroll(y, first.y, second.y)
+  }
+
+  claim if fingers.steps.size > 0
+      and (is_dragging or fingers.steps.size == 1 and not @is_lifting()) {
+    any step in fingers.steps {
+      @moved_since(old self, listed(result)) == @move_for(step, settings)
+        and every other in fingers.steps { other.length() <= step.length() }
+    }
+  } else {
+    @moved_since(old self, listed(result)) == Travel {}
+  }
+
+  claim if not is_dragging and not @is_lifting() and fingers.steps is [first, second] {
+    @scrolled_since(old self, listed(result)) == scroll_for(first, second, settings)
+  } else {
+    @scrolled_since(old self, listed(result)) == Travel {}
   }
 
   if fingers.count < @finger_count {
@@ -74,6 +120,8 @@ fn Motion.point(edit self, now: Duration, step: Step, settings: Settings) -> Eve
     step != Step {} and settings.allows(x, step.x) and settings.allows(y, step.y)
   }
 
+  claim @moved_since(old self, listed(result)) == @move_for(step, settings)
+
   gain = gain_at(@speedometer.measure(now, step), settings)
   (x, y) = @pointer_carry.add(2 * step.x * gain, 2 * step.y * gain)
   if x == 0 and y == 0 { none } else { :move(x, y) }
@@ -87,6 +135,8 @@ fn Motion.scroll(edit self, first: Step, second: Step, settings: Settings) -> Ev
       and settings.allows_scroll(x, first.x, second.x)
       and settings.allows_scroll(y, first.y, second.y)
   }
+
+  claim @scrolled_since(old self, listed(result)) == scroll_for(first, second, settings)
 
   gain = if settings.is_scroll_natural { -settings.scroll_gain } else { settings.scroll_gain }
   (x, y) = @scroll_carry.add((first.x + second.x) * gain, (first.y + second.y) * gain)

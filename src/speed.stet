@@ -12,7 +12,7 @@ const smoothing_micros = 20_000
 
 pub type Speed = Int where 0 <= it <= fast_speed
 
-pub type Speedometer { speed: Speed = 0, measured_at: Duration }
+pub type Speedometer { pub readonly speed: Speed = 0, pub readonly measured_at: Duration }
 
 pub fn Speedometer.at_rest(now: Duration) -> Speedometer { Speedometer { measured_at: now } }
 

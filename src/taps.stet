@@ -13,6 +13,9 @@ pub type Taps { attempt: Attempt? = none }
 
 pub fn Taps.new() -> Taps { Taps {} }
 
+// Whether the fingers that are down may still turn out to be a tap.
+pub spec fn Taps.is_undecided(self) -> Bool { @attempt is not none }
+
 pub fn Taps.cancel(edit self) { @attempt = none }
 
 pub fn Taps.follow(edit self, now: Duration, fingers: Fingers, settings: Settings) -> Verdict {

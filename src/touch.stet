@@ -51,6 +51,8 @@ pub fn Touch.in_motion(now: Duration, position: Point, button_top: Coordinate?) 
 
 pub fn Touch.acts_as_finger(self) -> Bool { @role is :finger | :stand_in }
 
+pub spec fn Touch.is_pinned(self) -> Bool { @pin is not none }
+
 pub fn Touch.has_stayed(self) -> Bool { @landing is not none }
 
 pub fn Touch.finger_step(self) -> Step? {
