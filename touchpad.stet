@@ -8,10 +8,10 @@ must not panic
 
 import ./src/buttons { Buttons }
 import ./src/carry { Travel }
-import ./src/events { has_no_motion, is_motion, leads }
+import ./src/events { has_no_motion, is_motion, leads, pixels_moved, pixels_scrolled }
 import ./src/geometry { Point, Step }
 import ./src/hand { Hand, have_distinct_ids, positions_by_id }
-import ./src/motion { Motion, scroll_for }
+import ./src/motion { Motion, listed, scroll_for }
 import ./src/settings
 import ./src/taps { Taps }
 
@@ -124,7 +124,12 @@ pub fn Touchpad.update(
   // A tap has to click where the pointer was before the finger landed.
   if verdict is :undecided { fingers.steps.clear() }
   is_dragging = @held_button() is not none
-  if @motion.follow(now, fingers, is_dragging, @settings) is some(event) { events.push(event) }
+  motion = @motion.follow(now, fingers, is_dragging, @settings)
+
+  // The buttons' events add nothing to the totals.
+  prove pixels_moved(events + listed(motion)) == pixels_moved(listed(motion))
+  prove pixels_scrolled(events + listed(motion)) == pixels_scrolled(listed(motion))
+  if motion is some(event) { events.push(event) }
   events
 }
 

@@ -136,47 +136,61 @@ pub fn Hand.follow(
   is_pressed: Bool,
   settings: Settings,
 ) -> Fingers {
-  claim if positions.size == 0 { result.count == 0 }
-  claim every id: Int { @position_of(id) == positions.get(id) }
-  claim result.count == @finger_ids().size
-  claim @is_pressed == is_pressed and @seen_at == now
+  next = @after_frame(now, positions, is_pressed, settings)
+  fingers = next.fingers_since(self)
+  self = next
+  fingers
+}
+
+pub fn Hand.after_frame(
+  self,
+  now: Duration,
+  positions: Map<Int, Point>,
+  is_pressed: Bool,
+  settings: Settings,
+) -> Hand {
+  claim every id: Int { result.position_of(id) == positions.get(id) }
+  claim result.is_pressed == is_pressed and result.seen_at == now
 
   // A finger that stays down makes a step, unless it leaps over 20 mm at over 2 m/s.
   claim every id: Int {
-    (@step_of(id) is not none)
-      == (@is_finger(id) and (old self).is_finger(id) and not @has_leaped(old self, id))
+    (result.step_of(id) is not none)
+      == (result.is_finger(id) and @is_finger(id) and not result.has_leaped(self, id))
   }
 
   // That step is all of its movement, unless a click is holding it still.
   claim every id: Int {
-    if @step_of(id) is some(step) and is_pressed == old @is_pressed {
-      step == if @is_pinned(id) { Step {} } else { @travel_since(old self, id) }
+    if result.step_of(id) is some(step) and is_pressed == @is_pressed {
+      step == if result.is_pinned(id) { Step {} } else { result.travel_since(self, id) }
     }
   }
 
-  claim result.steps.size == if @is_steady_since(old self) { result.count } else { 0 }
-  claim every at, step in result.steps { @step_of(@finger_ids()[at]) == step }
-
-  has_clicked = is_pressed != @is_pressed
   var touches = @touches_at(now, positions, is_pressed, settings)
   if settings.button_top is some(top) { find_thumbs(edit touches, now, top) }
-
-  count = finger_count(touches)
-  steps = finger_steps(touches)
-  proof counts_show_same_fingers(@touches, touches)
-  are_same = steps.size == count and count == finger_count(@touches)
-  have_stayed = touches.all((_, touch) => touch.has_stayed() or not touch.acts_as_finger())
-  self = Hand {
+  Hand {
     touches,
     seen_at: now,
     is_pressed,
     typing_until: if @is_typing(now, is_pressed) { @typing_until } else { none },
   }
+}
 
+fn Hand.fingers_since(self, before: Hand) -> Fingers {
+  proved require every id: Int { @step_of(id) is none or before.is_finger(id) }
+  claim result.count == @finger_ids().size
+  claim result.steps.size == if @is_steady_since(before) { result.count } else { 0 }
+  claim every at, step in result.steps { @step_of(@finger_ids()[at]) == step }
+
+  count = finger_count(@touches)
+  steps = finger_steps(@touches)
+  proof counts_show_same_fingers(before.touches, @touches)
+  are_same = steps.size == count and count == finger_count(before.touches)
+  has_clicked = @is_pressed != before.is_pressed
+  have_stayed = @touches.all((_, touch) => touch.has_stayed() or not touch.acts_as_finger())
   Fingers {
     count,
     are_new: steps.is_empty(),
-    are_calm: have_stayed and not is_pressed and not has_clicked,
+    are_calm: have_stayed and not @is_pressed and not has_clicked,
     steps: if are_same and not has_clicked { steps } else { [] },
   }
 }
