@@ -24,7 +24,14 @@ pub type Event = events.Event
 pub type PixelsPerMeter = settings.PixelsPerMeter
 pub type Settings = settings.Settings
 
-pub type Touchpad { settings: Settings, hand: Hand, taps: Taps, buttons: Buttons, motion: Motion }
+pub type Touchpad {
+  // Only proved.stet reads these from outside.
+  internal readonly settings: Settings,
+  internal readonly hand: Hand,
+  internal readonly taps: Taps,
+  internal readonly buttons: Buttons,
+  internal readonly motion: Motion,
+}
   claim @hand.is_pressed == @buttons.is_clicked()
   claim every method { @settings == old @settings }
 
@@ -108,6 +115,11 @@ pub fn Touchpad.update(
 
   claim if succeeds and is_pressed { @held_button() is not none and @deadline() is none }
 
+  // Nothing happens during the pause after a key, unless the pad is pressed.
+  claim if old @hand.typing_until is some(until) and (old self).is_quiet_until(until) {
+    if succeeds and now < until and not is_pressed { result == [] and @is_quiet_until(until) }
+  }
+
   // Letting go of the pad starts a countdown.
   claim if succeeds and contacts.size == 0 and not is_pressed {
     @held_button() is none or @deadline() is not none
@@ -138,8 +150,13 @@ pub fn Touchpad.update(
 pub fn Touchpad.key_typed(edit self, now: Duration) -> List<Event> {
   claim leads((old self).held_button(), result, @held_button())
   claim has_no_motion(result) and @motion == old @motion and @deadline() is none
-  claim if (old @buttons).is_clicked() { result == [] and identical(self, old self) }
+  claim if (old @buttons).is_clicked() { @held_button() == (old self).held_button() }
   claim every id: Int { @hand.position_of(id) == (old @hand).position_of(id) }
+  claim if (old @buttons).is_gripped() {
+    result == [] and identical(self, old self)
+  } else {
+    @is_quiet_until(now + @settings.typing_pause) and every id: Int { not @hand.is_finger(id) }
+  }
 
   // A key in the middle of a drag is part of the drag, and isn't typing.
   if @buttons.is_gripped() { return [] }
@@ -218,4 +235,8 @@ spec fn Touchpad.is_following_since(self, before: Touchpad) -> Bool {
   @hand.is_steady_since(before.hand)
     and not @taps.is_undecided()
     and (@held_button() is not none or not @motion.is_lifting())
+}
+
+internal spec fn Touchpad.is_quiet_until(self, until: Duration) -> Bool {
+  @hand.typing_until == until and @held_button() is none and not @taps.is_undecided()
 }

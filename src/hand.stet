@@ -77,7 +77,7 @@ pub type Hand {
   touches: Map<Int, Touch> = Map(),
   pub readonly seen_at: Duration = 0s,
   pub readonly is_pressed: Bool = false,
-  typing_until: Duration? = none,
+  pub readonly typing_until: Duration? = none,
 }
 
 pub fn Hand.new() -> Hand { Hand {} }
@@ -124,6 +124,7 @@ pub spec fn Hand.is_steady_since(self, before: Hand) -> Bool {
 // Takes whatever is on the pad for a palm, along with whatever lands before this time.
 pub fn Hand.ignore_until(edit self, until: Duration) {
   claim every id: Int { @position_of(id) == (old self).position_of(id) }
+  claim @typing_until == until and every id: Int { not @is_finger(id) }
 
   @typing_until = until
   for _, edit touch in @touches { touch.take_for_palm() }
@@ -151,6 +152,12 @@ pub fn Hand.after_frame(
 ) -> Hand {
   claim every id: Int { result.position_of(id) == positions.get(id) }
   claim result.is_pressed == is_pressed and result.seen_at == now
+
+  claim if not is_pressed and @typing_until is some(until) and now < until {
+    result.typing_until == until and every id: Int { not result.is_finger(id) }
+  } else {
+    result.typing_until is none
+  }
 
   // A finger that stays down makes a step, unless it leaps over 20 mm at over 2 m/s.
   claim every id: Int {

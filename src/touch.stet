@@ -51,6 +51,8 @@ pub fn Touch.in_motion(now: Duration, position: Point, button_top: Coordinate?) 
 
 pub fn Touch.acts_as_finger(self) -> Bool { @role is :finger | :stand_in }
 
+pub fn Touch.is_from_button(self) -> Bool { @role is :thumb(_) | :stand_in }
+
 pub spec fn Touch.is_pinned(self) -> Bool { @pin is not none }
 
 pub fn Touch.has_stayed(self) -> Bool { @landing is not none }
@@ -104,6 +106,7 @@ spec fn differ_only_in_role(before: Map<Int, Touch>, after: Map<Int, Touch>) -> 
 // with a partner.
 pub fn find_thumbs(edit touches: Map<Int, Touch>, now: Duration, button_top: Coordinate) {
   claim differ_only_in_role(old touches, touches)
+  claim every id, was in old touches { was.is_from_button() or touches.get(id) == was }
 
   has_finger = touches.any((_, touch) => touch.role is :finger)
   has_new_finger = touches.any((_, touch) => touch.role is :finger and touch.landed_at == now)
@@ -123,5 +126,5 @@ pub fn find_thumbs(edit touches: Map<Int, Touch>, now: Duration, button_top: Coo
 }
 
 fn Touch.is_new_on_button(self, now: Duration) -> Bool {
-  (@role is :thumb(_) | :stand_in) and now - @landed_at <= together_time
+  @is_from_button() and now - @landed_at <= together_time
 }
