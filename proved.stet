@@ -1,6 +1,8 @@
 // Rules that span several calls. This file is only here for its proofs, and users can't import it.
 
 import ./src/events { events_join, leads }
+import ./src/geometry { Point, Step }
+import ./src/hand { Hand, positions_by_id }
 import ./touchpad { Contact, Event, Settings, Touchpad }
 
 pub type Call = update(Duration, List<Contact>, Bool) | key_typed(Duration) | tick(Duration) | reset
@@ -55,6 +57,100 @@ pub fn brush_while_typing(edit pad: Touchpad, first_key: Duration, calls: [Call]
   }
 
   all
+}
+
+pub data Frame { now: Duration, contacts: List<Contact>, is_pressed: Bool }
+
+// A thumb that trembles on the button is never taken for a finger, however often it lifts and
+// lands, and whatever the fingers do above the strip. So it never moves, scrolls or adds to a
+// click.
+pub fn rest_a_thumb(settings: Settings, thumb: Int, corner: Point, calls: [Call]) -> Touchpad {
+  proved require every call in calls {
+    if call is :update(_, contacts, _) {
+      every contact in contacts {
+        settings.button_top is some(top)
+          and if contact.id == thumb {
+            contact.y >= top and is_near(corner, contact.x, contact.y)
+          } else {
+            contact.y < top
+          }
+      }
+    }
+  }
+
+  claim succeeds and not result.hand.is_finger(thumb)
+
+  var pad = Touchpad(settings)
+  for call in calls {
+    invariant pad.settings == settings
+    invariant every id: Int { id == thumb or not pad.hand.is_from_button(id) }
+    invariant pad.hand.position_of(thumb) is none or is_resting_near(pad.hand, thumb, corner)
+
+    match call {
+      :update(now, contacts, is_pressed) => {
+        spec before = pad.hand
+        _ = pad.update(now, contacts, is_pressed) catch _ { continue }
+        spec positions = positions_by_id(contacts)
+        prove if settings.button_top is some(top) { before.leaves_button_to(thumb, positions, top) }
+        proof stays_in_square(before, pad.hand, thumb, corner)
+        prove pad.hand.position_of(thumb) is none or pad.hand.rests_as_before(before, thumb)
+      }
+      :key_typed(now) => _ = pad.key_typed(now)
+      :tick(now) => _ = pad.tick(now)
+      :reset => _ = pad.reset()
+    }
+  }
+
+  pad
+}
+
+// Nor is a palm that was down as a key was typed, for as long as it stays down and only trembles.
+pub fn rest_a_palm(edit pad: Touchpad, palm: Int, corner: Point, key: Duration, frames: [Frame]) {
+  proved require not pad.buttons.is_gripped()
+  proved require pad.hand.position_of(palm) is some(at) and is_near(corner, at.x, at.y)
+  proved require every frame in frames {
+    any contact in frame.contacts { contact.id == palm and is_near(corner, contact.x, contact.y) }
+  }
+
+  claim succeeds and not pad.hand.is_finger(palm)
+
+  _ = pad.key_typed(key)
+  for frame in frames {
+    invariant pad.hand.is_palm(palm) and is_resting_near(pad.hand, palm, corner)
+
+    spec before = pad.hand
+    _ = pad.update(frame.now, frame.contacts, frame.is_pressed) catch _ { continue }
+    proof stays_in_square(before, pad.hand, palm, corner)
+    prove pad.hand.is_palm(palm) and pad.hand.rests_as_before(before, palm)
+  }
+}
+
+// Whether this place is in a square that's 2.8 mm wide, and so under 4 mm from corner to corner.
+spec fn is_near(corner: Point, x: Int, y: Int) -> Bool {
+  corner.x <= x <= corner.x + 2_800 and corner.y <= y <= corner.y + 2_800
+}
+
+spec fn is_resting_near(hand: Hand, id: Int, corner: Point) -> Bool {
+  hand.rest_of(id) is some(place)
+    and is_near(corner, place.x, place.y)
+    and hand.position_of(id) is some(at)
+    and is_near(corner, at.x, at.y)
+}
+
+proof fn stays_in_square(before: Hand, after: Hand, id: Int, corner: Point) {
+  claim if is_resting_near(before, id, corner)
+      and after.position_of(id) is some(at)
+      and is_near(corner, at.x, at.y) {
+    before.stays_at_rest(id, at) and not after.has_leaped(before, id)
+  }
+
+  at = after.position_of(id) else return
+  if before.rest_of(id) is some(place) { short_step(place.step_to(at)) }
+  short_step(after.travel_since(before, id))
+}
+
+proof fn short_step(step: Step) {
+  claim if -2_800 <= step.x <= 2_800 and -2_800 <= step.y <= 2_800 { step.length() <= 4_000 }
 }
 
 fn join(edit all: List<Event>, latest: [Event]) {

@@ -107,6 +107,20 @@ pub fn Touchpad.update(
     }
   }
 
+  // So all that `after_frame` claims about thumbs, palms and pins holds here too.
+  claim if succeeds {
+    identical(@hand, (old @hand).after_frame(now, positions_by_id(contacts), is_pressed, @settings))
+  }
+
+  // The number of fingers chooses a physical click's button, and thumbs and palms aren't counted.
+  claim if succeeds and is_pressed and not (old @buttons).is_gripped() {
+    @held_button() == match @hand.finger_ids().size {
+      0 | 1 => Button.left
+      2 => :right
+      else => :middle
+    }
+  }
+
   // The physical click holds one button from start to finish, whatever the fingers do.
   claim if succeeds { @buttons.is_clicked() == is_pressed }
   claim if succeeds and is_pressed and (old @buttons).is_clicked() {
@@ -155,7 +169,7 @@ pub fn Touchpad.key_typed(edit self, now: Duration) -> List<Event> {
   claim if (old @buttons).is_gripped() {
     result == [] and identical(self, old self)
   } else {
-    @is_quiet_until(now + @settings.typing_pause) and every id: Int { not @hand.is_finger(id) }
+    @is_quiet_until(now + @settings.typing_pause) and @hand.is_all_palms()
   }
 
   // A key in the middle of a drag is part of the drag, and isn't typing.

@@ -4,7 +4,7 @@ part proofs/counting
 
 import ./geometry { Coordinate, Point, Step }
 import ./settings { Settings }
-import ./touch { Touch, find_thumbs }
+import ./touch { Touch, find_thumbs, has_no_partner }
 
 // One thing that's touching the pad, in micrometers. Its id stays the same until it lifts.
 pub data Contact { id: Int, x: Coordinate, y: Coordinate }
@@ -88,6 +88,25 @@ pub spec fn Hand.position_of(self, id: Int) -> Point? { @touches.get(id)?.positi
 // Whether the contact with this id counted in the latest frame, which a thumb or a palm doesn't.
 pub spec fn Hand.is_finger(self, id: Int) -> Bool { is_finger_in(@touches, id) }
 
+// Where the contact with this id rests, if it's a thumb or a palm.
+pub spec fn Hand.rest_of(self, id: Int) -> Point? {
+  if @touches.get(id) is some(touch) { touch.rest() } else { none }
+}
+
+pub spec fn Hand.is_palm(self, id: Int) -> Bool {
+  @touches.get(id) is some(touch) and touch.is_palm()
+}
+
+pub spec fn Hand.is_all_palms(self) -> Bool {
+  every id: Int {
+    @rest_of(id) == @position_of(id) and (@is_palm(id) or @position_of(id) is none)
+  }
+}
+
+pub spec fn Hand.is_from_button(self, id: Int) -> Bool {
+  @touches.get(id) is some(touch) and touch.is_from_button()
+}
+
 pub spec fn Hand.finger_ids(self) -> [Int] { finger_ids_in(@touches) }
 
 // The step that this contact made in the latest frame, if it was a finger before that and still is.
@@ -124,7 +143,7 @@ pub spec fn Hand.is_steady_since(self, before: Hand) -> Bool {
 // Takes whatever is on the pad for a palm, along with whatever lands before this time.
 pub fn Hand.ignore_until(edit self, until: Duration) {
   claim every id: Int { @position_of(id) == (old self).position_of(id) }
-  claim @typing_until == until and every id: Int { not @is_finger(id) }
+  claim @typing_until == until and @is_all_palms()
 
   @typing_until = until
   for _, edit touch in @touches { touch.take_for_palm() }
@@ -154,9 +173,32 @@ pub fn Hand.after_frame(
   claim result.is_pressed == is_pressed and result.seen_at == now
 
   claim if not is_pressed and @typing_until is some(until) and now < until {
-    result.typing_until == until and every id: Int { not result.is_finger(id) }
+    result.typing_until == until and result.is_all_palms()
   } else {
     result.typing_until is none
+  }
+
+  // A palm that stays in its place stays a palm.
+  claim every id, at in positions {
+    if @is_palm(id) and @stays_at_rest(id, at) and not result.has_leaped(self, id) {
+      result.is_palm(id) and result.rests_as_before(self, id)
+    }
+  }
+
+  // So does a thumb that has the button to itself.
+  claim every id, at in positions {
+    if settings.button_top is some(top)
+        and at.y >= top
+        and (@position_of(id) is none or @stays_at_rest(id, at))
+        and @leaves_button_to(id, positions, top) {
+      result.rests_as_before(self, id)
+    }
+  }
+
+  claim every id, at in positions {
+    if result.is_from_button(id) {
+      @is_from_button(id) or settings.button_top is some(top) and at.y >= top
+    }
   }
 
   // A finger that stays down makes a step, unless it leaps over 20 mm at over 2 m/s.
@@ -173,13 +215,34 @@ pub fn Hand.after_frame(
   }
 
   var touches = @touches_at(now, positions, is_pressed, settings)
-  if settings.button_top is some(top) { find_thumbs(edit touches, now, top) }
+  if settings.button_top is some(top) {
+    prove every id: Int {
+      if @leaves_button_to(id, positions, top) { has_no_partner(touches, id) }
+    }
+
+    find_thumbs(edit touches, now, top)
+  }
+
   Hand {
     touches,
     seen_at: now,
     is_pressed,
     typing_until: if @is_typing(now, is_pressed) { @typing_until } else { none },
   }
+}
+
+pub spec fn Hand.stays_at_rest(self, id: Int, at: Point) -> Bool {
+  @rest_of(id) is some(place) and place.distance_to(at) <= 4_000
+}
+
+// Whether every other contact is above the strip, and didn't come from it.
+pub spec fn Hand.leaves_button_to(self, id: Int, positions: Map<Int, Point>, top: Int) -> Bool {
+  every other, at in positions { other == id or (at.y < top and not @is_from_button(other)) }
+}
+
+// Whether this contact is at rest, either in the same place as before or where it is now.
+pub spec fn Hand.rests_as_before(self, before: Hand, id: Int) -> Bool {
+  @rest_of(id) is some(place) and (place == before.rest_of(id) or place == @position_of(id))
 }
 
 fn Hand.fingers_since(self, before: Hand) -> Fingers {
@@ -236,6 +299,17 @@ fn Hand.touch_at(
   is_pressed: Bool,
   settings: Settings,
 ) -> Touch {
+  claim result.position == position
+  claim if settings.button_top is some(top) and position.y < top and result.is_from_button() {
+    @is_from_button(id)
+  }
+
+  claim if settings.button_top is some(top)
+      and position.y >= top
+      and (@position_of(id) is none or @stays_at_rest(id, position)) {
+    result.is_in_place() and (result.rest() == @rest_of(id) or result.rest() == position)
+  }
+
   var touch = @moved_touch(id, now, position, settings)
   if @is_typing(now, is_pressed) {
     touch.take_for_palm()

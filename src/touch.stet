@@ -53,6 +53,20 @@ pub fn Touch.acts_as_finger(self) -> Bool { @role is :finger | :stand_in }
 
 pub fn Touch.is_from_button(self) -> Bool { @role is :thumb(_) | :stand_in }
 
+// Where it rests, if it's a thumb or a palm.
+pub spec fn Touch.rest(self) -> Point? {
+  match @role {
+    :thumb(place) | :palm(place) => place
+    :finger | :stand_in => none
+  }
+}
+
+pub spec fn Touch.is_in_place(self) -> Bool {
+  @rest() is some(place) and place.distance_to(@position) <= 4_000
+}
+
+pub spec fn Touch.is_palm(self) -> Bool { @role is :palm(_) }
+
 pub spec fn Touch.is_pinned(self) -> Bool { @pin is not none }
 
 pub fn Touch.has_stayed(self) -> Bool { @landing is not none }
@@ -101,12 +115,24 @@ spec fn differ_only_in_role(before: Map<Int, Touch>, after: Map<Int, Touch>) -> 
   }
 }
 
+pub spec fn has_no_partner(touches: Map<Int, Touch>, id: Int) -> Bool {
+  every other_id, other in touches { other_id == id or not other.is_from_button() }
+}
+
 // Decides which of the contacts that landed on the button are thumbs. People also point, scroll
 // and click from there, so one stands in for a finger if there's no other, and it slides or came
 // with a partner.
 pub fn find_thumbs(edit touches: Map<Int, Touch>, now: Duration, button_top: Coordinate) {
   claim differ_only_in_role(old touches, touches)
   claim every id, was in old touches { was.is_from_button() or touches.get(id) == was }
+
+  // A thumb that has the button to itself stays a thumb while it stays in its place.
+  claim every id, was in old touches {
+    if was.position.y >= button_top and was.is_in_place() and has_no_partner(old touches, id) {
+      touches.get(id) is some(touch)
+        and (touch.rest() == was.rest() or touch.rest() == was.position)
+    }
+  }
 
   has_finger = touches.any((_, touch) => touch.role is :finger)
   has_new_finger = touches.any((_, touch) => touch.role is :finger and touch.landed_at == now)
