@@ -1,8 +1,8 @@
 // Rules that span several calls. This file is only here for its proofs, and users can't import it.
 
-import ./src/events { events_join, leads }
+import ./src/events { events_join, has_no_motion, leads }
 import ./src/geometry { Point, Step }
-import ./src/hand { Hand, positions_by_id }
+import ./src/hand { Hand, have_distinct_ids, positions_by_id }
 import ./touchpad { Contact, Event, Settings, Touchpad }
 
 pub type Call = update(Duration, List<Contact>, Bool) | key_typed(Duration) | tick(Duration) | reset
@@ -125,6 +125,73 @@ pub fn rest_a_palm(edit pad: Touchpad, palm: Int, corner: Point, key: Duration, 
   }
 }
 
+// From the frame that presses the pad, nothing moves or scrolls while its contacts stay within
+// 1.5 mm of where they were. The same goes for 200 ms from the frame that lets it up.
+pub fn wobble_in_a_click(edit pad: Touchpad, click: Frame, frames: [Frame]) -> List<Event> {
+  proved require click.is_pressed != pad.buttons.is_clicked()
+  proved require every frame in frames { is_wobble_of(click, frame) }
+  claim if succeeds { has_no_motion(result) }
+  claim if have_distinct_ids(click.contacts) { succeeds }
+
+  var all = pad.update(click.now, click.contacts, click.is_pressed)
+  spec aimed = pad.hand
+  for frame in frames {
+    invariant has_no_motion(all) and pad.hand.is_pressed == click.is_pressed
+    invariant every id: Int { is_pinned_as(aimed, pad.hand, id) }
+
+    spec before = pad.hand
+    events = pad.update(frame.now, frame.contacts, frame.is_pressed) catch _ { continue }
+    prove every id: Int { has_only_wobbled(aimed, pad.hand, id) }
+    prove every id: Int { is_pinned_as(aimed, pad.hand, id) } by {
+      wobble_keeps_pin(aimed, before, pad.hand, id)
+    }
+
+    all.extend(events)
+  }
+
+  all
+}
+
+spec fn is_wobble_of(click: Frame, frame: Frame) -> Bool {
+  frame.is_pressed == click.is_pressed
+    and (click.is_pressed or frame.now < click.now + 200ms)
+    and (every aim in click.contacts {
+      any contact in frame.contacts { contact.id == aim.id }
+    })
+    and every contact in frame.contacts {
+      any aim in click.contacts {
+        aim.id == contact.id and is_within_wobble(contact.x - aim.x, contact.y - aim.y)
+      }
+    }
+}
+
+spec fn is_within_wobble(x: Int, y: Int) -> Bool { x * x + y * y <= 1_500 * 1_500 }
+
+spec fn has_only_wobbled(aimed: Hand, hand: Hand, id: Int) -> Bool {
+  aim = aimed.position_of(id) else return hand.position_of(id) is none
+  hand.position_of(id) is some(at) and is_within_wobble(at.x - aim.x, at.y - aim.y)
+}
+
+spec fn is_pinned_as(aimed: Hand, hand: Hand, id: Int) -> Bool {
+  hand.pin_of(id) == aimed.pin_of(id) and has_only_wobbled(aimed, hand, id)
+}
+
+proof fn wobble_keeps_pin(aimed: Hand, before: Hand, after: Hand, id: Int) {
+  claim if has_only_wobbled(aimed, before, id) and has_only_wobbled(aimed, after, id) {
+    after.travel_since(aimed, id).length() <= 1_500 and not after.has_leaped(before, id)
+  }
+
+  from = before.travel_since(aimed, id)
+  to = after.travel_since(aimed, id)
+  wobble_is_short(from.x, from.y)
+  wobble_is_short(to.x, to.y)
+  short_step(after.travel_since(before, id))
+}
+
+proof fn wobble_is_short(x: Int, y: Int) {
+  claim if is_within_wobble(x, y) { -1_500 <= x <= 1_500 and -1_500 <= y <= 1_500 }
+}
+
 // Whether this place is in a square that's 2.8 mm wide, and so under 4 mm from corner to corner.
 spec fn is_near(corner: Point, x: Int, y: Int) -> Bool {
   corner.x <= x <= corner.x + 2_800 and corner.y <= y <= corner.y + 2_800
@@ -151,6 +218,7 @@ proof fn stays_in_square(before: Hand, after: Hand, id: Int, corner: Point) {
 
 proof fn short_step(step: Step) {
   claim if -2_800 <= step.x <= 2_800 and -2_800 <= step.y <= 2_800 { step.length() <= 4_000 }
+  claim if -3_000 <= step.x <= 3_000 and -3_000 <= step.y <= 3_000 { step.length() <= 20_000 }
 }
 
 fn join(edit all: List<Event>, latest: [Event]) {

@@ -64,6 +64,11 @@ pub fn Touchpad.update(
       and every id: Int { @hand.is_finger(id) == (old @hand).is_finger(id) }
   }
 
+  // Nor while a click is holding every finger still.
+  claim if succeeds and not has_no_motion(result) {
+    any id in @hand.finger_ids() { @hand.pin_of(id) is none }
+  }
+
   // The pointer never jumps. It only moves when a finger that was in the frame before has moved,
   // and no farther than that finger's own movement allows.
   claim if succeeds {

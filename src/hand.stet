@@ -4,7 +4,7 @@ part proofs/counting
 
 import ./geometry { Coordinate, Point, Step }
 import ./settings { Settings }
-import ./touch { Touch, find_thumbs, has_no_partner }
+import ./touch { Pin, Touch, find_thumbs, has_no_partner }
 
 // One thing that's touching the pad, in micrometers. Its id stays the same until it lifts.
 pub data Contact { id: Int, x: Coordinate, y: Coordinate }
@@ -118,9 +118,9 @@ pub spec fn Hand.is_longest(self, step: Step) -> Bool {
   }
 }
 
-// Whether this contact is being held still, in case it's only wobbling in a click.
-pub spec fn Hand.is_pinned(self, id: Int) -> Bool {
-  @touches.get(id) is some(touch) and touch.is_pinned()
+// What's holding this contact still, in case it's only wobbling in a click.
+pub spec fn Hand.pin_of(self, id: Int) -> Pin? {
+  if @touches.get(id) is some(touch) { touch.pin } else { none }
 }
 
 // How far this contact has gone between two frames, if it's in both.
@@ -210,8 +210,20 @@ pub fn Hand.after_frame(
   // That step is all of its movement, unless a click is holding it still.
   claim every id: Int {
     if result.step_of(id) is some(step) and is_pressed == @is_pressed {
-      step == if result.is_pinned(id) { Step {} } else { result.travel_since(self, id) }
+      step == if result.pin_of(id) is none { result.travel_since(self, id) } else { Step {} }
     }
+  }
+
+  // A click holds each contact until it has gone 1.5 mm, or for 200 ms at most after a release.
+  claim every id, at in positions {
+    result.pin_of(id)
+      == if is_pressed != @is_pressed {
+        Pin { place: at, until: if is_pressed { none } else { now + 200ms } }
+      } else if @stays_pinned(id, now, at) and not result.has_leaped(self, id) {
+        @pin_of(id)
+      } else {
+        none
+      }
   }
 
   var touches = @touches_at(now, positions, is_pressed, settings)
@@ -229,6 +241,11 @@ pub fn Hand.after_frame(
     is_pressed,
     typing_until: if @is_typing(now, is_pressed) { @typing_until } else { none },
   }
+}
+
+pub spec fn Hand.stays_pinned(self, id: Int, now: Duration, at: Point) -> Bool {
+  pin = @pin_of(id) else return false
+  pin.place.distance_to(at) <= 1_500 and if pin.until is some(until) { now < until } else { true }
 }
 
 pub spec fn Hand.stays_at_rest(self, id: Int, at: Point) -> Bool {

@@ -21,7 +21,7 @@ type Role =
   | palm(Point)   // It was down during typing, and rests at this place.
 
 // A pinned touch doesn't count as moving until it leaves its place, or the pin runs out.
-data Pin { place: Point, until: Duration? }
+pub data Pin { place: Point, until: Duration? }
 
 pub type Touch {
   pub readonly position: Point,
@@ -30,7 +30,7 @@ pub type Touch {
 
   // Where it landed, for as long as it has stayed there.
   landing: Point?,
-  pin: Pin? = none,
+  pub readonly pin: Pin? = none,
 
   // How it moved in the latest frame, if it was already acting as a finger before that.
   pub readonly step: Step? = none,
@@ -66,8 +66,6 @@ pub spec fn Touch.is_in_place(self) -> Bool {
 }
 
 pub spec fn Touch.is_palm(self) -> Bool { @role is :palm(_) }
-
-pub spec fn Touch.is_pinned(self) -> Bool { @pin is not none }
 
 pub fn Touch.has_stayed(self) -> Bool { @landing is not none }
 
