@@ -10,7 +10,7 @@ import ./src/buttons { Buttons }
 import ./src/carry { Travel }
 import ./src/events { has_no_motion, is_motion, leads, pixels_moved, pixels_scrolled }
 import ./src/geometry { Point, Step }
-import ./src/hand { Hand, have_distinct_ids, positions_by_id }
+import ./src/hand { Hand, have_distinct_ids, lone_contact, positions_by_id }
 import ./src/motion { Motion, listed, scroll_for }
 import ./src/settings
 import ./src/taps { Taps }
@@ -99,6 +99,17 @@ pub fn Touchpad.update(
   claim if succeeds { @has_moved_exactly(old self, result) }
   claim if succeeds { @has_scrolled_exactly(old self, result) }
 
+  // Once a lone contact has moved the pointer, it's followed until a leap, a click or a key.
+  claim if succeeds and contacts is [contact] and not has_no_motion(result) {
+    @is_tracking(contact.id)
+  }
+
+  claim if succeeds and contacts is [contact] and (old self).is_tracking(contact.id) {
+    if is_pressed == old @hand.is_pressed and not @hand.has_leaped(old @hand, contact.id) {
+      @is_tracking(contact.id) and @has_tracked(old self, contact.id, result)
+    }
+  }
+
   // The positions that these claims go by are the frame's own.
   claim if succeeds {
     every id: Int {
@@ -149,6 +160,7 @@ pub fn Touchpad.update(
   }
 
   var fingers = @hand.follow(now, positions_by_id(contacts), is_pressed, @settings)
+  proof if contacts is [contact] { lone_contact(@hand, contact.id) }
   verdict = @taps.follow(now, fingers, @settings)
   var events = @buttons.follow_frame(now, is_pressed, fingers.count, verdict, @settings)
 
@@ -169,7 +181,7 @@ pub fn Touchpad.update(
 pub fn Touchpad.key_typed(edit self, now: Duration) -> List<Event> {
   claim leads((old self).held_button(), result, @held_button())
   claim has_no_motion(result) and @motion == old @motion and @deadline() is none
-  claim if (old @buttons).is_clicked() { @held_button() == (old self).held_button() }
+  claim if (old @buttons).is_clicked() { result == [] and identical(self, old self) }
   claim every id: Int { @hand.position_of(id) == (old @hand).position_of(id) }
   claim if (old @buttons).is_gripped() {
     result == [] and identical(self, old self)
@@ -258,4 +270,22 @@ spec fn Touchpad.is_following_since(self, before: Touchpad) -> Bool {
 
 internal spec fn Touchpad.is_quiet_until(self, until: Duration) -> Bool {
   @hand.typing_until == until and @held_button() is none and not @taps.is_undecided()
+}
+
+// Whether the pointer is following the only contact, with nothing to hold it back.
+internal spec fn Touchpad.is_tracking(self, id: Int) -> Bool {
+  @hand.has_only(id)
+    and @hand.is_finger(id)
+    and @hand.pin_of(id) is none
+    and @hand.typing_until is none
+    and not @taps.is_undecided()
+    and (@buttons.is_gripped() or not @motion.is_lifting())
+    and @motion.finger_count == 1
+    and @motion.speedometer.measured_at == @hand.seen_at
+}
+
+internal spec fn Touchpad.has_tracked(self, before: Touchpad, id: Int, events: [Event]) -> Bool {
+  step = @hand.travel_since(before.hand, id)
+  @motion.moved_since(before.motion, events) == @motion.move_for(step, @settings)
+    and @motion.speedometer.stays_slow(before.motion.speedometer, step)
 }

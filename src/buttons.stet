@@ -55,6 +55,12 @@ pub fn Buttons.follow_frame(
   claim @is_clicked() == is_pressed
   claim if (old self).is_clicked() and is_pressed { result == [] and @held() == (old self).held() }
 
+  claim if count > 0 and verdict is :no_tap {
+    @is_gripped()
+      or (@held() is none
+        and (not (old self).is_gripped() or (old self).is_clicked() != is_pressed))
+  }
+
   spec start = mouse_holding(@held())
   expired = @follow_time(now)
   clicked = @follow_click(is_pressed, count)

@@ -4,7 +4,7 @@ part proofs/counting
 
 import ./geometry { Coordinate, Point, Step }
 import ./settings { Settings }
-import ./touch { Pin, Touch, find_thumbs, has_no_partner }
+import ./touch { Pin, Touch, find_thumbs, has_no_partner, is_alone }
 
 // One thing that's touching the pad, in micrometers. Its id stays the same until it lifts.
 pub data Contact { id: Int, x: Coordinate, y: Coordinate }
@@ -84,6 +84,10 @@ pub fn Hand.new() -> Hand { Hand {} }
 
 // Where the contact with this id was in the latest frame.
 pub spec fn Hand.position_of(self, id: Int) -> Point? { @touches.get(id)?.position }
+
+pub spec fn Hand.has_only(self, id: Int) -> Bool {
+  every other: Int { (@position_of(other) is not none) == (other == id) }
+}
 
 // Whether the contact with this id counted in the latest frame, which a thumb or a palm doesn't.
 pub spec fn Hand.is_finger(self, id: Int) -> Bool { is_finger_in(@touches, id) }
@@ -201,6 +205,13 @@ pub fn Hand.after_frame(
     }
   }
 
+  // A finger that's alone stays a finger.
+  claim every id: Int {
+    if @is_finger(id) and @typing_until is none and result.has_only(id) {
+      result.is_finger(id) or result.has_leaped(self, id)
+    }
+  }
+
   // A finger that stays down makes a step, unless it leaps over 20 mm at over 2 m/s.
   claim every id: Int {
     (result.step_of(id) is not none)
@@ -232,7 +243,9 @@ pub fn Hand.after_frame(
       if @leaves_button_to(id, positions, top) { has_no_partner(touches, id) }
     }
 
+    spec before = touches
     find_thumbs(edit touches, now, top)
+    prove every id: Int { is_alone(before, id) == is_alone(touches, id) }
   }
 
   Hand {
@@ -265,6 +278,7 @@ pub spec fn Hand.rests_as_before(self, before: Hand, id: Int) -> Bool {
 fn Hand.fingers_since(self, before: Hand) -> Fingers {
   proved require every id: Int { @step_of(id) is none or before.is_finger(id) }
   claim result.count == @finger_ids().size
+  claim if result.steps.size > 0 { not result.are_new }
   claim result.steps.size == if @is_steady_since(before) { result.count } else { 0 }
   claim every at, step in result.steps { @step_of(@finger_ids()[at]) == step }
 
@@ -317,6 +331,10 @@ fn Hand.touch_at(
   settings: Settings,
 ) -> Touch {
   claim result.position == position
+  claim if @is_finger(id) and @typing_until is none and @position_of(id) is some(from) {
+    result.acts_as_finger() or is_leap(from.distance_to(position), now - @seen_at)
+  }
+
   claim if settings.button_top is some(top) and position.y < top and result.is_from_button() {
     @is_from_button(id)
   }

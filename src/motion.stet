@@ -15,7 +15,7 @@ pub type Motion {
   pub readonly speedometer: Speedometer = Speedometer.at_rest(0s),
   pointer_carry: Carry = Carry(),
   scroll_carry: Carry = Carry(),
-  finger_count: Size = 0,
+  pub readonly finger_count: Size = 0,
   lifting_until: Duration? = none,
 }
 
@@ -87,6 +87,12 @@ pub fn Motion.follow(
     @scrolled_since(old self, listed(result)) == scroll_for(first, second, settings)
   } else {
     @scrolled_since(old self, listed(result)) == Travel {}
+  }
+
+  claim @finger_count == fingers.count
+  claim if @is_lifting() { (old self).is_lifting() or fingers.count < old @finger_count }
+  claim if fingers.steps is [step] {
+    @speedometer.measured_at == now and @speedometer.stays_slow(old @speedometer, step)
   }
 
   if fingers.count < @finger_count {

@@ -16,7 +16,15 @@ pub type Speedometer { pub readonly speed: Speed = 0, pub readonly measured_at: 
 
 pub fn Speedometer.at_rest(now: Duration) -> Speedometer { Speedometer { measured_at: now } }
 
+// Whether the speed is still 20 mm/s at most, if it was before and this step was no faster.
+pub spec fn Speedometer.stays_slow(self, before: Speedometer, step: Step) -> Bool {
+  micros = (@measured_at - before.measured_at).micros()
+  @speed <= 20_000 or before.speed > 20_000 or step.length() * 1_000_000 > 20_000 * micros
+}
+
 pub fn Speedometer.measure(edit self, now: Duration, step: Step) -> Speed {
+  claim result == @speed and @measured_at == now and @stays_slow(old self, step)
+
   // A frame that's out of order counts as having arrived together with the one before.
   elapsed_micros = max(now - @measured_at, 0s).micros()
   travel = @speed * smoothing_micros + step.length() * 1_000_000

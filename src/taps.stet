@@ -19,6 +19,9 @@ pub spec fn Taps.is_undecided(self) -> Bool { @attempt is not none }
 pub fn Taps.cancel(edit self) { @attempt = none }
 
 pub fn Taps.follow(edit self, now: Duration, fingers: Fingers, settings: Settings) -> Verdict {
+  claim (result is :undecided) == @is_undecided()
+  claim if result is not :no_tap { (old self).is_undecided() or fingers.are_new }
+
   if settings.is_tap_enabled and fingers.count > 0 and fingers.are_new {
     @attempt = Attempt { since: now, most_fingers: 0 }
   }

@@ -117,6 +117,10 @@ pub spec fn has_no_partner(touches: Map<Int, Touch>, id: Int) -> Bool {
   every other_id, other in touches { other_id == id or not other.is_from_button() }
 }
 
+pub spec fn is_alone(touches: Map<Int, Touch>, id: Int) -> Bool {
+  every other_id, _ in touches { other_id == id }
+}
+
 // Decides which of the contacts that landed on the button are thumbs. People also point, scroll
 // and click from there, so one stands in for a finger if there's no other, and it slides or came
 // with a partner.
@@ -129,6 +133,13 @@ pub fn find_thumbs(edit touches: Map<Int, Touch>, now: Duration, button_top: Coo
     if was.position.y >= button_top and was.is_in_place() and has_no_partner(old touches, id) {
       touches.get(id) is some(touch)
         and (touch.rest() == was.rest() or touch.rest() == was.position)
+    }
+  }
+
+  // A contact that's alone doesn't turn back into a thumb.
+  claim every id, was in old touches {
+    if was.acts_as_finger() and is_alone(old touches, id) {
+      touches.get(id) is some(touch) and touch.acts_as_finger()
     }
   }
 

@@ -51,3 +51,11 @@ proof fn counts_show_same_fingers(before: Map<Int, Touch>, after: Map<Int, Touch
     )
   }
 }
+
+pub proof fn lone_contact(hand: Hand, id: Int) {
+  claim if hand.has_only(id) {
+    hand.finger_ids() == if hand.is_finger(id) { [id] } else { [] }
+  }
+
+  if hand.has_only(id) { pigeonhole(hand.finger_ids(), other => other, [id]) }
+}
