@@ -145,6 +145,11 @@ pub fn Touchpad.update(
 
   claim if succeeds and is_pressed { @held_button() is not none and @deadline() is none }
 
+  // Motion is held back for `tap_time` at most, in case the touch is a tap.
+  claim if succeeds and @taps.since() is some(since) {
+    now - since <= @settings.tap_time and (since == now or since == (old @taps).since())
+  }
+
   // Nothing happens during the pause after a key, unless the pad is pressed.
   claim if old @hand.typing_until is some(until) and (old self).is_quiet_until(until) {
     if succeeds and now < until and not is_pressed { result == [] and @is_quiet_until(until) }
@@ -157,6 +162,18 @@ pub fn Touchpad.update(
 
   claim if @deadline() is some(deadline) and @deadline() != (old self).deadline() {
     deadline <= now + max(@settings.drag_start_time, @settings.reposition_time)
+  }
+
+  // A tap waits `drag_start_time` and a drag `reposition_time`, and neither is ever put off.
+  claim if succeeds {
+    @buttons.has_right_deadline(old @buttons, now, result.has(:press(:left)), @settings)
+  }
+
+  // Nor is it cut short while the pad is left alone.
+  claim if succeeds and contacts.size == 0 and not is_pressed {
+    if (old self).deadline() is some(deadline) and now < deadline {
+      result == [] and @deadline() == deadline
+    }
   }
 
   var fingers = @hand.follow(now, positions_by_id(contacts), is_pressed, @settings)

@@ -35,6 +35,18 @@ pub fn Buttons.deadline(self) -> Duration? {
   if @hold is :waiting(_, deadline) { deadline } else { none }
 }
 
+pub spec fn Buttons.has_right_deadline(
+  self,
+  before: Buttons,
+  now: Duration,
+  has_tapped: Bool,
+  settings: Settings,
+) -> Bool {
+  deadline = @deadline() else return true
+  if has_tapped { return deadline == now + settings.drag_start_time }
+  deadline == (before.deadline() else (now + settings.reposition_time))
+}
+
 // A click with no finger at all is a left click, since something pressed the pad.
 table button_for(finger_count: Size) -> Button {
   0..=1 => :left
@@ -59,6 +71,11 @@ pub fn Buttons.follow_frame(
     @is_gripped()
       or (@held() is none
         and (not (old self).is_gripped() or (old self).is_clicked() != is_pressed))
+  }
+
+  claim @has_right_deadline(old self, now, result.has(:press(:left)), settings)
+  claim if count == 0 and not is_pressed and (old self).deadline() is some(deadline) {
+    now >= deadline or (result == [] and self == old self)
   }
 
   spec start = mouse_holding(@held())

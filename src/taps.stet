@@ -13,6 +13,9 @@ pub type Taps { attempt: Attempt? = none }
 
 pub fn Taps.new() -> Taps { Taps {} }
 
+// When the touch that may still be a tap began.
+pub spec fn Taps.since(self) -> Duration? { @attempt?.since }
+
 // Whether the fingers that are down may still turn out to be a tap.
 pub spec fn Taps.is_undecided(self) -> Bool { @attempt is not none }
 
@@ -21,6 +24,11 @@ pub fn Taps.cancel(edit self) { @attempt = none }
 pub fn Taps.follow(edit self, now: Duration, fingers: Fingers, settings: Settings) -> Verdict {
   claim (result is :undecided) == @is_undecided()
   claim if result is not :no_tap { (old self).is_undecided() or fingers.are_new }
+
+  // A touch that has begun stays a tap for just as long as it's calm and within `tap_time`.
+  claim if (old self).since() is some(since) and (fingers.count == 0 or not fingers.are_new) {
+    (result is not :no_tap) == (fingers.are_calm and now - since <= settings.tap_time)
+  }
 
   if settings.is_tap_enabled and fingers.count > 0 and fingers.are_new {
     @attempt = Attempt { since: now, most_fingers: 0 }
