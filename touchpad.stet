@@ -178,6 +178,9 @@ pub fn Touchpad.update(
 
   var fingers = @hand.follow(now, positions_by_id(contacts), is_pressed, @settings)
   proof if contacts is [contact] { lone_contact(@hand, contact.id) }
+
+  // This keeps the proof about typing quick.
+  prove if @hand.is_all_palms() { fingers.count == 0 }
   verdict = @taps.follow(now, fingers, @settings)
   var events = @buttons.follow_frame(now, is_pressed, fingers.count, verdict, @settings)
 

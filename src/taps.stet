@@ -23,6 +23,7 @@ pub fn Taps.cancel(edit self) { @attempt = none }
 
 pub fn Taps.follow(edit self, now: Duration, fingers: Fingers, settings: Settings) -> Verdict {
   claim (result is :undecided) == @is_undecided()
+  claim if fingers.count == 0 { not @is_undecided() }
   claim if result is not :no_tap { (old self).is_undecided() or fingers.are_new }
 
   // A touch that has begun stays a tap for just as long as it's calm and within `tap_time`.
