@@ -8,6 +8,8 @@
   that brush it, and never blocks the physical click.
 - **Should motion that was held back add up too?** Here it doesn't. Motion during a possible tap or
   a click's wobble is dropped, since making up for it later would be a jump.
+- **Should a slow drag add up beside a finger that trembles?** Here it only does in the frames in
+  which the dragging finger moves farther, since the pointer follows one finger in each frame.
 
 ## Rules that must always hold
 1. Adding or lifting a finger never makes the pointer jump.
@@ -29,8 +31,9 @@ Motion
 
 Clicks
 - A physical click with no finger is a left click, and with four or more it's a middle click.
-- After a press, each contact is held still until it has gone 1.5 mm. After a release it's the same,
-  but for 200 ms at most. Wobble that comes before the press is reported isn't suppressed.
+- At a press, each contact that's down is held still until it has gone 1.5 mm. At a release it's the
+  same, but for 200 ms at most. A contact that lands later isn't held, and wobble that comes before
+  the press is reported isn't suppressed.
 - A physical click during a tap-and-drag keeps the drag, and ends it on release.
 
 Taps and drags

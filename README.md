@@ -64,23 +64,56 @@ kilometer of 0, so check one that comes from a network with `Coordinate.of(n)`.
 NOTES.md has the finer rules.
 
 ## What's proved
-For any settings and any calls:
+These hold for any settings. The claims about one call are in touchpad.stet, and those about many
+are in proved.stet.
+
+Buttons
 - **A button is released as the same button that was pressed,** and none is pressed while one is
-  down. A physical click holds one button from start to finish, unless you call `reset`.
+  down. A physical click holds one button from start to finish, unless you call `reset`. The number
+  of fingers chooses that button, unless the click comes in the middle of a drag.
 - **No button sticks.** After a frame with no contact and no click, either every button is up or
-  there's a deadline, and a tick at that deadline releases it. A deadline is never set further off
-  than the longer of `drag_start_time` and `reposition_time`.
-- **A finger that lands or lifts never moves the pointer.** The pointer only moves when a contact
-  that was also in the frame before has moved. It goes no farther than that contact's own step at
-  the higher gain, plus a carried fraction of a pixel.
-- **Rounding to whole pixels loses nothing.** What's sent and what's carried add up to exactly what
-  was to be rounded. That each finger's step reaches the rounding is only tested.
-- No call panics.
+  there's a deadline, and a tick at that deadline releases it. The deadline is `drag_start_time`
+  after a tap, and otherwise `reposition_time` after the fingers have gone. Empty frames don't move
+  it.
+
+Motion
+- **Nothing moves or scrolls in a frame in which a finger lands or lifts,** or the physical button
+  changes. If the pad gives a new finger the old one's id, that's only noticed when it seems to leap
+  over 20 mm at over 2 m/s.
+- **The pointer never jumps.** A frame moves or scrolls once at most, and `tick`, `key_typed` and
+  `reset` never do. A move takes a finger, and not a thumb or a palm, that has moved since the frame
+  before. It goes no farther than that finger's step at the higher gain, plus a carried fraction of
+  a pixel. A scroll takes two fingers and no button, and is limited by their average in the same way.
+- **No fraction of a pixel is lost,** in pointing, dragging or scrolling. In each frame, what's sent
+  and what's carried grow by exactly the steps that the pad follows, times the gain. Only `reset`
+  clears what's carried. The pad follows no step during a possible tap, a click's wobble or the
+  moment after one of several fingers lifts, and in a drag it follows only the longest.
+- **Slow movement adds up.** Once a lone contact has moved the pointer at a measured 20 mm/s or
+  less, and while it stays that slow, the pointer is within two pixels of its travel at `slow_gain`.
+  That's for any distance, in a drag too, until a key is typed or the physical button changes.
+
+What's ignored
+- **Wobble in a click.** From the frame that presses the pad, nothing moves or scrolls while the
+  same contacts stay within 1.5 mm of where they were. The same holds for 200 ms from the release.
+- **Brushing the pad while typing.** Once a key has released any button, there's no event until
+  `typing_pause` after the latest key, unless the pad is pressed or reset. That leaves out a key in
+  a drag or a physical click.
+- **A resting thumb or palm never counts as a finger,** while it stays in a square 2.8 mm wide. For
+  a thumb, that's proved if it's on the strip and no other contact has been since the pad was new.
+  For a palm, it's proved if it was down as a key was typed, outside a drag or a click, and stays
+  down.
+
+No call changes the settings, and `reset` leaves the pad just like a new one with those settings.
+A touch is held back as a possible tap for `tap_time` at most. No call panics.
 
 ## What's only tested
-Examples test which button a gesture chooses, tap-and-drag, scrolling, the gain at each speed, and
-the suppression of wobble, including the shift of other fingers as one lands or lifts. Generated
-sessions also test that a resting thumb changes no event, that nothing happens during typing, that
-the pointer stays within a pixel of a slow finger, and that missed ticks change no event.
+- Which touches are taps, which button a tap chooses, and which landings start or resume a drag.
+- How fast a finger is measured to go above 20 mm/s, and so which gain between the two it gets.
+- When a thumb or a palm becomes a finger, and thumbs beside other contacts on the strip.
+- That the fingers which are left pause for 100 ms after one lifts, and no longer.
+- That a resting thumb changes no event at all, and that missed ticks and the order of contacts
+  don't. These are tried on generated sessions.
 
-The distances and times have only been tried on made-up input, and not on a real pad.
+The tests try each distance and time at its limit and just past it, and each of the caller's times
+both above and below its default. The values have only been tried on made-up input, and not on a
+real pad.
