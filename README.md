@@ -83,11 +83,11 @@ Motion
 - **The pointer never jumps.** A frame moves or scrolls once at most, and `tick`, `key_typed` and
   `reset` never do. A move takes a finger, and not a thumb or a palm, that has moved since the frame
   before. It goes no farther than that finger's step at the higher gain, plus a carried fraction of
-  a pixel. A scroll takes two fingers and no button, and is limited by their average in the same way.
+  a pixel. A scroll takes two fingers and no button, and their average limits it in the same way.
 - **No fraction of a pixel is lost,** in pointing, dragging or scrolling. In each frame, what's sent
   and what's carried grow by exactly the steps that the pad follows, times the gain. Only `reset`
-  clears what's carried. The pad follows no step during a possible tap, a click's wobble or the
-  moment after one of several fingers lifts, and in a drag it follows only the longest.
+  clears what's carried. The pad follows no step during a possible tap or a click's wobble. In a
+  drag it follows only the longest, and otherwise it pauses after one of several fingers lifts.
 - **Slow movement adds up.** Once a lone contact has moved the pointer at a measured 20 mm/s or
   less, and while it stays that slow, the pointer is within two pixels of its travel at `slow_gain`.
   That's for any distance, in a drag too, until a key is typed or the physical button changes.
