@@ -281,6 +281,9 @@ fn Hand.fingers_since(self, before: Hand) -> Fingers {
   claim if result.steps.size > 0 { not result.are_new }
   claim result.steps.size == if @is_steady_since(before) { result.count } else { 0 }
   claim every at, step in result.steps { @step_of(@finger_ids()[at]) == step }
+  claim every step in result.steps {
+    if every other in result.steps { other.length() <= step.length() } { @is_longest(step) }
+  }
 
   count = finger_count(@touches)
   steps = finger_steps(@touches)
