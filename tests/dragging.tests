@@ -152,6 +152,16 @@ test "pressing the pad in the middle of a drag keeps the drag until it's let up"
   expect rig.new_events() == [:release(:left)]
 }
 
+test "a click or a key keeps a drag whose finger is so still that the pad sends no frame" {
+  (time, is_kept) = each((200ms, false), (200_001us, true))
+  var rig = waiting_for_a_finger(each(false, true))
+  rig.land(1, 20 * mm, 20 * mm)
+  rig.wait(time)
+  rig.frame_time = 0s
+  if each(false, true) { rig.press() } else { rig.type_key() }
+  expect rig.new_events().has(:release(:left)) == not is_kept
+}
+
 test "reset ends a drag" {
   var rig = dragging()
   expect rig.pad.reset() == [:release(:left)]

@@ -47,6 +47,17 @@ test "a palm that's so still that the pad sends no frame during the pause isn't 
   expect rig.new_events() == [:press(:left)]
 }
 
+test "a finger points at once beside two palms that the pad has sent no frame for" {
+  var rig = Rig()
+  rig.land(8, 5 * mm, 10 * mm)
+  rig.land(9, 90 * mm, 10 * mm)
+  rig.type_key()
+  rig.wait(1s)
+  rig.land(1, 40 * mm, 20 * mm)
+  rig.slide([1], 2 * mm, 0)
+  expect rig.new_events() == [:move(8, 0)]
+}
+
 test "a finger that landed too soon points once it slides" {
   var rig = Rig()
   rig.type_key()
