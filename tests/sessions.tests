@@ -165,6 +165,24 @@ fn unusual_settings(seed: u64) -> Settings {
   }
 }
 
+// Some pads only send a frame when something changes. The gain is flat, since a step that follows a
+// silence is measured as slower.
+test "frames that only repeat the one before change no event" (seed: u64) {
+  unusual = unusual_settings(seed)
+  settings = each(flat, Settings { ..unusual, fast_gain: unusual.slow_gain })
+  var silent = Rig(settings), repeating = Rig(settings)
+  for action in session(seed) {
+    act(edit silent, action)
+    if action is :wait(time) {
+      repeating.slide([], 0, 0, frames: time / repeating.frame_time)
+    } else {
+      act(edit repeating, action)
+    }
+
+    expect silent.new_events() == repeating.new_events()
+  }
+}
+
 test "after a reset, the pad acts like a new one with the same settings" (seed: u64) {
   var used = Rig(unusual_settings(seed)), fresh = Rig(unusual_settings(seed))
   for action in session(seed ^ 1) { act(edit used, action) }
