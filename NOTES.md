@@ -34,7 +34,8 @@ Clicks
 - At a press, each contact that's down is held still until it has gone 1.5 mm. At a release it's the
   same, but for 200 ms at most. A contact that lands later isn't held, and wobble that comes before
   the press is reported isn't suppressed.
-- A physical click during a tap-and-drag keeps the drag, and ends it on release.
+- A physical click during a tap-and-drag keeps the drag, and ends it on release. If the finger is
+  off the pad, or has only just landed and may still tap, it's a click of its own instead.
 
 Taps and drags
 - A tap's fingers stay within 1.5 mm of where they landed. Nothing moves while a touch may be a tap.
@@ -54,4 +55,4 @@ Typing
 - Whatever touches the pad during the typing pause isn't counted, even in a physical click, until it
   slides 4 mm after the pause. Pressing the pad ends the pause.
 - A key releases a button that a tap or a lifted drag has left down. During a physical click, or a
-  drag with a finger down, keys are ignored.
+  drag whose finger is down and can no longer be a tap, keys are ignored.

@@ -112,7 +112,8 @@ A touch is held back as a possible tap for `tap_time` at most. No call panics.
 - When a thumb or a palm becomes a finger, and thumbs beside other contacts on the strip.
 - That the fingers which are left pause for 100 ms after one lifts, and no longer.
 - That a resting thumb changes no event at all, and that missed ticks and the order of contacts
-  don't. These are tried on generated sessions.
+  don't. Nor does leaving out frames in which nothing changed, except that the next step is measured
+  as slower. These are tried on generated sessions.
 
 The tests try each distance and time at its limit and just past it, and each of the caller's times
 both above and below its default. The values have only been tried on made-up input, and not on a

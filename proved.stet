@@ -37,7 +37,7 @@ pub fn use_and_walk_away(settings: Settings, calls: [Call], end: Duration) -> Li
 pub fn brush_while_typing(edit pad: Touchpad, first_key: Duration, calls: [Call]) -> List<Event> {
   claim succeeds and result == []
 
-  if pad.buttons.is_gripped() { return [] }
+  if pad.is_gripped(first_key) { return [] }
   _ = pad.key_typed(first_key)
   var until = first_key + pad.settings.typing_pause, all = List<Event>()
   for call in calls {
@@ -160,7 +160,7 @@ pub fn rest_a_thumb(settings: Settings, thumb: Int, corner: Point, calls: [Call]
 
 // Nor is a palm that was down as a key was typed, for as long as it stays down and only trembles.
 pub fn rest_a_palm(edit pad: Touchpad, palm: Int, corner: Point, key: Duration, frames: [Frame]) {
-  proved require not pad.buttons.is_gripped()
+  proved require not pad.is_gripped(key)
   proved require pad.hand.position_of(palm) is some(at) and is_near(corner, at.x, at.y)
   proved require every frame in frames {
     any contact in frame.contacts { contact.id == palm and is_near(corner, contact.x, contact.y) }

@@ -129,7 +129,7 @@ pub fn Touchpad.update(
   }
 
   // The number of fingers chooses a physical click's button, and thumbs and palms aren't counted.
-  claim if succeeds and is_pressed and not (old @buttons).is_gripped() {
+  claim if succeeds and is_pressed and not (old self).is_gripped(now) {
     @held_button() == match @hand.finger_ids().size {
       0 | 1 => Button.left
       2 => :right
@@ -181,6 +181,9 @@ pub fn Touchpad.update(
 
   // This keeps the proof about typing quick.
   prove if @hand.is_all_palms() { fingers.count == 0 }
+
+  // A finger that holds still starts its drag after `tap_time`, even if the pad sent no frame then.
+  if @taps.is_overdue(now, @settings) { @buttons.rule_out_tap() }
   verdict = @taps.follow(now, fingers, @settings)
   var events = @buttons.follow_frame(now, is_pressed, fingers.count, verdict, @settings)
 
@@ -200,19 +203,22 @@ pub fn Touchpad.update(
 // hold while they point. Deliver the events before the key, since they may finish a click.
 pub fn Touchpad.key_typed(edit self, now: Duration) -> List<Event> {
   claim leads((old self).held_button(), result, @held_button())
-  claim has_no_motion(result) and @motion == old @motion and @deadline() is none
+  claim has_no_motion(result) and @deadline() is none
+  claim @motion.moved_since(old @motion, result) == Travel {}
+  claim @motion.scrolled_since(old @motion, result) == Travel {}
   claim if (old @buttons).is_clicked() { result == [] and identical(self, old self) }
   claim every id: Int { @hand.position_of(id) == (old @hand).position_of(id) }
-  claim if (old @buttons).is_gripped() {
+  claim if (old self).is_gripped(now) {
     result == [] and identical(self, old self)
   } else {
     @is_quiet_until(now + @settings.typing_pause) and @hand.is_all_palms()
   }
 
   // A key in the middle of a drag is part of the drag, and isn't typing.
-  if @buttons.is_gripped() { return [] }
+  if @is_gripped(now) { return [] }
   @hand.ignore_until(now + @settings.typing_pause)
   @taps.cancel()
+  @motion.forget_fingers()
   @buttons.release()
 }
 
@@ -247,6 +253,11 @@ pub fn Touchpad.reset(edit self) -> List<Event> {
   events = @buttons.release()
   self = Touchpad(@settings)
   events
+}
+
+// Whether a hand is keeping a button down on purpose by this time, in a click or a drag.
+internal fn Touchpad.is_gripped(self, now: Duration) -> Bool {
+  @buttons.is_gripped() or (@buttons.is_touched() and @taps.is_overdue(now, @settings))
 }
 
 spec fn Touchpad.fingers_allow_scroll(self, before: Touchpad, x: Int, y: Int) -> Bool {

@@ -31,6 +31,13 @@ pub spec fn Buttons.is_clicked(self) -> Bool { @hold is :click(_) }
 // Whether a hand is keeping a button down on purpose.
 pub fn Buttons.is_gripped(self) -> Bool { @hold is :click(_) | :dragging }
 
+// Whether a finger has landed in time to drag, but may still only tap.
+pub fn Buttons.is_touched(self) -> Bool { @hold is :touched(_) }
+
+pub fn Buttons.rule_out_tap(edit self) {
+  if @is_touched() { @hold = :dragging }
+}
+
 pub fn Buttons.deadline(self) -> Duration? {
   if @hold is :waiting(_, deadline) { deadline } else { none }
 }

@@ -51,6 +51,12 @@ pub spec fn listed(event: Event?) -> [Event] {
   if event is some(only) { [only] } else { [] }
 }
 
+// The fingers have stopped counting, so the next frame mustn't take them to have just lifted.
+pub fn Motion.forget_fingers(edit self) {
+  @finger_count = 0
+  @lifting_until = none
+}
+
 pub fn Motion.follow(
   edit self,
   now: Duration,

@@ -19,6 +19,11 @@ pub spec fn Taps.since(self) -> Duration? { @attempt?.since }
 // Whether the fingers that are down may still turn out to be a tap.
 pub spec fn Taps.is_undecided(self) -> Bool { @attempt is not none }
 
+// Whether the touch has lasted too long to be a tap, though no frame has come to show it yet.
+pub fn Taps.is_overdue(self, now: Duration, settings: Settings) -> Bool {
+  @attempt is some(attempt) and now - attempt.since > settings.tap_time
+}
+
 pub fn Taps.cancel(edit self) { @attempt = none }
 
 pub fn Taps.follow(edit self, now: Duration, fingers: Fingers, settings: Settings) -> Verdict {

@@ -143,14 +143,14 @@ pub fn find_thumbs(edit touches: Map<Int, Touch>, now: Duration, button_top: Coo
     }
   }
 
-  has_finger = touches.any((_, touch) => touch.role is :finger)
+  has_finger = touches.any((_, touch) => touch.role is :finger or touch.has_left_button(button_top))
   has_new_finger = touches.any((_, touch) => touch.role is :finger and touch.landed_at == now)
   has_partners = touches.count((_, touch) => touch.is_new_on_button(now)) > 1
 
   for _, edit touch in touches {
     position = touch.position
     touch.role = match touch.role {
-      :thumb(_) | :stand_in if position.y < button_top - drift => :finger
+      _ if touch.has_left_button(button_top) => :finger
       :thumb(_) if has_finger => :thumb(position)
       :thumb(_) if has_partners and touch.is_new_on_button(now) => :stand_in
       :thumb(place) if place.distance_to(position) > drift => :stand_in
@@ -158,6 +158,10 @@ pub fn find_thumbs(edit touches: Map<Int, Touch>, now: Duration, button_top: Coo
       else => touch.role
     }
   }
+}
+
+fn Touch.has_left_button(self, button_top: Coordinate) -> Bool {
+  @role is :thumb(_) | :stand_in and @position.y < button_top - drift
 }
 
 fn Touch.is_new_on_button(self, now: Duration) -> Bool {

@@ -175,6 +175,7 @@ test "frames that only repeat the one before change no event" (seed: u64) {
     act(edit silent, action)
     if action is :wait(time) {
       repeating.slide([], 0, 0, frames: time / repeating.frame_time)
+      repeating.wait(0s)  // It has to tick too, if the wait was too short for a frame.
     } else {
       act(edit repeating, action)
     }

@@ -64,6 +64,17 @@ test "a contact that slides well off the button becomes a finger" {
   expect rig.new_events() == [:scroll(0, -8)]
 }
 
+test "a thumb may drift from the very frame in which another contact becomes a finger" {
+  var rig = with_thumb()
+  rig.land(1, 20 * mm, 51 * mm)
+  rig.shift([thumb], each(3 * mm, 5 * mm), 0)
+  rig.slide([1], 0, -6 * mm)
+  rig.lift(1)
+  rig.frame_time = 200ms
+  rig.slide([thumb], mm, 0, frames: 4)
+  expect rig.new_events() == []
+}
+
 test "a finger that slides onto the button is still a finger" {
   var rig = Rig()
   rig.land(1, 20 * mm, 45 * mm)
