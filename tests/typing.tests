@@ -67,6 +67,29 @@ test "a finger that landed too soon points once it slides" {
   expect rig.new_events() == [:move(4, 0)]
 }
 
+test "a thumb that rested through typing is still a thumb when it drifts just above the strip" {
+  var rig = Rig()
+  rig.land(9, 50 * mm, 51 * mm)
+  rig.type_key()
+  rig.rest()
+  rig.land(1, 20 * mm, 20 * mm)
+  rig.rest()
+  rig.slide([9], mm, -400, frames: 4)
+  rig.slide([1], mm, 0)
+  rig.press()
+  expect rig.new_events() == [:move(4, 0), :press(:left)]
+}
+
+test "two fingers that landed too soon scroll, even if one slides onto the strip first" {
+  var rig = Rig()
+  rig.type_key()
+  rig.land(1, 20 * mm, 43 * mm)
+  rig.land(2, 40 * mm, 47 * mm)
+  rig.rest()
+  rig.slide([1, 2], 0, mm, frames: 6)
+  expect rig.new_events() == [:scroll(0, 8)]
+}
+
 test "the physical click works while typing, and ends the pause" {
   var rig = Rig()
   rig.type_key()
