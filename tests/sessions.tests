@@ -137,6 +137,38 @@ test "after a key, nothing happens until the pause is over or the pad is pressed
   }
 }
 
+type NearStrip = Int where 42 * mm <= it <= 58 * mm
+
+// Where a contact lands, where it is during the typing pause, and where it slides to afterward.
+data Stray { landing: NearStrip, rest: NearStrip, end: NearStrip, lands_in_pause: Bool }
+
+// Returns the events of a click by one finger and these contacts, once they've all slid 5 mm.
+fn click_after_sliding(strays: [Stray], is_typing: Bool) -> List<Event> {
+  var rig = Rig()
+  rig.land(0, 0, 20 * mm)
+  for id, stray in strays {
+    if stray.lands_in_pause { continue }
+    rig.land(id + 1, (id + 1) * 20 * mm, stray.landing)
+    rig.slide([id + 1], 0, stray.rest - stray.landing)
+  }
+
+  if is_typing { rig.type_key() }
+  for id, stray in strays {
+    if stray.lands_in_pause { rig.land(id + 1, (id + 1) * 20 * mm, stray.rest) }
+  }
+
+  rig.rest()
+  for id, stray in strays { rig.shift([id + 1], 5 * mm, stray.end - stray.rest) }
+  rig.slide([0], 5 * mm, 0)
+  _ = rig.new_events()
+  rig.press()
+  rig.new_events()
+}
+
+test "typing doesn't change which contacts are thumbs" (first: Stray, second: Stray) {
+  expect click_after_sliding([first, second], true) == click_after_sliding([first, second], false)
+}
+
 test "missed ticks and the order of contacts change no event" (seed: u64) {
   var careful = Rig(), careless = Rig()
   for action in session(seed) + [:press_or_release] {
