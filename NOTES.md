@@ -54,5 +54,7 @@ Thumbs
 Typing
 - Whatever touches the pad during the typing pause isn't counted, even in a physical click, until it
   slides 4 mm after the pause. Pressing the pad ends the pause.
+- It then goes back to being a finger or a thumb, as it was before. So a lone contact from the strip
+  has to slide another 4 mm to point.
 - A key releases a button that a tap or a lifted drag has left down. During a physical click, or a
   drag whose finger is down and can no longer be a tap, keys are ignored.

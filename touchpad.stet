@@ -208,6 +208,7 @@ pub fn Touchpad.key_typed(edit self, now: Duration) -> List<Event> {
   claim @motion.scrolled_since(old @motion, result) == Travel {}
   claim if (old @buttons).is_clicked() { result == [] and identical(self, old self) }
   claim every id: Int { @hand.position_of(id) == (old @hand).position_of(id) }
+  claim every id: Int { @hand.is_from_button(id) == (old @hand).is_from_button(id) }
   claim if (old self).is_gripped(now) {
     result == [] and identical(self, old self)
   } else {

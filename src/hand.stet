@@ -147,6 +147,7 @@ pub spec fn Hand.is_steady_since(self, before: Hand) -> Bool {
 // Takes whatever is on the pad for a palm, along with whatever lands before this time.
 pub fn Hand.ignore_until(edit self, until: Duration) {
   claim every id: Int { @position_of(id) == (old self).position_of(id) }
+  claim every id: Int { @is_from_button(id) == (old self).is_from_button(id) }
   claim @typing_until == until and @is_all_palms()
 
   @typing_until = until
@@ -349,11 +350,7 @@ fn Hand.touch_at(
   }
 
   var touch = @moved_touch(id, now, position, settings)
-  if @is_typing(now, is_pressed) {
-    touch.take_for_palm()
-  } else {
-    touch.wake_if_sliding(settings.button_top)
-  }
+  if @is_typing(now, is_pressed) { touch.take_for_palm() } else { touch.wake_if_sliding() }
 
   if is_pressed != @is_pressed { touch.pin_for_click(now, is_pressed) }
   touch

@@ -16,9 +16,12 @@ const together_time = 80ms
 
 type Role =
   | finger
-  | thumb(Point)  // It landed on the button, and rests at this place.
-  | stand_in      // It landed on the button, but is doing a finger's job.
-  | palm(Point)   // It was down during typing, and rests at this place.
+  | thumb(Point)         // It landed on the button, and rests at this place.
+  | stand_in             // It landed on the button, but is doing a finger's job.
+  | palm(Point, Origin)  // It was down during typing, and rests at this place.
+
+// What a palm goes back to being once it slides: a finger, or a thumb.
+type Origin = pad | button
 
 // A pinned touch doesn't count as moving until it leaves its place, or the pin runs out.
 pub data Pin { place: Point, until: Duration? }
@@ -51,12 +54,12 @@ pub fn Touch.in_motion(now: Duration, position: Point, button_top: Coordinate?) 
 
 pub fn Touch.acts_as_finger(self) -> Bool { @role is :finger | :stand_in }
 
-pub fn Touch.is_from_button(self) -> Bool { @role is :thumb(_) | :stand_in }
+pub fn Touch.is_from_button(self) -> Bool { @role is :thumb(_) | :stand_in | :palm(_, :button) }
 
 // Where it rests, if it's a thumb or a palm.
 pub spec fn Touch.rest(self) -> Point? {
   match @role {
-    :thumb(place) | :palm(place) => place
+    :thumb(place) | :palm(place, _) => place
     :finger | :stand_in => none
   }
 }
@@ -65,7 +68,7 @@ pub spec fn Touch.is_in_place(self) -> Bool {
   @rest() is some(place) and place.distance_to(@position) <= 4_000
 }
 
-pub spec fn Touch.is_palm(self) -> Bool { @role is :palm(_) }
+pub spec fn Touch.is_palm(self) -> Bool { @role is :palm(_, _) }
 
 pub fn Touch.has_stayed(self) -> Bool { @landing is not none }
 
@@ -88,12 +91,14 @@ pub fn Touch.pin_for_click(edit self, now: Duration, is_pressed: Bool) {
   if @role is :thumb(_) { @role = :thumb(@position) }
 }
 
-pub fn Touch.take_for_palm(edit self) { @role = :palm(@position) }
+pub fn Touch.take_for_palm(edit self) {
+  @role = :palm(@position, if @is_from_button() { :button } else { :pad })
+}
 
 // What was taken for a palm may have been a finger that came early, which shows by sliding.
-pub fn Touch.wake_if_sliding(edit self, button_top: Coordinate?) {
-  if @role is :palm(place) and place.distance_to(@position) > drift {
-    @role = first_role(@position, button_top)
+pub fn Touch.wake_if_sliding(edit self) {
+  if @role is :palm(place, origin) and place.distance_to(@position) > drift {
+    @role = if origin is :button { :thumb(@position) } else { :finger }
   }
 }
 
@@ -126,7 +131,7 @@ pub spec fn is_alone(touches: Map<Int, Touch>, id: Int) -> Bool {
 // with a partner.
 pub fn find_thumbs(edit touches: Map<Int, Touch>, now: Duration, button_top: Coordinate) {
   claim differ_only_in_role(old touches, touches)
-  claim every id, was in old touches { was.is_from_button() or touches.get(id) == was }
+  claim every id, was in old touches { was.role is :thumb(_) | :stand_in or touches.get(id) == was }
 
   // A thumb that has the button to itself stays a thumb while it stays in its place.
   claim every id, was in old touches {
@@ -165,5 +170,5 @@ fn Touch.has_left_button(self, button_top: Coordinate) -> Bool {
 }
 
 fn Touch.is_new_on_button(self, now: Duration) -> Bool {
-  @is_from_button() and now - @landed_at <= together_time
+  @role is :thumb(_) | :stand_in and now - @landed_at <= together_time
 }
