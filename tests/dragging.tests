@@ -96,6 +96,20 @@ test "a slow drag adds up, by a tap or by a click, and beside a finger that's st
   expect total_move(rig.new_events()) == (28, -4)
 }
 
+test "a slow drag adds up beside a finger that trembles by more than it moves" {
+  (slow, trembling) = each((1, 2), (2, 1))
+  var rig = dragging()
+  rig.land(2, 80 * mm, 40 * mm)
+  rig.slide([slow], mm, 0)
+  _ = rig.new_events()
+  for frame in 0..500 {
+    rig.shift([trembling], 0, if frame % 2 == 0 { 30 } else { -30 })
+    rig.slide([slow], 20, 0)
+  }
+
+  expect total_move(rig.new_events()) == (40, 0)
+}
+
 test "a drag moves the pointer once in a frame, however many fingers move" {
   var rig = dragging()
   for id in 2..=each(2..=10) { rig.land(id, id * 10 * mm, 40 * mm) }
