@@ -245,6 +245,34 @@ test "the pointer stays within a pixel of a slow finger" (nudges: List<(Nudge, N
   }
 }
 
+// Whichever finger moved last may go on as slowly as it likes, or only tremble too.
+test "in a drag, fingers that only tremble change nothing that the pointer does" (seed: u64) {
+  var rng = random.new(seed), still = Rig()
+  ids: List<Int> = if rng.below(2) == 0 { [1, 2] } else { [1, 2, 3] }
+  if rng.below(2) == 0 { still.tap(1) } else { still.press() }
+  for id in ids {
+    still.land(id, id * 20 * mm, 20 * mm)
+    still.slide([id], 2 * mm, 0)
+  }
+
+  mover = 1 + rng.below(ids.size)
+  still.slide([mover], 0, 2 * mm)
+  _ = still.new_events()
+
+  var trembling = copy still
+  (pace, tremble) = (1 << rng.below(11), 1 + rng.below(250))
+  for _ in 0..300 {
+    still.slide([mover], rng.below(2 * pace) - pace / 2, rng.below(2 * pace + 1) - pace)
+    trembling.contacts = copy still.contacts
+    for id in ids.filter(id => id != mover) {
+      trembling.shift([id], rng.below(2 * tremble) - tremble, rng.below(2 * tremble) - tremble)
+    }
+
+    trembling.send_frame()
+    expect trembling.new_events() == still.new_events()
+  }
+}
+
 // At the exact pad's gains, every step is a whole number of pixels, so it has no fraction to lose.
 test "through any gestures, what's sent stays within a pixel of the exact total" (seed: u64) {
   settings = unusual_settings(seed)
