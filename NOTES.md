@@ -8,8 +8,6 @@
   that brush it, and never blocks the physical click.
 - **Should motion that was held back add up too?** Here it doesn't. Motion during a possible tap or
   a click's wobble is dropped, since making up for it later would be a jump.
-- **Should a slow drag add up beside a finger that trembles?** Here it only does in the frames in
-  which the dragging finger moves farther, since the pointer follows one finger in each frame.
 
 ## Rules that must always hold
 1. Adding or lifting a finger never makes the pointer jump.
@@ -27,7 +25,8 @@ Motion
 - A contact that goes over 20 mm in one frame, at over 2 m/s, is taken for a new one, which can't tap.
 - Scrolling is by the two fingers' average, on both axes, with no acceleration and no coasting.
 - Three or more fingers neither point nor scroll.
-- While a button is down, the pointer follows whichever finger moved farthest in each frame.
+- While a button is down, the pointer follows the first finger to move. Another takes over once it
+  has gone over 0.5 mm along an axis before that one has, and that first 0.5 mm is dropped.
 
 Clicks
 - A physical click with no finger is a left click, and with four or more it's a middle click.

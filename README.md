@@ -87,7 +87,7 @@ Motion
 - **No fraction of a pixel is lost,** in pointing, dragging or scrolling. In each frame, what's sent
   and what's carried grow by exactly the steps that the pad follows, times the gain. Only `reset`
   clears what's carried. The pad follows no step during a possible tap or a click's wobble. In a
-  drag it follows only the longest, and otherwise it pauses after one of several fingers lifts.
+  drag it follows one finger at a time, and otherwise it pauses after one of several fingers lifts.
 - **Slow movement adds up.** Once a lone contact has moved the pointer at a measured 20 mm/s or
   less, and while it stays that slow, the pointer is within two pixels of its travel at `slow_gain`.
   That's for any distance, in a drag too, until a key is typed or the physical button changes.
@@ -108,6 +108,7 @@ A touch is held back as a possible tap for `tap_time` at most. No call panics.
 
 ## What's only tested
 - Which touches are taps, which button a tap chooses, and which landings start or resume a drag.
+- Which of several fingers a drag follows, and that the others' trembling changes nothing.
 - How fast a finger is measured to go above 20 mm/s, and so which gain between the two it gets.
 - When a thumb or a palm becomes a finger, and thumbs beside other contacts on the strip.
 - That the fingers which are left pause for 100 ms after one lifts, and no longer.

@@ -180,12 +180,12 @@ pub fn Touchpad.update(
   proof if contacts is [contact] { lone_contact(@hand, contact.id) }
 
   // This keeps the proof about typing quick.
-  prove if @hand.is_all_palms() { fingers.count == 0 }
+  prove if @hand.is_all_palms() { fingers.ids.size == 0 }
 
   // A finger that holds still starts its drag after `tap_time`, even if the pad sent no frame then.
   if @taps.is_overdue(now, @settings) { @buttons.rule_out_tap() }
   verdict = @taps.follow(now, fingers, @settings)
-  var events = @buttons.follow_frame(now, is_pressed, fingers.count, verdict, @settings)
+  var events = @buttons.follow_frame(now, is_pressed, fingers.ids.size, verdict, @settings)
 
   // A tap has to click where the pointer was before the finger landed.
   if verdict is :undecided { fingers.steps.clear() }
@@ -270,7 +270,7 @@ spec fn Touchpad.fingers_allow_scroll(self, before: Touchpad, x: Int, y: Int) ->
     and @settings.allows_scroll(y, first.y, second.y)
 }
 
-// The pointer follows a lone finger, or in a drag, the one that went farthest.
+// The pointer follows a lone finger, or in a drag, the one in the lead.
 spec fn Touchpad.has_moved_exactly(self, before: Touchpad, events: [Event]) -> Bool {
   moved = @motion.moved_since(before.motion, events)
   count = @hand.finger_ids().size
@@ -278,7 +278,7 @@ spec fn Touchpad.has_moved_exactly(self, before: Touchpad, events: [Event]) -> B
   if not (is_pointing and @is_following_since(before)) { return moved == Travel {} }
   any id in @hand.finger_ids() {
     @hand.step_of(id) is some(step)
-      and @hand.is_longest(step)
+      and (@held_button() is none or @motion.lead.finger is none or @motion.lead.finger == id)
       and moved == @motion.move_for(step, @settings)
   }
 }

@@ -52,7 +52,7 @@ pub fn positions_by_id(contacts: [Contact]) -> Map<Int, Point> fails DuplicateCo
 
 // What the fingers did in one frame. Thumbs and palms are left out.
 pub data Fingers {
-  count: Size,
+  ids: List<Int>,
 
   // None of them was down in the frame before.
   are_new: Bool,
@@ -60,10 +60,10 @@ pub data Fingers {
   // They're all still where they landed, and the physical button is at rest.
   are_calm: Bool,
 
-  // There's a step for each finger, unless one landed or lifted, or the physical button changed.
+  // There's a step for each id, unless a finger landed or lifted, or the physical button changed.
   // Then there are none, because that shifts the other fingers too.
   steps: List<Step>,
-}
+} where steps.size == 0 or steps.size == ids.size
 
 // No finger goes this far in one frame at over 2 m/s. When a contact seems to, one finger has
 // lifted as another landed, and the pad has given both the same id.
@@ -115,12 +115,6 @@ pub spec fn Hand.finger_ids(self) -> [Int] { finger_ids_in(@touches) }
 
 // The step that this contact made in the latest frame, if it was a finger before that and still is.
 pub spec fn Hand.step_of(self, id: Int) -> Step? { step_in(@touches, id) }
-
-pub spec fn Hand.is_longest(self, step: Step) -> Bool {
-  every id in @finger_ids() {
-    if @step_of(id) is some(other) { other.length() <= step.length() }
-  }
-}
 
 // What's holding this contact still, in case it's only wobbling in a click.
 pub spec fn Hand.pin_of(self, id: Int) -> Pin? {
@@ -278,22 +272,19 @@ pub spec fn Hand.rests_as_before(self, before: Hand, id: Int) -> Bool {
 
 fn Hand.fingers_since(self, before: Hand) -> Fingers {
   proved require every id: Int { @step_of(id) is none or before.is_finger(id) }
-  claim result.count == @finger_ids().size
+  claim result.ids == @finger_ids()
   claim if result.steps.size > 0 { not result.are_new }
-  claim result.steps.size == if @is_steady_since(before) { result.count } else { 0 }
+  claim result.steps.size == if @is_steady_since(before) { result.ids.size } else { 0 }
   claim every at, step in result.steps { @step_of(@finger_ids()[at]) == step }
-  claim every step in result.steps {
-    if every other in result.steps { other.length() <= step.length() } { @is_longest(step) }
-  }
 
-  count = finger_count(@touches)
+  ids = list_fingers(@touches)
   steps = finger_steps(@touches)
   proof counts_show_same_fingers(before.touches, @touches)
-  are_same = steps.size == count and count == finger_count(before.touches)
+  are_same = steps.size == ids.size and ids.size == finger_count(before.touches)
   has_clicked = @is_pressed != before.is_pressed
   have_stayed = @touches.all((_, touch) => touch.has_stayed() or not touch.acts_as_finger())
   Fingers {
-    count,
+    ids,
     are_new: steps.is_empty(),
     are_calm: have_stayed and not @is_pressed and not has_clicked,
     steps: if are_same and not has_clicked { steps } else { [] },
@@ -370,6 +361,12 @@ fn finger_count(touches: Map<Int, Touch>) -> Size {
   claim result == finger_ids_in(touches).size
 
   touches.count((_, touch) => touch.acts_as_finger())
+}
+
+fn list_fingers(touches: Map<Int, Touch>) -> List<Int> {
+  claim result == finger_ids_in(touches)
+
+  touches.filter_map((id, touch) => if touch.acts_as_finger() { id } else { none })
 }
 
 fn finger_steps(touches: Map<Int, Touch>) -> List<Step> {

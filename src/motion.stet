@@ -4,6 +4,7 @@ import ./carry { Carry, Travel }
 import ./events { Event, pixels_moved, pixels_scrolled }
 import ./geometry { Step }
 import ./hand { Fingers }
+import ./lead { Lead }
 import ./settings { Settings }
 import ./speed { Speedometer, gain_at }
 
@@ -17,6 +18,7 @@ pub type Motion {
   scroll_carry: Carry = Carry(),
   pub readonly finger_count: Size = 0,
   lifting_until: Duration? = none,
+  pub readonly lead: Lead = Lead(),
 }
 
 pub fn Motion.new() -> Motion { Motion {} }
@@ -81,9 +83,9 @@ pub fn Motion.follow(
 
   claim if fingers.steps.size > 0
       and (is_dragging or fingers.steps.size == 1 and not @is_lifting()) {
-    any step in fingers.steps {
+    any at, step in fingers.steps {
       @moved_since(old self, listed(result)) == @move_for(step, settings)
-        and every other in fingers.steps { other.length() <= step.length() }
+        and (not is_dragging or @lead.finger is none or @lead.finger == fingers.ids[at])
     }
   } else {
     @moved_since(old self, listed(result)) == Travel {}
@@ -95,28 +97,29 @@ pub fn Motion.follow(
     @scrolled_since(old self, listed(result)) == Travel {}
   }
 
-  claim @finger_count == fingers.count
-  claim if @is_lifting() { (old self).is_lifting() or fingers.count < old @finger_count }
+  claim @finger_count == fingers.ids.size
+  claim if @is_lifting() {
+    (old self).is_lifting() or fingers.ids.size < old @finger_count
+  }
+
   claim if fingers.steps is [step] {
     @speedometer.measured_at == now and @speedometer.stays_slow(old @speedometer, step)
   }
 
-  if fingers.count < @finger_count {
-    @lifting_until = if fingers.count > 0 { now + lift_time } else { none }
+  if fingers.ids.size < @finger_count {
+    @lifting_until = if fingers.ids.size > 0 { now + lift_time } else { none }
   }
 
-  @finger_count = fingers.count
+  @finger_count = fingers.ids.size
   if @lifting_until is some(until) and now >= until { @lifting_until = none }
+  if is_dragging { @lead.follow(fingers) } else { @lead = Lead() }
   if fingers.steps.is_empty() or (@lifting_until is not none and not is_dragging) {
     @speedometer = Speedometer.at_rest(now)
     return none
   }
 
-  // In a drag, one finger often holds the pad down while another moves, so follow the busiest.
-  // Ties go by direction, so that the order of the contacts doesn't matter.
   if is_dragging {
-    busiest = try fingers.steps.max_by(step => (step.length(), step.x, step.y))
-    return @point(now, busiest, settings)
+    return @point(now, @lead.step_among(fingers) else Step {}, settings)
   }
 
   match fingers.steps {

@@ -28,21 +28,21 @@ pub fn Taps.cancel(edit self) { @attempt = none }
 
 pub fn Taps.follow(edit self, now: Duration, fingers: Fingers, settings: Settings) -> Verdict {
   claim (result is :undecided) == @is_undecided()
-  claim if fingers.count == 0 { not @is_undecided() }
+  claim if fingers.ids.size == 0 { not @is_undecided() }
   claim if result is not :no_tap { (old self).is_undecided() or fingers.are_new }
 
   // A touch that has begun stays a tap for just as long as it's calm and within `tap_time`.
-  claim if (old self).since() is some(since) and (fingers.count == 0 or not fingers.are_new) {
+  claim if (old self).since() is some(since) and (fingers.ids.size == 0 or not fingers.are_new) {
     (result is not :no_tap) == (fingers.are_calm and now - since <= settings.tap_time)
   }
 
-  if settings.is_tap_enabled and fingers.count > 0 and fingers.are_new {
+  if settings.is_tap_enabled and fingers.ids.size > 0 and fingers.are_new {
     @attempt = Attempt { since: now, most_fingers: 0 }
   }
 
   Attempt { since, most_fingers } = @attempt.take() else return :no_tap
   if not fingers.are_calm or now - since > settings.tap_time { return :no_tap }
-  if fingers.count == 0 { return :tap(most_fingers) }
-  @attempt = Attempt { since, most_fingers: max(most_fingers, fingers.count) }
+  if fingers.ids.size == 0 { return :tap(most_fingers) }
+  @attempt = Attempt { since, most_fingers: max(most_fingers, fingers.ids.size) }
   :undecided
 }

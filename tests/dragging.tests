@@ -110,11 +110,39 @@ test "a slow drag adds up beside a finger that trembles by more than it moves" {
   expect total_move(rig.new_events()) == (40, 0)
 }
 
+test "the smallest step drags at once if no other finger that's down has moved in this drag" {
+  var rig = dragging()
+  rig.land(2, 80 * mm, 40 * mm)
+  if each(false, true) {
+    rig.lift(1)
+    rig.land(1, 20 * mm, 20 * mm)
+  } else {
+    rig.lift(2)
+    rig.press()
+    rig.release()
+    rig.press()
+    rig.land(2, 80 * mm, 40 * mm)
+  }
+
+  _ = rig.new_events()
+  rig.slide([2], 250, 0)
+  expect rig.new_events() == [:move(1, 0)]
+}
+
 test "a drag moves the pointer once in a frame, however many fingers move" {
   var rig = dragging()
   for id in 2..=each(2..=10) { rig.land(id, id * 10 * mm, 40 * mm) }
   rig.slide(rig.contacts.map(contact => contact.id), mm, 0)
   expect rig.new_events() == [:move(4, 0)]
+}
+
+test "when two fingers drag the same way, their order doesn't choose the one that's followed" {
+  var rig = dragging()
+  rig.land(2, 80 * mm, 40 * mm)
+  if each(true, false) { rig.contacts.reverse() }
+  rig.slide([1, 2], mm, 0)
+  rig.slide([2], 250, 0)
+  expect rig.new_events() == [:move(4, 0), :move(1, 0)]
 }
 
 test "when two fingers drag equally far, their order doesn't matter" {

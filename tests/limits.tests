@@ -101,6 +101,20 @@ test "a thumb beside a finger stays a thumb until it's more than 4 mm above the 
   expect rig.new_events() == [event]
 }
 
+test "a second finger takes a drag over once it has gone 0.5 mm along an axis, however slowly" {
+  (x, y) = each((1, 0), (-1, 0), (0, 1), (0, -1), (1, 1))
+  var rig = Rig(Settings { ..flat, slow_gain: 1_000_000, fast_gain: 1_000_000 })
+  rig.press()
+  rig.land(1, 30 * mm, 20 * mm)
+  rig.slide([1], mm, 0)
+  rig.land(2, 50 * mm, 20 * mm)
+  _ = rig.new_events()
+  rig.slide([2], x, y, frames: 500)
+  expect rig.new_events() == []
+  rig.slide([2], x, y, frames: 2)
+  expect rig.new_events() == [:move(x, y), :move(x, y)]
+}
+
 test "the finger that's left does nothing for 100 ms after another lifts" {
   (time, moves) = each((99_999us, false), (100ms, true))
   var rig = with_one_finger()
