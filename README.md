@@ -71,6 +71,8 @@ Buttons
 - **A button is released as the same button that was pressed,** and none is pressed while one is
   down. A physical click holds one button from start to finish, unless you call `reset`. The number
   of fingers chooses that button, unless the click comes in the middle of a drag.
+- **No button goes down by itself.** It takes the physical click, or the last finger lifting within
+  `tap_time` of when the touch began.
 - **No button sticks.** After a frame with no contact and no click, either every button is up or
   there's a deadline, and a tick at that deadline releases it. The deadline is `drag_start_time`
   after a tap, and otherwise `reposition_time` after the fingers have gone. Empty frames don't move

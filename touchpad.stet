@@ -145,9 +145,19 @@ pub fn Touchpad.update(
 
   claim if succeeds and is_pressed { @held_button() is not none and @deadline() is none }
 
-  // Motion is held back for `tap_time` at most, in case the touch is a tap.
+  // Without that click, a button only goes down as the last finger of a possible tap lifts.
+  claim if succeeds and not is_pressed and result.any(event => event is :press(_)) {
+    @hand.finger_ids().size == 0
+      and (old @taps).since() is some(since)
+      and now - since <= @settings.tap_time
+  }
+
+  // Motion is held back for `tap_time` at most, in case the touch is a tap. That time only starts
+  // again if no finger has stayed down.
   claim if succeeds and @taps.since() is some(since) {
-    now - since <= @settings.tap_time and (since == now or since == (old @taps).since())
+    now - since <= @settings.tap_time
+      and (since == (old @taps).since()
+        or since == now and every id: Int { @hand.step_of(id) is none })
   }
 
   // Nothing happens during the pause after a key, unless the pad is pressed.

@@ -80,6 +80,7 @@ pub fn Buttons.follow_frame(
         and (not (old self).is_gripped() or (old self).is_clicked() != is_pressed))
   }
 
+  claim if result.any(event => event is :press(_)) { is_pressed or verdict is :tap(_) }
   claim if is_pressed and not (old self).is_gripped() { @held() == button_for(count) }
   claim @has_right_deadline(old self, now, result.has(:press(:left)), settings)
   claim if count == 0 and not is_pressed and (old self).deadline() is some(deadline) {

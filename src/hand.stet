@@ -274,6 +274,10 @@ fn Hand.fingers_since(self, before: Hand) -> Fingers {
   proved require every id: Int { @step_of(id) is none or before.is_finger(id) }
   claim result.ids == @finger_ids()
   claim if result.steps.size > 0 { not result.are_new }
+  claim if result.are_new {
+    every id: Int { @step_of(id) is none }
+  }
+
   claim result.steps.size == if @is_steady_since(before) { result.ids.size } else { 0 }
   claim every at, step in result.steps { @step_of(@finger_ids()[at]) == step }
 

@@ -29,7 +29,14 @@ pub fn Taps.cancel(edit self) { @attempt = none }
 pub fn Taps.follow(edit self, now: Duration, fingers: Fingers, settings: Settings) -> Verdict {
   claim (result is :undecided) == @is_undecided()
   claim if fingers.ids.size == 0 { not @is_undecided() }
+  claim if result is :tap(_) {
+    fingers.ids.size == 0 and (old self).since() is some(since) and now - since <= settings.tap_time
+  }
+
   claim if result is not :no_tap { (old self).is_undecided() or fingers.are_new }
+
+  // Only new fingers start the time again.
+  claim if @is_undecided() and not fingers.are_new { @since() == (old self).since() }
 
   // A touch that has begun stays a tap for just as long as it's calm and within `tap_time`.
   claim if (old self).since() is some(since) and (fingers.ids.size == 0 or not fingers.are_new) {
