@@ -8,6 +8,21 @@
   that brush it, and never blocks the physical click.
 - **Should motion that was held back add up too?** Here it doesn't. Motion during a possible tap or
   a click's wobble is dropped, since making up for it later would be a jump.
+- **Should typing end a tap-and-drag?** Here a key in a drag is ignored. So a palm that lands within
+  `reposition_time` of a drag's end, and stays, keeps the button down and drags while I type, which
+  is an exception to rule 7. If keys ended the drag, no key could be used in the middle of one.
+- **Should wobble before a click be suppressed?** Here it isn't, which is an exception to rule 6: a
+  finger that rolls 1 mm before the press is reported clicks 4 pixels off. Preventing that would
+  take pressure from the pad, or delaying all motion. Nor is a contact held if the pad only reports
+  it after the press. Holding it would cost a second finger the first 1.5 mm of a drag.
+- **Can a pad give a new finger an old id, with no frame in between?** Here that's only noticed as
+  a leap, which is an exception to rule 1: a finger that lands 19 mm away, or anywhere after a
+  silence, can throw the pointer by hundreds of pixels. A lower limit would drop fast strokes.
+- **Are a thumb and a finger that land on the strip together two fingers?** Here they are until one
+  lifts, even once the finger has left the strip, so they scroll and right-click. That's an
+  exception to rule 5. Otherwise a scroll couldn't start on the strip.
+- **Should fingers that landed in the typing pause count in a later click?** Here they don't until
+  they slide, so a two-finger click is then a left click. Otherwise a resting palm would count too.
 
 ## Rules that must always hold
 1. Adding or lifting a finger never makes the pointer jump.

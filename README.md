@@ -46,8 +46,9 @@ The calls that change the pad return a list of events: `:move(x, y)`, `:scroll(x
 `:press(button)` and `:release(button)`. Distances are whole pixels, to the right and down.
 
 `now` is a Duration since any moment that you choose, such as `Clock.monotonic() - start`. Use one
-clock for all calls. A contact keeps its id until it lifts. A coordinate has to be within a
-kilometer of 0, so check one that comes from a network with `Coordinate.of(n)`.
+clock for all calls. A contact keeps its id until it lifts. Don't give that id to another until
+a frame has gone without it, or the pointer may jump. A coordinate has to be within a kilometer of
+0, so check one that comes from a network with `Coordinate.of(n)`.
 
 | Setting | Default | Meaning |
 |-|-|-|
@@ -61,7 +62,7 @@ kilometer of 0, so check one that comes from a network with `Coordinate.of(n)`.
 | `reposition_time` | 500 ms | How long a drag goes on with no finger down |
 | `typing_pause` | 400 ms | How long contacts are ignored after a key |
 
-NOTES.md has the finer rules.
+NOTES.md has the finer rules, and begins with the known exceptions.
 
 ## What's proved
 These hold for any settings. The claims about one call are in touchpad.stet, and those about many
