@@ -118,6 +118,7 @@ pub fn Motion.follow(
     return none
   }
 
+  // There's no finger in the lead until one has moved.
   if is_dragging {
     return @point(now, @lead.step_among(fingers) else Step {}, settings)
   }

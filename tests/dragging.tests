@@ -110,6 +110,16 @@ test "a slow drag adds up beside a finger that trembles by more than it moves" {
   expect total_move(rig.new_events()) == (40, 0)
 }
 
+test "a resting finger's creep is forgotten as the drag goes on, or as another finger lands" {
+  var rig = dragging()
+  rig.land(2, 80 * mm, 40 * mm)
+  rig.slide([2], 0, 400)
+  if each(false, true) { rig.slide([1], mm, 0) } else { rig.land(3, 60 * mm, 40 * mm) }
+  _ = rig.new_events()
+  rig.slide([2], 0, 400)
+  expect rig.new_events() == []
+}
+
 test "the smallest step drags at once if no other finger that's down has moved in this drag" {
   var rig = dragging()
   rig.land(2, 80 * mm, 40 * mm)

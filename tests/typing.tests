@@ -1,4 +1,5 @@
-import ./rig { Rig, mm }
+import touchpad { Settings }
+import ./rig { Rig, flat, mm }
 
 test "brushing the pad while typing does nothing" {
   var rig = Rig()
@@ -56,6 +57,27 @@ test "a finger points at once beside two palms that the pad has sent no frame fo
   rig.land(1, 40 * mm, 20 * mm)
   rig.slide([1], 2 * mm, 0)
   expect rig.new_events() == [:move(8, 0)]
+}
+
+test "a key ends the wait after one of two fingers has lifted" {
+  var rig = Rig(Settings { ..flat, typing_pause: 10ms })
+  rig.land(8, 5 * mm, 10 * mm)
+  rig.land(9, 90 * mm, 10 * mm)
+  rig.lift(8)
+  rig.type_key()
+  rig.land(1, 40 * mm, 20 * mm)
+  rig.slide([1], 2 * mm, 0)
+  expect rig.new_events() == [:move(8, 0)]
+}
+
+test "a palm on the strip isn't the partner of a thumb that lands just after the pause" {
+  var rig = Rig()
+  rig.type_key()
+  rig.wait(380ms)
+  rig.land(8, 20 * mm, 55 * mm)
+  rig.land(9, 50 * mm, 55 * mm)
+  rig.lift(9)
+  expect rig.new_events() == []
 }
 
 test "a finger that landed too soon points once it slides" {
