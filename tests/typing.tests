@@ -138,3 +138,70 @@ test "a key doesn't interrupt a drag" {
   rig.slide([1], mm, 0)
   expect rig.new_events() == [:press(:left), :move(4, 0)]
 }
+
+// Taps, and 100 ms later lands a contact at this place, which keeps the left button down.
+fn landed_after_a_tap(x: Int, y: Int) -> Rig {
+  var rig = Rig()
+  rig.land(1, 20 * mm, 20 * mm)
+  rig.wait(50ms)
+  rig.lift(1)
+  rig.wait(90ms)
+  rig.land(2, x, y)
+  expect rig.new_events() == [:press(:left)]
+  rig
+}
+
+test "a palm that lands just after a tap doesn't drag while I type" {
+  var rig = landed_after_a_tap(90 * mm, 10 * mm)
+  rig.slide([], 0, 0, frames: 25)
+  expect rig.pad.key_typed(rig.now) == [:release(:left)]
+  for _ in 0..20 {
+    rig.slide([2], 500, 0)
+    rig.slide([], 0, 0, frames: 14)
+    rig.type_key()
+  }
+
+  rig.lift(2)
+  rig.rest()
+  expect rig.new_events() == []
+}
+
+test "a key ends a drag that a palm has resumed" {
+  var rig = landed_after_a_tap(20 * mm, 20 * mm)
+  rig.slide([2], 2 * mm, 0, frames: 15)
+  rig.lift(2)
+  rig.wait(190ms)
+  rig.land(9, 90 * mm, 10 * mm)
+  rig.slide([], 0, 0, frames: 25)
+  expect rig.new_events() == List.filled(15, :move(8, 0))
+  expect rig.pad.key_typed(rig.now) == [:release(:left)]
+}
+
+test "a key ends a drag whose finger has gone just 4 mm, and starts the pause" {
+  var rig = landed_after_a_tap(20 * mm, 20 * mm)
+  rig.slide([2], 4 * mm, 0)
+  rig.type_key()
+  rig.slide([2], mm, 0)
+  expect rig.new_events() == [:move(16, 0), :release(:left)]
+}
+
+test "a key is ignored in a drag whose finger has gone over 4 mm, even if it came back" {
+  (out, back) = each((4_001, 0), (5 * mm, 5 * mm))
+  var rig = landed_after_a_tap(20 * mm, 20 * mm)
+  rig.slide([2], out, 0)
+  rig.slide([2], -back, 0)
+  _ = rig.new_events()
+  rig.type_key()
+  rig.slide([2], mm, 0)
+  expect rig.new_events() == [:move(4, 0)] and rig.pad.held_button() == :left
+}
+
+test "a click keeps a drag whose finger hasn't slid, and keys are then ignored" {
+  var rig = landed_after_a_tap(20 * mm, 20 * mm)
+  rig.rest()
+  rig.press()
+  rig.type_key()
+  expect rig.new_events() == []
+  rig.release()
+  expect rig.new_events() == [:release(:left)]
+}
