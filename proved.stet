@@ -179,6 +179,33 @@ pub fn rest_a_palm(edit pad: Touchpad, palm: Int, corner: Point, key: Duration, 
   }
 }
 
+// A palm that has only trembled since it landed never keeps a button down past a key, whatever the
+// fingers did before they left it alone on the pad.
+pub fn type_beside_a_palm(
+  edit pad: Touchpad,
+  palm: Int,
+  corner: Point,
+  frames: [Frame],
+  last: Sample,
+  key: Duration,
+) {
+  proved require pad.hand.position_of(palm) is none and is_near(corner, last.at.x, last.at.y)
+  proved require every frame in frames {
+    every contact in frame.contacts { contact.id != palm or is_near(corner, contact.x, contact.y) }
+  }
+
+  claim succeeds
+    and pad.held_button() is none
+    and pad.is_quiet_until(key + pad.settings.typing_pause)
+
+  for frame in frames {
+    _ = pad.update(frame.now, frame.contacts, frame.is_pressed) catch _ { continue }
+  }
+
+  _ = pad.update(last.now, [Contact { id: palm, x: last.at.x, y: last.at.y }], false)
+  _ = pad.key_typed(key)
+}
+
 // From the frame that presses the pad, nothing moves or scrolls while its contacts stay within
 // 1.5 mm of where they were. The same goes for 200 ms from the frame that lets it up.
 pub fn wobble_in_a_click(edit pad: Touchpad, click: Frame, frames: [Frame]) -> List<Event> {

@@ -137,6 +137,38 @@ test "after a key, nothing happens until the pause is over or the pad is pressed
   }
 }
 
+// What a contact has done since it landed. It's plainly a finger if it landed above the strip, and
+// hasn't been down during typing.
+data Trail { landing: Contact, is_plain_finger: Bool, has_slid: Bool = false }
+
+fn is_over_4_mm(from: Contact, to: Contact) -> Bool {
+  (to.x - from.x).pow(2) + (to.y - from.y).pow(2) >= 4_001 * 4_001
+}
+
+test "a tap's button only stays down past a key if a finger has slid over 4 mm" (seed: u64) {
+  var rig = Rig(), trails = Map<Int, Trail>(), quiet_until = 0s
+  for action in session(seed) {
+    act(edit rig, action)
+    if action is :type_key and rig.pad.held_button() is none { quiet_until = rig.now + 400ms }
+    if rig.is_pressed { quiet_until = 0s }
+    trails.retain((id, _) => rig.contacts.any(contact => contact.id == id))
+    for contact in rig.contacts {
+      first = Trail { landing: contact, is_plain_finger: contact.y < 50 * mm }
+      edit trail = trails.get_or_insert(contact.id, first)
+      if is_over_4_mm(trail.landing, contact) { trail.has_slid = true }
+      if rig.now < quiet_until { trail.is_plain_finger = false }
+    }
+
+    var typed = copy rig.pad
+    events = typed.key_typed(rig.now)
+    if rig.is_pressed or trails.any((_, trail) => trail.has_slid and trail.is_plain_finger) {
+      expect events == []
+    } else if trails.all((_, trail) => not trail.has_slid) {
+      expect typed.held_button() is none
+    }
+  }
+}
+
 type NearStrip = Int where 42 * mm <= it <= 58 * mm
 
 // Where a contact lands, where it is during the typing pause, and where it slides to afterward.
