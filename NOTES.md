@@ -8,9 +8,6 @@
   that brush it, and never blocks the physical click.
 - **Should motion that was held back add up too?** Here it doesn't. Motion during a possible tap or
   a click's wobble is dropped, since making up for it later would be a jump.
-- **Should typing end a tap-and-drag?** Here a key in a drag is ignored. So a palm that lands within
-  `reposition_time` of a drag's end, and stays, keeps the button down and drags while I type, which
-  is an exception to rule 7. If keys ended the drag, no key could be used in the middle of one.
 - **Should wobble before a click be suppressed?** Here it isn't, which is an exception to rule 6: a
   finger that rolls 1 mm before the press is reported clicks 4 pixels off. Preventing that would
   take pressure from the pad, or delaying all motion. Nor is a contact held if the pad only reports
@@ -32,6 +29,7 @@
 5. A thumb resting on the button changes nothing that my fingers do.
 6. A click lands where I aimed it, even if my finger wobbles.
 7. Brushing the pad while I type never clicks, scrolls or moves the pointer.
+8. A resting palm never keeps a tap's button down past a key.
 
 ## Other rules
 Motion
@@ -70,5 +68,5 @@ Typing
   slides 4 mm after the pause. Pressing the pad ends the pause.
 - It then goes back to being a finger or a thumb, as it was before. So a lone contact from the strip
   has to slide another 4 mm to point.
-- A key releases a button that a tap or a lifted drag has left down. During a physical click, or a
-  drag whose finger is down and can no longer be a tap, keys are ignored.
+- Keys are ignored during a physical click, and in a tap-and-drag if a finger that's down has ever
+  been over 4 mm from where it landed. Any other key releases the button and starts the pause.

@@ -64,6 +64,12 @@ a frame has gone without it, or the pointer may jump. A coordinate has to be wit
 
 NOTES.md has the finer rules, and begins with the known exceptions.
 
+## Known limits
+The input can't always say what the hand meant.
+- **A palm that lands just after a tap or a drag** is taken for a dragging finger until the next
+  key. If it has slid over 4 mm by then, keys are ignored and it drags until it lifts. The other way
+  round, a key ends a real drag whose finger hasn't yet gone over 4 mm since it last landed.
+
 ## What's proved
 These hold for any settings. The claims about one call are in touchpad.stet, and those about many
 are in proved.stet.
@@ -100,11 +106,13 @@ What's ignored
   same contacts stay within 1.5 mm of where they were. The same holds for 200 ms from the release.
 - **Brushing the pad while typing.** Once a key has released any button, there's no event until
   `typing_pause` after the latest key, unless the pad is pressed or reset. That leaves out a key in
-  a drag or a physical click.
+  a physical click, or in a drag with a finger down that has been over 4 mm from where it landed.
+- **A resting palm never keeps a tap's button down past a key.** Every other key releases the
+  button, so one does if the pad isn't pressed and its only contact has stayed in a square 2.8 mm
+  wide since it landed.
 - **A resting thumb or palm never counts as a finger,** while it stays in a square 2.8 mm wide. For
   a thumb, that's proved if it's on the strip and no other contact has been since the pad was new.
-  For a palm, it's proved if it was down as a key was typed, outside a drag or a click, and stays
-  down.
+  For a palm, it's proved if it was down as a key started the pause, and stays down.
 
 No call changes the settings, and `reset` leaves the pad just like a new one with those settings.
 A touch is held back as a possible tap for `tap_time` at most. No call panics.

@@ -32,12 +32,12 @@ pub fn use_and_walk_away(settings: Settings, calls: [Call], end: Duration) -> Li
 }
 
 // Whatever touches the pad while someone types, nothing clicks, scrolls or moves until
-// `typing_pause` after the latest key. That leaves out a key in the middle of a drag, and ends if
-// the pad is pressed or reset.
+// `typing_pause` after the latest key. That leaves out a key in a physical click or in a drag whose
+// finger has slid, and ends if the pad is pressed or reset.
 pub fn brush_while_typing(edit pad: Touchpad, first_key: Duration, calls: [Call]) -> List<Event> {
   claim succeeds and result == []
 
-  if pad.is_gripped(first_key) { return [] }
+  if pad.ignores_keys() { return [] }
   _ = pad.key_typed(first_key)
   var until = first_key + pad.settings.typing_pause, all = List<Event>()
   for call in calls {
@@ -160,7 +160,7 @@ pub fn rest_a_thumb(settings: Settings, thumb: Int, corner: Point, calls: [Call]
 
 // Nor is a palm that was down as a key was typed, for as long as it stays down and only trembles.
 pub fn rest_a_palm(edit pad: Touchpad, palm: Int, corner: Point, key: Duration, frames: [Frame]) {
-  proved require not pad.is_gripped(key)
+  proved require not pad.ignores_keys()
   proved require pad.hand.position_of(palm) is some(at) and is_near(corner, at.x, at.y)
   proved require every frame in frames {
     any contact in frame.contacts { contact.id == palm and is_near(corner, contact.x, contact.y) }
@@ -199,10 +199,16 @@ pub fn type_beside_a_palm(
     and pad.is_quiet_until(key + pad.settings.typing_pause)
 
   for frame in frames {
+    invariant has_stayed_near(pad.hand, palm, corner)
+
+    spec before = pad.hand
     _ = pad.update(frame.now, frame.contacts, frame.is_pressed) catch _ { continue }
+    proof reach_in_square(before, pad.hand, palm, corner)
   }
 
+  spec before = pad.hand
   _ = pad.update(last.now, [Contact { id: palm, x: last.at.x, y: last.at.y }], false)
+  proof reach_in_square(before, pad.hand, palm, corner)
   _ = pad.key_typed(key)
 }
 
@@ -295,6 +301,23 @@ proof fn stays_in_square(before: Hand, after: Hand, id: Int, corner: Point) {
   at = after.position_of(id) else return
   if before.rest_of(id) is some(place) { short_step(place.step_to(at)) }
   short_step(after.travel_since(before, id))
+}
+
+spec fn has_stayed_near(hand: Hand, id: Int, corner: Point) -> Bool {
+  trail = hand.trail_of(id) else return true
+  is_near(corner, trail.landing.x, trail.landing.y) and trail.reach <= 4_000
+}
+
+proof fn reach_in_square(before: Hand, after: Hand, id: Int, corner: Point) {
+  claim if before.trail_of(id) is some(trail)
+      and is_near(corner, trail.landing.x, trail.landing.y)
+      and after.position_of(id) is some(at)
+      and is_near(corner, at.x, at.y) {
+    trail.landing.distance_to(at) <= 4_000
+  }
+
+  at = after.position_of(id) else return
+  if before.trail_of(id) is some(trail) { short_step(trail.landing.step_to(at)) }
 }
 
 proof fn short_step(step: Step) {

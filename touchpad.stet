@@ -219,14 +219,13 @@ pub fn Touchpad.key_typed(edit self, now: Duration) -> List<Event> {
   claim if (old @buttons).is_clicked() { result == [] and identical(self, old self) }
   claim every id: Int { @hand.position_of(id) == (old @hand).position_of(id) }
   claim every id: Int { @hand.is_from_button(id) == (old @hand).is_from_button(id) }
-  claim if (old self).is_gripped(now) {
+  claim if (old self).ignores_keys() {
     result == [] and identical(self, old self)
   } else {
     @is_quiet_until(now + @settings.typing_pause) and @hand.is_all_palms()
   }
 
-  // A key in the middle of a drag is part of the drag, and isn't typing.
-  if @is_gripped(now) { return [] }
+  if @ignores_keys() { return [] }
   @hand.ignore_until(now + @settings.typing_pause)
   @taps.cancel()
   @motion.forget_fingers()
@@ -266,8 +265,17 @@ pub fn Touchpad.reset(edit self) -> List<Event> {
   events
 }
 
-// Whether a hand is keeping a button down on purpose by this time, in a click or a drag.
-internal fn Touchpad.is_gripped(self, now: Duration) -> Bool {
+// A key in the middle of a click or a drag is part of it, and isn't typing. But until a finger has
+// slid, what seems to be a drag may only be a palm that landed after a tap.
+internal fn Touchpad.ignores_keys(self) -> Bool {
+  claim result
+    == (@hand.is_pressed or @buttons.is_gripped() and any id: Int { @hand.is_slid_finger(id) })
+
+  @buttons.is_clicked() or (@buttons.is_gripped() and @hand.has_slid_finger())
+}
+
+// Whether a hand is keeping a button down by this time, in a click or a drag.
+spec fn Touchpad.is_gripped(self, now: Duration) -> Bool {
   @buttons.is_gripped() or (@buttons.is_touched() and @taps.is_overdue(now, @settings))
 }
 

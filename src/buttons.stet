@@ -26,9 +26,9 @@ pub fn Buttons.held(self) -> Button? {
   }
 }
 
-pub spec fn Buttons.is_clicked(self) -> Bool { @hold is :click(_) }
+pub fn Buttons.is_clicked(self) -> Bool { @hold is :click(_) }
 
-// Whether a hand is keeping a button down on purpose.
+// Whether a hand is keeping a button down, in a click or a drag.
 pub fn Buttons.is_gripped(self) -> Bool { @hold is :click(_) | :dragging }
 
 // Whether a finger has landed in time to drag, but may still only tap.

@@ -4,7 +4,7 @@ part proofs/counting
 
 import ./geometry { Coordinate, Point, Step }
 import ./settings { Settings }
-import ./touch { Pin, Touch, find_thumbs, has_no_partner, is_alone }
+import ./touch { Pin, Touch, Trail, find_thumbs, has_no_partner, is_alone }
 
 // One thing that's touching the pad, in micrometers. Its id stays the same until it lifts.
 pub data Contact { id: Int, x: Coordinate, y: Coordinate }
@@ -121,6 +121,13 @@ pub spec fn Hand.pin_of(self, id: Int) -> Pin? {
   if @touches.get(id) is some(touch) { touch.pin } else { none }
 }
 
+pub spec fn Hand.trail_of(self, id: Int) -> Trail? { @touches.get(id)?.trail }
+
+// Whether this contact is a finger, and has ever been over 4 mm from where it landed.
+pub spec fn Hand.is_slid_finger(self, id: Int) -> Bool {
+  @is_finger(id) and @trail_of(id) is some(trail) and trail.reach > 4_000
+}
+
 // How far this contact has gone between two frames, if it's in both.
 pub spec fn Hand.travel_since(self, before: Hand, id: Int) -> Step {
   from = before.position_of(id) else return Step {}
@@ -136,6 +143,12 @@ pub spec fn Hand.has_leaped(self, before: Hand, id: Int) -> Bool {
 // Whether no finger has landed or lifted, and the physical button is as it was.
 pub spec fn Hand.is_steady_since(self, before: Hand) -> Bool {
   @is_pressed == before.is_pressed and have_same_fingers(before.touches, @touches)
+}
+
+pub fn Hand.has_slid_finger(self) -> Bool {
+  claim result == any id: Int { @is_slid_finger(id) }
+
+  @touches.any((_, touch) => touch.is_slid_finger())
 }
 
 // Takes whatever is on the pad for a palm, along with whatever lands before this time.
@@ -175,6 +188,16 @@ pub fn Hand.after_frame(
     result.typing_until == until and result.is_all_palms()
   } else {
     result.typing_until is none
+  }
+
+  // A contact's trail starts where it lands or leaps to, and keeps the farthest that it has been.
+  claim every id, at in positions {
+    result.trail_of(id)
+      == if @trail_of(id) is some(trail) and not result.has_leaped(self, id) {
+        Trail { ..trail, reach: max(trail.reach, trail.landing.distance_to(at)) }
+      } else {
+        Trail { landing: at }
+      }
   }
 
   // A palm that stays in its place stays a palm.

@@ -57,6 +57,7 @@ pub spec fn listed(event: Event?) -> [Event] {
 pub fn Motion.forget_fingers(edit self) {
   @finger_count = 0
   @lifting_until = none
+  @lead = Lead()
 }
 
 pub fn Motion.follow(

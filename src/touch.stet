@@ -26,13 +26,15 @@ type Origin = pad | button
 // A pinned touch doesn't count as moving until it leaves its place, or the pin runs out.
 pub data Pin { place: Point, until: Duration? }
 
+// Where a touch landed, and the farthest that it has ever been from there.
+pub data Trail { landing: Point, reach: Int = 0 }
+
 pub type Touch {
   pub readonly position: Point,
   role: Role,
   landed_at: Duration,
-
-  // Where it landed, for as long as it has stayed there.
-  landing: Point?,
+  pub readonly trail: Trail,
+  is_from_leap: Bool = false,
   pub readonly pin: Pin? = none,
 
   // How it moved in the latest frame, if it was already acting as a finger before that.
@@ -40,7 +42,8 @@ pub type Touch {
 }
 
 pub fn Touch.new(now: Duration, position: Point, button_top: Coordinate?) -> Touch {
-  Touch { position, role: first_role(position, button_top), landed_at: now, landing: position }
+  role = first_role(position, button_top)
+  Touch { position, role, landed_at: now, trail: Trail { landing: position } }
 }
 
 fn first_role(position: Point, button_top: Coordinate?) -> Role {
@@ -49,7 +52,7 @@ fn first_role(position: Point, button_top: Coordinate?) -> Role {
 
 // Returns a touch that's met partway through a movement, and so can't be a tap.
 pub fn Touch.in_motion(now: Duration, position: Point, button_top: Coordinate?) -> Touch {
-  Touch { ..Touch(now, position, button_top), landing: none }
+  Touch { ..Touch(now, position, button_top), is_from_leap: true }
 }
 
 pub fn Touch.acts_as_finger(self) -> Bool { @role is :finger | :stand_in }
@@ -70,7 +73,10 @@ pub spec fn Touch.is_in_place(self) -> Bool {
 
 pub spec fn Touch.is_palm(self) -> Bool { @role is :palm(_, _) }
 
-pub fn Touch.has_stayed(self) -> Bool { @landing is not none }
+pub fn Touch.has_stayed(self) -> Bool { @trail.reach <= wobble and not @is_from_leap }
+
+// Whether it's a finger that has gone farther than anything at rest does.
+pub fn Touch.is_slid_finger(self) -> Bool { @acts_as_finger() and @trail.reach > drift }
 
 pub fn Touch.finger_step(self) -> Step? {
   if @acts_as_finger() { @step } else { none }
@@ -78,7 +84,7 @@ pub fn Touch.finger_step(self) -> Step? {
 
 // What a pin holds back is dropped, since making up for it later would be a jump.
 pub fn Touch.move_to(edit self, now: Duration, position: Point) {
-  if @landing is some(landing) and landing.distance_to(position) > wobble { @landing = none }
+  @trail.reach = max(@trail.reach, @trail.landing.distance_to(position))
   if @pin is some(pin) and not pin.holds(now, position) { @pin = none }
   step = if @pin is none { @position.step_to(position) } else { Step {} }
   @step = if @acts_as_finger() { step } else { none }

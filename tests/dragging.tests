@@ -204,14 +204,15 @@ test "pressing the pad in the middle of a drag keeps the drag until it's let up"
   expect rig.new_events() == [:release(:left)]
 }
 
-test "a click or a key keeps a drag whose finger is so still that the pad sends no frame" {
+test "a click keeps a drag whose finger is so still that the pad sends no frame, and a key doesn't" {
   (time, is_kept) = each((200ms, false), (200_001us, true))
   var rig = waiting_for_a_finger(each(false, true))
   rig.land(1, 20 * mm, 20 * mm)
   rig.wait(time)
   rig.frame_time = 0s
-  if each(false, true) { rig.press() } else { rig.type_key() }
-  expect rig.new_events().has(:release(:left)) == not is_kept
+  is_click = each(false, true)
+  if is_click { rig.press() } else { rig.type_key() }
+  expect rig.new_events().has(:release(:left)) == not (is_click and is_kept)
 }
 
 test "reset ends a drag" {

@@ -83,6 +83,17 @@ test "a thumb or a palm may drift by 4 mm" {
   expect has_move(rig.new_events()) == is_past
 }
 
+test "a key ends a tap's drag unless its finger has gone over 4 mm" {
+  is_past = each(false, true)
+  (x, y) = each_step(4 * mm, is_past)
+  var rig = Rig()
+  rig.tap(1)
+  rig.land(1, 30 * mm, 20 * mm)
+  rig.slide([1], x, y)
+  rig.type_key()
+  expect rig.new_events().has(:release(:left)) == not is_past
+}
+
 test "the strip begins at button_top" {
   (y, clicks) = each((50 * mm - 1, true), (50 * mm, false))
   var rig = Rig()

@@ -1,4 +1,4 @@
-import touchpad { Settings }
+import touchpad { Event, Settings }
 import ./rig { Rig, flat, mm }
 
 test "brushing the pad while typing does nothing" {
@@ -129,14 +129,15 @@ test "a tap's click is finished before the key that follows it" {
   expect rig.pad.deadline() is none
 }
 
-test "a key doesn't interrupt a drag" {
+test "a key doesn't interrupt a physical drag, but ends a tap's drag whose finger only rests" {
+  (is_tap, last) = each((true, Event.release(:left)), (false, Event.move(4, 0)))
   var rig = Rig()
-  if each(true, false) { rig.tap(1) } else { rig.press() }
+  if is_tap { rig.tap(1) } else { rig.press() }
   rig.land(1, 20 * mm, 20 * mm)
   rig.rest()
   rig.type_key()
   rig.slide([1], mm, 0)
-  expect rig.new_events() == [:press(:left), :move(4, 0)]
+  expect rig.new_events() == [:press(:left), last]
 }
 
 // Taps, and 100 ms later lands a contact at this place, which keeps the left button down.
@@ -204,4 +205,42 @@ test "a click keeps a drag whose finger hasn't slid, and keys are then ignored" 
   expect rig.new_events() == []
   rig.release()
   expect rig.new_events() == [:release(:left)]
+}
+
+test "a key is ignored beside a palm while the finger that slid is down, and no longer" {
+  var rig = landed_after_a_tap(20 * mm, 20 * mm)
+  rig.slide([2], 5 * mm, 0)
+  rig.land(9, 90 * mm, 10 * mm)
+  expect rig.pad.key_typed(rig.now) == []
+
+  // A leap is taken for a new contact, which hasn't slid.
+  if each(false, true) { rig.lift(2) } else { rig.slide([2], 40 * mm, 0) }
+  expect rig.pad.key_typed(rig.now) == [:release(:left)]
+}
+
+test "a thumb or a palm that has drifted far doesn't keep a drag past a key" {
+  is_palm = each(false, true)
+  var rig = Rig()
+  if is_palm { rig.type_key() } else { rig.land(1, 20 * mm, 20 * mm) }
+  rig.land(9, 90 * mm, if is_palm { 10 * mm } else { 55 * mm })
+  rig.slide([9], -mm, 0, frames: 10)
+  rig.rest()
+  rig.lift(1)
+  rig.tap(1)
+  rig.land(1, 20 * mm, 20 * mm)
+  rig.rest()
+  rig.type_key()
+  expect rig.new_events() == [:press(:left), :release(:left)]
+}
+
+test "a finger that led a drag until a key has no lead in a click that follows" {
+  var rig = landed_after_a_tap(20 * mm, 20 * mm)
+  rig.slide([2], 2 * mm, 0)
+  rig.type_key()
+  rig.shift([2], 5 * mm, 0)
+  rig.press()
+  rig.wait(100ms)
+  rig.land(3, 60 * mm, 20 * mm)
+  rig.slide([3], 250, 0)
+  expect rig.new_events() == [:move(8, 0), :release(:left), :press(:left), :move(1, 0)]
 }
