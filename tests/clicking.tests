@@ -83,3 +83,25 @@ test "fine movement comes back soon after a click" {
   rig.slide([1], 250, 0, frames: 2)
   expect rig.new_events() == [:press(:left), :release(:left), :move(1, 0)]
 }
+
+test "a finger that the pad reports up to 80 ms after the press doesn't slip" {
+  (delay, slips) = each((80ms, false), (80_001us, true), (81ms, true))
+  var rig = Rig()
+  rig.press()
+  expect rig.new_events() == [:press(:left)]
+  rig.wait(delay - rig.frame_time)
+  rig.land(1, 20 * mm, 20 * mm)
+  rig.slide([1], 0, mm)
+  rig.release()
+  expect rig.new_events() == if slips { [:move(0, 4), :release(:left)] } else { [:release(:left)] }
+}
+
+test "a finger that's reported after the press drags once it leaves where it landed" {
+  var rig = Rig()
+  rig.press()
+  rig.land(1, 20 * mm, 20 * mm)
+  rig.slide([1], mm, 0)
+  expect rig.new_events() == [:press(:left)]
+  rig.slide([1], mm, 0, frames: 2)
+  expect rig.new_events() == [:move(4, 0), :move(4, 0)]
+}
