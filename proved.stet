@@ -239,6 +239,39 @@ pub fn wobble_in_a_click(edit pad: Touchpad, click: Frame, frames: [Frame]) -> L
   all
 }
 
+// Nor does it matter if the pad reports some contacts late. From the first frame, which presses the
+// pad, nothing moves or scrolls while it stays pressed, if each contact is there within 80 ms and
+// stays within 1.5 mm of its aim, which is where it was first seen. Any of them may lift.
+pub fn wobble_in_a_late_click(
+  edit pad: Touchpad,
+  aims: Map<Int, Point>,
+  frames: [Frame],
+) -> List<Event> {
+  proved require not pad.buttons.is_clicked()
+  proved require every i in 0..frames.size {
+    frames[i].is_pressed
+      and have_distinct_ids(frames[i].contacts)
+      and every contact in frames[i].contacts { keeps_aim(aims, frames, i, contact) }
+  }
+
+  claim succeeds and has_no_motion(result)
+
+  var all = List<Event>()
+  for frame in frames { all.extend(pad.update(frame.now, frame.contacts, true)) }
+  all
+}
+
+spec fn keeps_aim(aims: Map<Int, Point>, frames: [Frame], i: Int, contact: Contact) -> Bool {
+  require 0 <= i < frames.size
+
+  aim = aims.get(contact.id) else return false
+  if i > 0 and any earlier in frames[i - 1].contacts { earlier.id == contact.id } {
+    is_within_wobble(contact.x - aim.x, contact.y - aim.y)
+  } else {
+    contact.x == aim.x and contact.y == aim.y and frames[i].now - frames[0].now <= 80ms
+  }
+}
+
 spec fn is_wobble_of(click: Frame, frame: Frame) -> Bool {
   frame.is_pressed == click.is_pressed
     and (click.is_pressed or frame.now < click.now + 200ms)

@@ -305,6 +305,38 @@ test "in a drag, fingers that only tremble change nothing that the pointer does"
   }
 }
 
+// The fingers wander at any pace, so some only wobble and others go on to drag.
+test "fingers that are reported up to 80 ms after a press move just as if they weren't late" (
+  seed: u64,
+) {
+  var rng = random.new(seed), prompt = Rig()
+  prompt.wait(rng.below(1_000) * 1ms)
+  var late = copy prompt
+  late.press()
+  count = 1 + rng.below(3)
+  for id in 1..=count {
+    late.frame_time = rng.below(80_000 / count + 1) * 1us
+    late.land(id, id * 20 * mm, rng.below(60 * mm))
+  }
+
+  prompt.contacts = copy late.contacts
+  prompt.press()
+  prompt.rest()
+  late.frame_time = prompt.frame_time
+  late.rest()
+  _ = prompt.new_events()
+  expect late.new_events() == [:press(:left)]
+
+  pace = 1 << rng.below(11)
+  for _ in 0..100 {
+    id = 1 + rng.below(count)
+    prompt.slide([id], rng.below(2 * pace + 1) - pace, rng.below(2 * pace + 1) - pace)
+    late.contacts = copy prompt.contacts
+    late.send_frame()
+    expect late.new_events() == prompt.new_events()
+  }
+}
+
 // At the exact pad's gains, every step is a whole number of pixels, so it has no fraction to lose.
 test "through any gestures, what's sent stays within a pixel of the exact total" (seed: u64) {
   settings = unusual_settings(seed)
