@@ -10,8 +10,7 @@
   a click's wobble is dropped, since making up for it later would be a jump.
 - **Should wobble before a click be suppressed?** Here it isn't, which is an exception to rule 6: a
   finger that rolls 1 mm before the press is reported clicks 4 pixels off. Preventing that would
-  take pressure from the pad, or delaying all motion. Nor is a contact held if the pad only reports
-  it after the press. Holding it would cost a second finger the first 1.5 mm of a drag.
+  take pressure from the pad, or delaying all motion.
 - **Can a pad give a new finger an old id, with no frame in between?** Here that's only noticed as
   a leap, which is an exception to rule 1: a finger that lands 19 mm away, or anywhere after a
   silence, can throw the pointer by hundreds of pixels. A lower limit would drop fast strokes.
@@ -27,7 +26,8 @@
 3. No button stays down after I've taken my hand away.
 4. Slow movement adds up: once the pointer is following my finger, no fraction of a pixel is lost.
 5. A thumb resting on the button changes nothing that my fingers do.
-6. A click lands where I aimed it, even if my finger wobbles.
+6. A click doesn't move the pointer while my finger only wobbles, even if the pad reports the finger
+   up to 80 ms after the press.
 7. Brushing the pad while I type never clicks, scrolls or moves the pointer.
 8. A resting palm never keeps a tap's button down past a key.
 
@@ -44,8 +44,9 @@ Motion
 Clicks
 - A physical click with no finger is a left click, and with four or more it's a middle click.
 - At a press, each contact that's down is held still until it has gone 1.5 mm. At a release it's the
-  same, but for 200 ms at most. A contact that lands later isn't held, and wobble that comes before
-  the press is reported isn't suppressed.
+  same, but for 200 ms at most. Wobble that comes before the press is reported isn't suppressed.
+- A contact that lands up to and including 80 ms after the press, while the pad is still pressed, is
+  held in the same way from where it landed. One that lands later isn't. Neither changes the button.
 - A physical click during a tap-and-drag keeps the drag, and ends it on release. If the finger is
   off the pad, or has only just landed and may still tap, it's a click of its own instead.
 

@@ -69,6 +69,9 @@ The input can't always say what the hand meant.
 - **A palm that lands just after a tap or a drag** is taken for a dragging finger until the next
   key. If it has slid over 4 mm by then, keys are ignored and it drags until it lifts. The other way
   round, a key ends a real drag whose finger hasn't yet gone over 4 mm since it last landed.
+- **A finger that's reported over 80 ms after the press** isn't held, so its wobble drags. One that
+  comes sooner loses the first 1.5 mm of a drag that it meant, and isn't counted in choosing the
+  button.
 
 ## What's proved
 These hold for any settings. The claims about one call are in touchpad.stet, and those about many
@@ -104,6 +107,8 @@ Motion
 What's ignored
 - **Wobble in a click.** From the frame that presses the pad, nothing moves or scrolls while the
   same contacts stay within 1.5 mm of where they were. The same holds for 200 ms from the release.
+  While the pad stays pressed, it also holds if contacts lift, or land up to 80 ms after the press
+  and stay within 1.5 mm of where they landed.
 - **Brushing the pad while typing.** Once a key has released any button, there's no event until
   `typing_pause` after the latest key, unless the pad is pressed or reset. That leaves out a key in
   a physical click, or in a drag with a finger down that has been over 4 mm from where it landed.

@@ -3,6 +3,7 @@
 import ./src/events { events_join, has_no_motion, leads, pixels_moved }
 import ./src/geometry { Point, Step }
 import ./src/hand { Hand, have_distinct_ids, positions_by_id }
+import ./src/touch { Pin }
 import ./touchpad { Contact, Event, Settings, Touchpad }
 
 pub type Call = update(Duration, List<Contact>, Bool) | key_typed(Duration) | tick(Duration) | reset
@@ -257,19 +258,63 @@ pub fn wobble_in_a_late_click(
   claim succeeds and has_no_motion(result)
 
   var all = List<Event>()
-  for frame in frames { all.extend(pad.update(frame.now, frame.contacts, true)) }
+  for i, frame in frames {
+    invariant has_no_motion(all) and pad.hand.is_pressed == (i > 0)
+    invariant if i > 0 {
+      pad.hand.pressed_at == frames[0].now and every id: Int {
+        (pad.hand.position_of(id) is not none) == is_in(frames[i - 1], id)
+          and is_held_at_aim(aims, pad.hand, id)
+      }
+    }
+
+    spec before = pad.hand
+    events = pad.update(frame.now, frame.contacts, true)
+    prove every id: Int { (pad.hand.position_of(id) is not none) == is_in(frame, id) }
+    prove every id: Int { is_held_at_aim(aims, pad.hand, id) } by {
+      wobble_keeps_aim(aims, before, pad.hand, id)
+    }
+
+    all.extend(events)
+  }
+
   all
+}
+
+spec fn is_in(frame: Frame, id: Int) -> Bool {
+  any contact in frame.contacts { contact.id == id }
 }
 
 spec fn keeps_aim(aims: Map<Int, Point>, frames: [Frame], i: Int, contact: Contact) -> Bool {
   require 0 <= i < frames.size
 
   aim = aims.get(contact.id) else return false
-  if i > 0 and any earlier in frames[i - 1].contacts { earlier.id == contact.id } {
+  if i > 0 and is_in(frames[i - 1], contact.id) {
     is_within_wobble(contact.x - aim.x, contact.y - aim.y)
   } else {
     contact.x == aim.x and contact.y == aim.y and frames[i].now - frames[0].now <= 80ms
   }
+}
+
+spec fn is_held_at_aim(aims: Map<Int, Point>, hand: Hand, id: Int) -> Bool {
+  at = hand.position_of(id) else return true
+  aims.get(id) is some(aim)
+    and hand.pin_of(id) == Pin { place: aim, until: none }
+    and is_within_wobble(at.x - aim.x, at.y - aim.y)
+}
+
+proof fn wobble_keeps_aim(aims: Map<Int, Point>, before: Hand, after: Hand, id: Int) {
+  claim if aims.get(id) is some(aim)
+      and is_held_at_aim(aims, before, id)
+      and after.position_of(id) is some(at)
+      and is_within_wobble(at.x - aim.x, at.y - aim.y) {
+    aim.distance_to(at) <= 1_500 and not after.has_leaped(before, id)
+  }
+
+  aim = aims.get(id) else return
+  to = after.position_of(id) else return
+  wobble_is_short(to.x - aim.x, to.y - aim.y)
+  if before.position_of(id) is some(from) { wobble_is_short(from.x - aim.x, from.y - aim.y) }
+  short_step(after.travel_since(before, id))
 }
 
 spec fn is_wobble_of(click: Frame, frame: Frame) -> Bool {

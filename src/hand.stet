@@ -73,10 +73,14 @@ fn is_leap(distance: Int, elapsed: Duration) -> Bool {
   distance > longest_step and distance > 2 * elapsed.micros()
 }
 
+// A pad may report a press this long before the finger that made it.
+const report_lag = 80ms
+
 pub type Hand {
   touches: Map<Int, Touch> = Map(),
   pub readonly seen_at: Duration = 0s,
   pub readonly is_pressed: Bool = false,
+  pub readonly pressed_at: Duration = 0s,  // When the latest press began.
   pub readonly typing_until: Duration? = none,
 }
 
@@ -183,6 +187,7 @@ pub fn Hand.after_frame(
 ) -> Hand {
   claim every id: Int { result.position_of(id) == positions.get(id) }
   claim result.is_pressed == is_pressed and result.seen_at == now
+  claim result.pressed_at == if is_pressed and not @is_pressed { now } else { @pressed_at }
 
   claim if not is_pressed and @typing_until is some(until) and now < until {
     result.typing_until == until and result.is_all_palms()
@@ -244,11 +249,14 @@ pub fn Hand.after_frame(
   }
 
   // A click holds each contact until it has gone 1.5 mm, or for 200 ms at most after a release.
+  // That includes one that lands, or leaps, up to 80 ms into a press.
   claim every id, at in positions {
     result.pin_of(id)
       == if is_pressed != @is_pressed {
         Pin { place: at, until: if is_pressed { none } else { now + 200ms } }
-      } else if @stays_pinned(id, now, at) and not result.has_leaped(self, id) {
+      } else if @position_of(id) is none or result.has_leaped(self, id) {
+        if is_pressed and now - @pressed_at <= 80ms { Pin { place: at, until: none } } else { none }
+      } else if @stays_pinned(id, now, at) {
         @pin_of(id)
       } else {
         none
@@ -270,6 +278,7 @@ pub fn Hand.after_frame(
     touches,
     seen_at: now,
     is_pressed,
+    pressed_at: if is_pressed and not @is_pressed { now } else { @pressed_at },
     typing_until: if @is_typing(now, is_pressed) { @typing_until } else { none },
   }
 }
@@ -375,12 +384,18 @@ fn Hand.touch_at(
 }
 
 fn Hand.moved_touch(self, id: Int, now: Duration, position: Point, settings: Settings) -> Touch {
-  var touch = @touches.get(id) else return Touch(now, position, settings.button_top)
+  var touch = @touches.get(id) else return @admit(Touch(now, position, settings.button_top), now)
   if is_leap(touch.position.distance_to(position), now - @seen_at) {
-    return Touch.in_motion(now, position, settings.button_top)
+    return @admit(Touch.in_motion(now, position, settings.button_top), now)
   }
 
   touch.move_to(now, position)
+  touch
+}
+
+// A new contact that comes just after a press may be what made it, so the click holds it too.
+fn Hand.admit(self, take touch: Touch, now: Duration) -> Touch {
+  if @is_pressed and now - @pressed_at <= report_lag { touch.pin_for_click(now, true) }
   touch
 }
 

@@ -1,5 +1,5 @@
-import touchpad { Button }
-import ./rig { Rig, mm }
+import touchpad { Button, Settings }
+import ./rig { Rig, flat, mm }
 
 fn with_fingers(count: Int) -> Rig {
   var rig = Rig()
@@ -27,6 +27,7 @@ test "a click is released as the same button after fingers land or lift" {
 test "while one finger holds the click, another drags, lifts and drags again" {
   var rig = with_fingers(1)
   rig.press()
+  rig.wait(80ms)
   for id in [2, 3] {
     rig.land(id, 60 * mm, 20 * mm)
     rig.slide([id], mm, 0)
@@ -104,4 +105,21 @@ test "a finger that's reported after the press drags once it leaves where it lan
   expect rig.new_events() == [:press(:left)]
   rig.slide([1], mm, 0, frames: 2)
   expect rig.new_events() == [:move(4, 0), :move(4, 0)]
+}
+
+test "a finger that's reported late under another one's id is held too" {
+  var rig = with_fingers(1)
+  rig.press()
+  rig.slide([1], 40 * mm, 0)
+  rig.slide([1], mm, 0)
+  expect rig.new_events() == [:press(:left)]
+}
+
+test "a finger that lands after a quick click has been let up isn't held" {
+  var rig = Rig(Settings { ..flat, is_tap_enabled: false })
+  rig.press()
+  rig.release()
+  rig.land(1, 20 * mm, 20 * mm)
+  rig.slide([1], mm, 0)
+  expect rig.new_events() == [:press(:left), :release(:left), :move(4, 0)]
 }

@@ -131,6 +131,7 @@ test "the smallest step drags at once if no other finger that's down has moved i
     rig.press()
     rig.release()
     rig.press()
+    rig.wait(80ms)
     rig.land(2, 80 * mm, 40 * mm)
   }
 

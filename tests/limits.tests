@@ -30,6 +30,16 @@ test "a press or a release holds a finger still for 1.5 mm" {
   expect has_move(rig.new_events()) == is_past
 }
 
+test "a press holds a finger that's reported late for 1.5 mm too" {
+  is_past = each(false, true)
+  (x, y) = each_step(1_500, is_past)
+  var rig = Rig()
+  rig.press()
+  rig.land(1, 30 * mm, 20 * mm)
+  rig.slide([1], x, y)
+  expect has_move(rig.new_events()) == is_past
+}
+
 test "a release holds a finger still for 200 ms" {
   (time, moves) = each((199_999us, false), (200ms, true))
   var rig = with_one_finger()
@@ -116,6 +126,7 @@ test "a second finger takes a drag over once it has gone 0.5 mm along an axis, h
   (x, y) = each((1, 0), (-1, 0), (0, 1), (0, -1), (1, 1))
   var rig = Rig(Settings { ..flat, slow_gain: 1_000_000, fast_gain: 1_000_000 })
   rig.press()
+  rig.wait(80ms)
   rig.land(1, 30 * mm, 20 * mm)
   rig.slide([1], mm, 0)
   rig.land(2, 50 * mm, 20 * mm)

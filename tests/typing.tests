@@ -116,6 +116,7 @@ test "the physical click works while typing, and ends the pause" {
   var rig = Rig()
   rig.type_key()
   rig.press()
+  rig.wait(80ms)
   rig.land(1, 20 * mm, 20 * mm)
   rig.slide([1], mm, 0)
   rig.release()
@@ -133,6 +134,7 @@ test "a key doesn't interrupt a physical drag, but ends a tap's drag whose finge
   (is_tap, last) = each((true, Event.release(:left)), (false, Event.move(4, 0)))
   var rig = Rig()
   if is_tap { rig.tap(1) } else { rig.press() }
+  rig.wait(80ms)
   rig.land(1, 20 * mm, 20 * mm)
   rig.rest()
   rig.type_key()
