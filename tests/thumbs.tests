@@ -1,4 +1,4 @@
-import touchpad { Button, Settings }
+import touchpad { Button, Contact, Settings }
 import ./rig { Rig, flat, mm }
 
 const thumb = 9
@@ -115,4 +115,40 @@ test "a pad with no button has no thumbs" {
   rig.land(1, 50 * mm, 55 * mm)
   rig.lift(1)
   expect rig.new_events() == [:press(:left)]
+}
+
+// A thumb and a finger land on the button in one frame, and rest for 300 ms.
+fn with_hand_on_button() -> Rig {
+  var rig = Rig()
+  rig.contacts.push(Contact { id: thumb, x: 50 * mm, y: 55 * mm })
+  rig.land(1, 20 * mm, 52 * mm)
+  rig.slide([], 0, 0, frames: 30)
+  rig
+}
+
+test "a thumb that landed with a finger stops counting once the finger has gone over 4 mm" {
+  var rig = with_hand_on_button()
+  for frame in 1..=30 {
+    rig.slide([1], 0, -mm)
+    expect rig.new_events() == match frame {
+      1..=4 => [:scroll(0, -4)]
+      5..=14 => []
+      else => [:move(0, -4)]
+    }
+  }
+
+  rig.press()
+  expect rig.new_events() == [:press(:left)]
+}
+
+test "two contacts that slide together from the button scroll" {
+  var rig = with_hand_on_button()
+  rig.slide([1, thumb], 0, -mm, frames: 10)
+  expect rig.new_events() == List.filled(10, :scroll(0, -8))
+}
+
+test "two contacts that rest on the button right-click" {
+  var rig = with_hand_on_button()
+  rig.press()
+  expect rig.new_events() == [:press(:right)]
 }
