@@ -132,6 +132,14 @@ pub spec fn Hand.is_slid_finger(self, id: Int) -> Bool {
   @is_finger(id) and @trail_of(id) is some(trail) and trail.reach > 4_000
 }
 
+// Whether this contact has never left where it landed on the button, though a finger has slid.
+pub spec fn Hand.is_left_behind(self, id: Int) -> Bool {
+  @is_from_button(id)
+    and @trail_of(id) is some(trail)
+    and trail.reach <= 1_500
+    and any other: Int { @is_slid_finger(other) }
+}
+
 // How far this contact has gone between two frames, if it's in both.
 pub spec fn Hand.travel_since(self, before: Hand, id: Int) -> Step {
   from = before.position_of(id) else return Step {}
@@ -226,6 +234,12 @@ pub fn Hand.after_frame(
     if result.is_from_button(id) {
       @is_from_button(id) or settings.button_top is some(top) and at.y >= top
     }
+  }
+
+  // Whatever it landed with, a contact that has stayed put on the button doesn't count beside a
+  // finger that has slid.
+  claim if settings.button_top is not none {
+    every id: Int { not (result.is_finger(id) and result.is_left_behind(id)) }
   }
 
   // A finger that's alone stays a finger.

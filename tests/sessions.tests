@@ -125,6 +125,50 @@ test "a thumb that comes, trembles and goes changes no event" (seed: u64) {
   }
 }
 
+// The finger may go in any direction and at any pace, and so may stay on the button or pass 4 mm
+// while the two are still new there. At this gain, a micrometer is a pixel.
+test "a thumb that landed with a finger is as good as lifted once that one has slid" (seed: u64) {
+  var rng = random.new(seed)
+  var resting = Rig(Settings { ..flat, slow_gain: 1_000_000, fast_gain: 1_000_000 })
+  finger = Contact { id: 1, x: 20 * mm, y: 50 * mm + rng.below(10 * mm) }
+  var thumb = Contact { id: 9, x: 50 * mm, y: 50 * mm + rng.below(10 * mm) }
+  for contact in if rng.below(2) == 0 { [finger, thumb] } else { [thumb, finger] } {
+    resting.wait(rng.below(8) * rng.below(2) * 10ms)
+    resting.land(contact.id, contact.x, contact.y)
+  }
+
+  if rng.below(2) == 0 { resting.rest() }
+  pace = 1 + rng.below(3 * mm)
+  (x, y) = [(pace, 0), (-pace, 0), (0, pace), (0, -pace), (pace, -pace)][rng.below(5)]
+  var lifted = copy resting, has_slid = false
+  for _ in 0..100 {
+    // It stays within 1.5 mm of where it landed, and then within 4 mm of where it was left.
+    sway = if has_slid { 2_800 } else { mm }
+    resting.contacts.retain(contact => contact.id == finger.id)
+    resting.shift([finger.id], x, y)
+    latest = Contact {
+      ..thumb,
+      x: thumb.x + rng.below(2 * sway) - sway,
+      y: thumb.y + rng.below(2 * sway) - sway,
+    }
+
+    if not has_slid and is_over_4_mm(finger, resting.contacts[0]) {
+      has_slid = true
+      thumb = latest
+    }
+
+    lifted.contacts = copy resting.contacts
+    if not has_slid { lifted.contacts.push(latest) }
+    resting.contacts.push(latest)
+    resting.send_frame()
+    lifted.send_frame()
+    expect resting.new_events() == lifted.new_events()
+  }
+
+  resting.press()
+  expect resting.new_events() == [:press(if has_slid { :left } else { :right })]
+}
+
 test "after a key, nothing happens until the pause is over or the pad is pressed" (seed: u64) {
   var rig = Rig(), events = List<Event>(), quiet_until = 0s
   for action in session(seed) {
