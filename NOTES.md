@@ -14,14 +14,12 @@
 - **Can a pad give a new finger an old id, with no frame in between?** Here that's only noticed as
   a leap, which is an exception to rule 1: a finger that lands 19 mm away, or anywhere after a
   silence, can throw the pointer by hundreds of pixels. A lower limit would drop fast strokes.
-- **Are a thumb and a finger that land on the strip together two fingers?** Here they are until one
-  lifts, even once the finger has left the strip, so they scroll and right-click. That's an
-  exception to rule 5. Otherwise a scroll couldn't start on the strip.
 - **Should fingers that landed in the typing pause count in a later click?** Here they don't until
   they slide, so a two-finger click is then a left click. Otherwise a resting palm would count too.
 
 ## Rules that must always hold
-1. Adding or lifting a finger never makes the pointer jump.
+1. Adding or lifting a finger never makes the pointer jump, and neither does a contact turning back
+   into a thumb.
 2. A button is released as the same button that was pressed, even if the finger count changed.
 3. No button stays down after I've taken my hand away.
 4. Slow movement adds up: once the pointer is following my finger, no fraction of a pixel is lost.
@@ -63,6 +61,10 @@ Thumbs
   a finger.
 - If no finger is down, a contact on the strip acts as one after it slides 4 mm, or if it landed
   within 80 ms of another there. It's a thumb again when a finger lands.
+- One that landed with another, and has never gone over 1.5 mm from there, is also a thumb again
+  whenever a finger that's down has ever been over 4 mm from where it landed. That counts as its
+  lifting, with the 100 ms pause, and it's then like any other thumb. If such a finger is already
+  there as it lands, it never counts, and there's no pause.
 
 Typing
 - Whatever touches the pad during the typing pause isn't counted, even in a physical click, until it

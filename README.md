@@ -72,6 +72,10 @@ The input can't always say what the hand meant.
 - **A finger that's reported over 80 ms after the press** isn't held, so its wobble drags. One that
   comes sooner loses the first 1.5 mm of a drag that it meant, and isn't counted in choosing the
   button.
+- **A thumb and a finger that land on the strip together** scroll and right-click until the finger
+  has gone over 4 mm, and the pointer then waits 100 ms. A thumb that has gone over 1.5 mm by then
+  goes on counting as a finger. The other way round, a scroll from the strip turns into pointing if
+  one finger goes over 4 mm before the other has gone over 1.5 mm.
 
 ## What's proved
 These hold for any settings. The claims about one call are in touchpad.stet, and those about many
@@ -89,9 +93,9 @@ Buttons
   it.
 
 Motion
-- **Nothing moves or scrolls in a frame in which a finger lands or lifts,** or the physical button
-  changes. If the pad gives a new finger the old one's id, that's only noticed when it seems to leap
-  over 20 mm at over 2 m/s.
+- **Nothing moves or scrolls in a frame in which a finger lands or lifts,** a contact turns back
+  into a thumb, or the physical button changes. If the pad gives a new finger the old one's id,
+  that's only noticed when it seems to leap over 20 mm at over 2 m/s.
 - **The pointer never jumps.** A frame moves or scrolls once at most, and `tick`, `key_typed` and
   `reset` never do. A move takes a finger, and not a thumb or a palm, that has moved since the frame
   before. It goes no farther than that finger's step at the higher gain, plus a carried fraction of
@@ -118,6 +122,8 @@ What's ignored
 - **A resting thumb or palm never counts as a finger,** while it stays in a square 2.8 mm wide. For
   a thumb, that's proved if it's on the strip and no other contact has been since the pad was new.
   For a palm, it's proved if it was down as a key started the pause, and stays down.
+- **Nor does a contact that has stayed within 1.5 mm of where it landed on the strip,** while a
+  finger that's down has ever been over 4 mm from where it landed.
 
 No call changes the settings, and `reset` leaves the pad just like a new one with those settings.
 A touch is held back as a possible tap for `tap_time` at most. No call panics.
@@ -126,7 +132,8 @@ A touch is held back as a possible tap for `tap_time` at most. No call panics.
 - Which touches are taps, which button a tap chooses, and which landings start or resume a drag.
 - Which of several fingers a drag follows, and that the others' trembling changes nothing.
 - How fast a finger is measured to go above 20 mm/s, and so which gain between the two it gets.
-- When a thumb or a palm becomes a finger, and thumbs beside other contacts on the strip.
+- When a thumb or a palm becomes a finger, and the other rules for several contacts on the strip,
+  such as that two which slide or rest there together stay fingers.
 - That the fingers which are left pause for 100 ms after one lifts, and no longer.
 - That a resting thumb changes no event at all, and that missed ticks and the order of contacts
   don't. Nor does leaving out frames in which nothing changed, except that the next step is measured

@@ -4,7 +4,7 @@ part proofs/counting
 
 import ./geometry { Coordinate, Point, Step }
 import ./settings { Settings }
-import ./touch { Pin, Touch, Trail, find_thumbs, has_no_partner, is_alone }
+import ./touch { Pin, Touch, Trail, find_thumbs, has_no_partner, has_slid_finger, is_alone }
 
 // One thing that's touching the pad, in micrometers. Its id stays the same until it lifts.
 pub data Contact { id: Int, x: Coordinate, y: Coordinate }
@@ -160,7 +160,7 @@ pub spec fn Hand.is_steady_since(self, before: Hand) -> Bool {
 pub fn Hand.has_slid_finger(self) -> Bool {
   claim result == any id: Int { @is_slid_finger(id) }
 
-  @touches.any((_, touch) => touch.is_slid_finger())
+  has_slid_finger(@touches)
 }
 
 // Takes whatever is on the pad for a palm, along with whatever lands before this time.

@@ -134,7 +134,7 @@ pub spec fn is_alone(touches: Map<Int, Touch>, id: Int) -> Bool {
 
 // Decides which of the contacts that landed on the button are thumbs. People also point, scroll
 // and click from there, so one stands in for a finger if there's no other, and it slides or came
-// with a partner.
+// with a partner. But a partner that stays put while a finger slides was a thumb after all.
 pub fn find_thumbs(edit touches: Map<Int, Touch>, now: Duration, button_top: Coordinate) {
   claim differ_only_in_role(old touches, touches)
   claim every id, was in old touches { was.role is :thumb(_) | :stand_in or touches.get(id) == was }
@@ -154,9 +154,20 @@ pub fn find_thumbs(edit touches: Map<Int, Touch>, now: Duration, button_top: Coo
     }
   }
 
+  // One that has stayed put on the button doesn't count beside a finger that has slid.
+  claim every _, touch in touches {
+    if touch.acts_as_finger() and touch.is_from_button() and touch.trail.reach <= 1_500 {
+      every _, other in touches { not other.is_slid_finger() }
+    }
+  }
+
   has_finger = touches.any((_, touch) => touch.role is :finger or touch.has_left_button(button_top))
   has_new_finger = touches.any((_, touch) => touch.role is :finger and touch.landed_at == now)
+
+  // Beside a finger that has slid, only a landing makes partners. Otherwise a thumb that the finger
+  // has just left behind would stand in again.
   has_partners = touches.count((_, touch) => touch.is_new_on_button(now)) > 1
+    and (not has_slid_finger(touches) or touches.any((_, touch) => touch.landed_at == now))
 
   for _, edit touch in touches {
     position = touch.position
@@ -169,6 +180,19 @@ pub fn find_thumbs(edit touches: Map<Int, Touch>, now: Duration, button_top: Coo
       else => touch.role
     }
   }
+
+  // This comes last, since the finger that has slid may only just have become one.
+  if has_slid_finger(touches) {
+    for _, edit touch in touches {
+      if touch.role is :stand_in and touch.trail.reach <= wobble {
+        touch.role = :thumb(touch.position)
+      }
+    }
+  }
+}
+
+pub fn has_slid_finger(touches: Map<Int, Touch>) -> Bool {
+  touches.any((_, touch) => touch.is_slid_finger())
 }
 
 fn Touch.has_left_button(self, button_top: Coordinate) -> Bool {

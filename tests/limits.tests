@@ -122,6 +122,34 @@ test "a thumb beside a finger stays a thumb until it's more than 4 mm above the 
   expect rig.new_events() == [event]
 }
 
+fn with_two_on_the_strip() -> Rig {
+  var rig = Rig()
+  rig.land(1, 20 * mm, 56 * mm)
+  rig.land(2, 50 * mm, 56 * mm)
+  rig
+}
+
+test "a contact on the strip is left behind once its partner has gone over 4 mm" {
+  is_past = each(false, true)
+  (x, y) = each_step(4 * mm, is_past)
+  var rig = with_two_on_the_strip()
+  rig.slide([1], x, y)
+  rig.slide([1], -x, -y)
+  rig.press()
+  expect rig.new_events().last() == :press(if is_past { :left } else { :right })
+}
+
+test "a contact on the strip isn't left behind if it has ever gone over 1.5 mm itself" {
+  is_past = each(false, true)
+  (x, y) = each_step(1_500, is_past)
+  var rig = with_two_on_the_strip()
+  rig.slide([2], x, y)
+  rig.slide([2], -x, -y)
+  rig.slide([1], 5 * mm, 0)
+  rig.press()
+  expect rig.new_events().last() == :press(if is_past { :right } else { :left })
+}
+
 test "a second finger takes a drag over once it has gone 0.5 mm along an axis, however slowly" {
   (x, y) = each((1, 0), (-1, 0), (0, 1), (0, -1), (1, 1))
   var rig = Rig(Settings { ..flat, slow_gain: 1_000_000, fast_gain: 1_000_000 })

@@ -152,3 +152,61 @@ test "two contacts that rest on the button right-click" {
   rig.press()
   expect rig.new_events() == [:press(:right)]
 }
+
+test "a thumb that was left behind is like any other, even if it has only just landed" {
+  var rig = Rig()
+  rig.land(thumb, 50 * mm, 55 * mm)
+  rig.land(1, 20 * mm, 55 * mm)
+  rig.slide([1], 5 * mm, 0)
+  rig.slide([thumb], 2 * mm, 0, frames: 2)
+  rig.rest()
+  rig.slide([1], mm, 0)
+  expect rig.new_events() == [:move(4, 0)]
+
+  // It has now slid over 4 mm itself, with only a contact from the button beside it.
+  rig.slide([thumb], 1, 0)
+  rig.slide([1, thumb], mm, 0)
+  expect rig.new_events() == [:scroll(8, 0)]
+}
+
+test "two resting contacts are thumbs from the very frame in which a third becomes a finger" {
+  var rig = with_thumb()
+  rig.land(1, 20 * mm, 55 * mm)
+  rig.land(2, 80 * mm, 55 * mm)
+  rig.slide([thumb], 0, each(5 * mm, -10 * mm))
+  rig.frame_time = 100ms
+  rig.slide([thumb], mm, 0)
+  expect rig.new_events() == [:move(4, 0)]
+}
+
+test "a contact that lands on the button just after another has slid doesn't interrupt it" {
+  var rig = Rig()
+  rig.land(1, 20 * mm, 55 * mm)
+  rig.slide([1], 5 * mm, 0)
+  rig.shift([1], mm, 0)
+  rig.land(thumb, 50 * mm, 55 * mm)
+  rig.slide([1], mm, 0)
+  expect rig.new_events() == [:move(4, 0), :move(4, 0)]
+}
+
+test "a thumb that has moved over 1.5 mm still pairs with a new one beside a finger that has slid" {
+  var rig = with_thumb()
+  rig.slide([thumb], 5 * mm, 0)
+  rig.land(1, 20 * mm, 55 * mm)
+  rig.slide([1], 2 * mm, 0)
+  rig.land(2, 80 * mm, 55 * mm)
+  rig.press()
+  expect rig.new_events() == [:press(:right)]
+}
+
+test "a palm that has slid leaves no contact behind" {
+  var rig = Rig()
+  rig.type_key()
+  rig.land(8, 90 * mm, each(10 * mm, 55 * mm))
+  rig.slide([8], 5 * mm, 0)
+  rig.rest()
+  rig.land(1, 20 * mm, 55 * mm)
+  rig.land(2, 40 * mm, 55 * mm)
+  rig.press()
+  expect rig.new_events() == [:press(:right)]
+}
