@@ -1,23 +1,11 @@
 # Notes
 
 ## Open questions about the spec
-- **Where is "the button"?** The spec doesn't say how to tell a thumb from a finger. Here the caller
-  says where the button's strip begins, and a thumb is a contact that lands on that strip. So one
-  finger can't tap there.
-- **What should typing do?** The spec only lists it as an input. Here it makes the pad ignore hands
-  that brush it, and never blocks the physical click.
-- **Should motion that was held back add up too?** Here it doesn't. Motion during a possible tap or
-  a click's wobble is dropped, since making up for it later would be a jump.
-- **Should wobble before a click be suppressed?** Here it isn't, which is an exception to rule 6: a
-  finger that rolls 1 mm before the press is reported clicks 4 pixels off. Preventing that would
-  take pressure from the pad, or delaying all motion.
-- **Can a pad give a new finger an old id, with no frame in between?** Here that's only noticed as
-  a leap, which is an exception to rule 1: a finger that lands 19 mm away, or anywhere after a
-  silence, can throw the pointer by hundreds of pixels. A lower limit would drop fast strokes.
-- **Should fingers that landed in the typing pause count in a later click?** Here they don't until
-  they slide, so a two-finger click is then a left click. Otherwise a resting palm would count too.
+None.
 
 ## Rules that must always hold
+README.md has the known limits, where the input can't say what the hand meant.
+
 1. Adding or lifting a finger never makes the pointer jump, and neither does a contact turning back
    into a thumb.
 2. A button is released as the same button that was pressed, even if the finger count changed.
@@ -35,6 +23,8 @@ Motion
 - When one of several fingers lifts, the rest do nothing for 100 ms, unless they're dragging.
 - A contact that goes over 20 mm in one frame, at over 2 m/s, is taken for a new one, which can't tap.
 - Scrolling is by the two fingers' average, on both axes, with no acceleration and no coasting.
+- Motion that's held back, in a possible tap or a click's wobble, is dropped. Making up for it later
+  would be a jump.
 - Three or more fingers neither point nor scroll.
 - While a button is down, the pointer follows the first finger to move. Another takes over once it
   has gone over 0.5 mm along an axis before that one has, and that first 0.5 mm is dropped.
@@ -57,6 +47,7 @@ Taps and drags
   scroll or tap as usual.
 
 Thumbs
+- The caller says where the strip begins, and a thumb is a contact that lands on it.
 - A thumb becomes a finger once it's 4 mm above the strip. A finger that slides onto the strip stays
   a finger.
 - If no finger is down, a contact on the strip acts as one after it slides 4 mm, or if it landed
@@ -68,8 +59,9 @@ Thumbs
 
 Typing
 - Whatever touches the pad during the typing pause isn't counted, even in a physical click, until it
-  slides 4 mm after the pause. Pressing the pad ends the pause.
+  slides 4 mm after the pause.
 - It then goes back to being a finger or a thumb, as it was before. So a lone contact from the strip
   has to slide another 4 mm to point.
 - Keys are ignored during a physical click, and in a tap-and-drag if a finger that's down has ever
   been over 4 mm from where it landed. Any other key releases the button and starts the pause.
+- Typing never blocks the physical click, and pressing the pad ends the pause.

@@ -62,7 +62,7 @@ a frame has gone without it, or the pointer may jump. A coordinate has to be wit
 | `reposition_time` | 500 ms | How long a drag goes on with no finger down |
 | `typing_pause` | 400 ms | How long contacts are ignored after a key |
 
-NOTES.md has the finer rules, and begins with the known exceptions.
+NOTES.md has the finer rules.
 
 ## Known limits
 The input can't always say what the hand meant.
@@ -76,6 +76,15 @@ The input can't always say what the hand meant.
   has gone over 4 mm, and the pointer then waits 100 ms. A thumb that has gone over 1.5 mm by then
   goes on counting as a finger. The other way round, a scroll from the strip turns into pointing if
   one finger goes over 4 mm before the other has gone over 1.5 mm.
+- **One finger can't tap on the strip,** since it's taken for a thumb.
+- **Wobble before the press is reported isn't suppressed.** A finger that rolls 1 mm by then clicks
+  4 pixels off.
+- **Motion that's held back is dropped:** in a possible tap, in a click's wobble, and the first
+  0.5 mm when another finger takes over a drag.
+- **Fingers that landed in the typing pause don't count until they slide,** so a click with two of
+  them is a left click.
+- **An id that's reused with no frame in between** is only noticed as a leap. A finger that lands
+  19 mm away, or anywhere after a silence, can throw the pointer by hundreds of pixels.
 
 ## What's proved
 These hold for any settings. The claims about one call are in touchpad.stet, and those about many
