@@ -393,9 +393,6 @@ proof fn reach_in_square(before: Hand, after: Hand, id: Int, corner: Point) {
       and is_near(corner, at.x, at.y) {
     trail.landing.distance_to(at) <= 4_000
   }
-
-  at = after.position_of(id) else return
-  if before.trail_of(id) is some(trail) { short_step(trail.landing.step_to(at)) }
 }
 
 proof fn short_step(step: Step) {
