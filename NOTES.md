@@ -12,8 +12,8 @@ README.md has the known limits, where the input can't say what the hand meant.
 3. No button stays down after I've taken my hand away.
 4. Slow movement adds up: once the pointer is following my finger, no fraction of a pixel is lost.
 5. A thumb resting on the button changes nothing that my fingers do.
-6. A click doesn't move the pointer while my finger only wobbles, even if the pad reports the finger
-   up to 80 ms after the press.
+6. A click lands where I aimed it. It doesn't move the pointer while my finger only wobbles, even if
+   the pad reports the finger up to 80 ms after the press.
 7. Brushing the pad while I type never clicks, scrolls or moves the pointer.
 8. A resting palm never keeps a tap's button down past a key.
 

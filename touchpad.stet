@@ -219,6 +219,7 @@ pub fn Touchpad.key_typed(edit self, now: Duration) -> List<Event> {
   claim if (old @buttons).is_clicked() { result == [] and identical(self, old self) }
   claim every id: Int { @hand.position_of(id) == (old @hand).position_of(id) }
   claim every id: Int { @hand.is_from_button(id) == (old @hand).is_from_button(id) }
+  claim every id: Int { @hand.trail_of(id) == (old @hand).trail_of(id) }
   claim if (old self).ignores_keys() {
     result == [] and identical(self, old self)
   } else {

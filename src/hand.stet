@@ -167,6 +167,7 @@ pub fn Hand.has_slid_finger(self) -> Bool {
 pub fn Hand.ignore_until(edit self, until: Duration) {
   claim every id: Int { @position_of(id) == (old self).position_of(id) }
   claim every id: Int { @is_from_button(id) == (old self).is_from_button(id) }
+  claim every id: Int { @trail_of(id) == (old self).trail_of(id) }
   claim @typing_until == until and @is_all_palms()
 
   @typing_until = until
@@ -233,6 +234,17 @@ pub fn Hand.after_frame(
   claim every id, at in positions {
     if result.is_from_button(id) {
       @is_from_button(id) or settings.button_top is some(top) and at.y >= top
+    }
+  }
+
+  // A contact that lands on the strip is from the button until it's over 4 mm above the strip.
+  claim every id, at in positions {
+    if settings.button_top is some(top) {
+      if @position_of(id) is none or result.has_leaped(self, id) {
+        at.y < top or result.is_from_button(id)
+      } else if @is_from_button(id) {
+        at.y < top - 4_000 or result.is_from_button(id)
+      }
     }
   }
 

@@ -138,6 +138,11 @@ pub spec fn is_alone(touches: Map<Int, Touch>, id: Int) -> Bool {
 pub fn find_thumbs(edit touches: Map<Int, Touch>, now: Duration, button_top: Coordinate) {
   claim differ_only_in_role(old touches, touches)
   claim every id, was in old touches { was.role is :thumb(_) | :stand_in or touches.get(id) == was }
+  claim every id, was in old touches {
+    if was.is_from_button() and was.position.y >= button_top - 4_000 {
+      touches.get(id) is some(touch) and touch.is_from_button()
+    }
+  }
 
   // A thumb that has the button to itself stays a thumb while it stays in its place.
   claim every id, was in old touches {
