@@ -197,10 +197,24 @@ pub fn Touchpad.update(
   verdict = @taps.follow(now, fingers, @settings)
   var events = @buttons.follow_frame(now, is_pressed, fingers.ids.size, verdict, @settings)
 
+  // This keeps the proof about a click's one button quick.
+  prove if is_pressed and (old @buttons).is_clicked() { events == [] }
+
   // A tap has to click where the pointer was before the finger landed.
   if verdict is :undecided { fingers.steps.clear() }
   is_dragging = @held_button() is not none
   motion = @motion.follow(now, fingers, is_dragging, @settings)
+
+  // A move comes from one finger's own travel, which keeps the proof about jumps quick.
+  prove if motion is some(:move(x, y)) {
+    any contact in contacts {
+      step = @hand.travel_since(old @hand, contact.id)
+      @hand.is_finger(contact.id)
+        and step != Step {}
+        and @settings.allows(x, step.x)
+        and @settings.allows(y, step.y)
+    }
+  }
 
   // The buttons' events add nothing to the totals.
   prove pixels_moved(events + listed(motion)) == pixels_moved(listed(motion))
