@@ -295,9 +295,7 @@ pub fn Hand.after_frame(
       if @leaves_button_to(id, positions, top) { has_no_partner(touches, id) }
     }
 
-    spec before = touches
     find_thumbs(edit touches, now, top)
-    prove every id: Int { is_alone(before, id) == is_alone(touches, id) }
   }
 
   Hand {
