@@ -1,7 +1,8 @@
 # Notes
 
 ## Open questions about the spec
-None.
+- Should a touch that catches a coast be held still when taps are off? The ticket says "held still
+  like a possible tap", with no exception, so it is. Other touches aren't held when taps are off.
 
 ## Rules that must always hold
 README.md has the known limits, where the input can't say what the hand meant.
@@ -16,18 +17,42 @@ README.md has the known limits, where the input can't say what the hand meant.
    the pad reports the finger up to 80 ms after the press.
 7. Brushing the pad while I type never clicks, scrolls or moves the pointer.
 8. A resting palm never keeps a tap's button down past a key.
+9. A coast that nothing stops goes the same distance however often or late the ticks and frames
+   come, and it ends by itself.
+10. The page never coasts while a finger or a button is down, and a coast never moves the pointer.
+11. The touch that stops a coast never clicks, unless I press the pad.
 
 ## Other rules
 Motion
 - Nothing moves or scrolls in a frame in which a finger lands or lifts, or the physical button changes.
 - When one of several fingers lifts, the rest do nothing for 100 ms, unless they're dragging.
 - A contact that goes over 20 mm in one frame, at over 2 m/s, is taken for a new one, which can't tap.
-- Scrolling is by the two fingers' average, on both axes, with no acceleration and no coasting.
+- Scrolling is by the two fingers' average, on both axes, with no acceleration.
 - Motion that's held back, in a possible tap or a click's wobble, is dropped. Making up for it later
   would be a jump.
 - Three or more fingers neither point nor scroll.
 - While a button is down, the pointer follows the first finger to move. Another takes over once it
   has gone over 0.5 mm along an axis before that one has, and that first 0.5 mm is dropped.
+
+Coasting
+- When either of two scrolling fingers lifts, their flick is their average travel in the frames at
+  most 80 ms before that one. Only motion that scrolling followed counts, and none from before the
+  latest key, press or finger's landing.
+- An axis with less than half the other's travel counts as 0. Each then counts as 80 mm at most,
+  and one has to be over 4 mm.
+- The coast starts in the frame in which the last finger lifts, which scrolls nothing. That has to
+  be less than 100 ms after the first lifted, with no key, press or finger's landing in between.
+- For these rules, any contact that starts to count as a finger has landed, as has one that leaps.
+- By time t, a coast has gone speed × (t − t² / 2T), where the speed is the flick per 80 ms and T is
+  `coast_time`. It has the gain, the direction and the carried fraction of ordinary scrolling.
+- Each tick or frame sends all that's due in one event, and nothing if its time has gone backward.
+  The deadline is the next multiple of 10 ms from the start that no call has reached, or the end if
+  that's sooner.
+- A key, a press, a reset or a finger's landing stops a coast. That call scrolls nothing, and what's
+  unsent is dropped, even if the end time has passed. A thumb or a palm changes nothing.
+- A touch that begins before a coast's end time only catches the page. It's held still like a
+  possible tap, but doesn't click or start a drag. It may go on to point, scroll or flick afresh.
+- While it's held still, a finger that replaces it with no frame in between is part of the catch.
 
 Clicks
 - A physical click with no finger is a left click, and with four or more it's a middle click.
