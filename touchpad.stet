@@ -16,6 +16,7 @@ import ./src/settings
 import ./src/taps { Taps }
 
 pub type Button = events.Button
+pub type CoastTime = settings.CoastTime
 pub type Contact = hand.Contact
 pub type Coordinate = geometry.Coordinate
 pub type Delay = settings.Delay

@@ -155,7 +155,7 @@ fn Motion.scroll(edit self, first: Step, second: Step, settings: Settings) -> Ev
 
   claim @scrolled_since(old self, listed(result)) == scroll_for(first, second, settings)
 
-  gain = if settings.is_scroll_natural { -settings.scroll_gain } else { settings.scroll_gain }
+  gain = settings.signed_scroll_gain()
   (x, y) = @scroll_carry.add((first.x + second.x) * gain, (first.y + second.y) * gain)
   if x == 0 and y == 0 { none } else { :scroll(x, y) }
 }

@@ -4,6 +4,7 @@ import ./geometry { Coordinate }
 pub type PixelsPerMeter = Int where 0 <= it <= 1_000_000_000
 
 pub type Delay = Duration where it >= 0s
+pub type CoastTime = Duration where 0s <= it <= 10s
 
 pub data Settings {
   // The button is the strip of the pad from this y on, and a contact that lands there is taken for
@@ -32,6 +33,14 @@ pub data Settings {
 
   // How long the pad ignores contacts after a key is typed.
   typing_pause: Delay = 400ms,
+
+  // How long the page goes on scrolling after a flick. At 0, it stops as the fingers lift.
+  coast_time: CoastTime = 0s,
+}
+
+// The scroll gain, with the sign that gives the page's direction.
+pub fn Settings.signed_scroll_gain(self) -> Int {
+  if @is_scroll_natural { -@scroll_gain } else { @scroll_gain }
 }
 
 // Whether this many pixels could come from this many micrometers, with a fraction carried over.

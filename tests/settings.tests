@@ -79,5 +79,6 @@ test "the defaults are the ones in README.md" {
     drag_start_time: 200ms,
     reposition_time: 500ms,
     typing_pause: 400ms,
+    coast_time: 0s,
   }
 }
