@@ -253,7 +253,7 @@ pub fn Touchpad.held_button(self) -> Button? { @buttons.held() }
 
 // Returns when to call `tick`, unless a frame comes first. It's none if nothing is waiting for the
 // time to pass. Any other call may change it.
-pub fn Touchpad.deadline(self) -> Duration? { @buttons.deadline() }
+pub fn Touchpad.deadline(self) -> Duration? { @buttons.deadline() else @motion.coast?.deadline() }
 
 // Lets time pass with no frame. It does no harm to call it early, late or often.
 pub fn Touchpad.tick(edit self, now: Duration) -> List<Event> {
@@ -265,7 +265,9 @@ pub fn Touchpad.tick(edit self, now: Duration) -> List<Event> {
     result == [] and identical(self, old self)
   }
 
-  @buttons.follow_time(now)
+  var events = @buttons.follow_time(now)
+  if @motion.follow_time(now, @settings) is some(event) { events.push(event) }
+  events
 }
 
 // Releases any button that's down, and starts afresh. Call it when the pad stops sending frames,

@@ -57,6 +57,9 @@ pub data Fingers {
   // None of them was down in the frame before.
   are_new: Bool,
 
+  // One of them, at least, wasn't.
+  has_landing: Bool,
+
   // They're all still where they landed, and the physical button is at rest.
   are_calm: Bool,
 
@@ -346,6 +349,7 @@ fn Hand.fingers_since(self, before: Hand) -> Fingers {
   Fingers {
     ids,
     are_new: steps.is_empty(),
+    has_landing: steps.size < ids.size,
     are_calm: have_stayed and not @is_pressed and not has_clicked,
     steps: if are_same and not has_clicked { steps } else { [] },
   }

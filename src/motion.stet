@@ -1,7 +1,9 @@
-// Turns the fingers' steps into pointer motion or scrolling.
+// Turns the fingers' steps into pointer motion or scrolling, and a flick into a coast.
 
-import ./carry { Carry, Travel }
+import ./carry { Carry, Subpixels, Travel }
+import ./coast { Coast }
 import ./events { Event, pixels_moved, pixels_scrolled }
+import ./flick { Flick, Stroke }
 import ./geometry { Step }
 import ./hand { Fingers }
 import ./lead { Lead }
@@ -19,6 +21,11 @@ pub type Motion {
   pub readonly finger_count: Size = 0,
   lifting_until: Duration? = none,
   pub readonly lead: Lead = Lead(),
+
+  // A stroke becomes a flick as its first finger lifts, and a coast as its last one does.
+  stroke: Stroke = Stroke(),
+  flick: Flick? = none,
+  pub readonly coast: Coast? = none,
 }
 
 pub fn Motion.new() -> Motion { Motion {} }
@@ -58,6 +65,13 @@ pub fn Motion.forget_fingers(edit self) {
   @finger_count = 0
   @lifting_until = none
   @lead = Lead()
+  @drop_momentum()
+}
+
+fn Motion.drop_momentum(edit self) {
+  @stroke.clear()
+  @flick = none
+  @coast = none
 }
 
 pub fn Motion.follow(
@@ -107,6 +121,10 @@ pub fn Motion.follow(
     @speedometer.measured_at == now and @speedometer.stays_slow(old @speedometer, step)
   }
 
+  if fingers.has_landing or is_dragging { @drop_momentum() }
+  coasted = @follow_time(now, settings)
+  @follow_flick(now, fingers.ids.size, settings)
+
   if fingers.ids.size < @finger_count {
     @lifting_until = if fingers.ids.size > 0 { now + lift_time } else { none }
   }
@@ -116,7 +134,7 @@ pub fn Motion.follow(
   if is_dragging { @lead.follow(fingers) } else { @lead = Lead() }
   if fingers.steps.is_empty() or (@lifting_until is not none and not is_dragging) {
     @speedometer = Speedometer.at_rest(now)
-    return none
+    return coasted
   }
 
   // There's no finger in the lead until one has moved.
@@ -126,8 +144,29 @@ pub fn Motion.follow(
 
   match fingers.steps {
     [step] => @point(now, step, settings)
-    [first, second] => @scroll(first, second, settings)
+    [first, second] => @scroll(now, first, second, settings)
     else => none
+  }
+}
+
+// Sends what a coast has come to owe by this time.
+pub fn Motion.follow_time(edit self, now: Duration, settings: Settings) -> Event? {
+  edit coast = @coast else return none
+  (x, y) = coast.advance(now, settings)
+  if now >= coast.end() { @coast = none }
+  @scroll_by(x, y)
+}
+
+fn Motion.follow_flick(edit self, now: Duration, count: Size, settings: Settings) {
+  // A finger that stays down after the pause is there to point.
+  if @lifting_until is some(until) and now >= until { @flick = none }
+  if count < 2 and not @stroke.is_empty() {
+    @flick = @stroke.flick_at(now)
+    @stroke.clear()
+  }
+
+  if count == 0 and @flick.take() is some(flick) {
+    @coast = Coast.starting(now, flick, settings.coast_time)
   }
 }
 
@@ -145,7 +184,13 @@ fn Motion.point(edit self, now: Duration, step: Step, settings: Settings) -> Eve
 }
 
 // Scrolls by the average of two steps.
-fn Motion.scroll(edit self, first: Step, second: Step, settings: Settings) -> Event? {
+fn Motion.scroll(
+  edit self,
+  now: Duration,
+  first: Step,
+  second: Step,
+  settings: Settings,
+) -> Event? {
   claim result is none | some(:scroll(_, _))
   claim if result is some(:scroll(x, y)) {
     (first != Step {} or second != Step {})
@@ -155,7 +200,12 @@ fn Motion.scroll(edit self, first: Step, second: Step, settings: Settings) -> Ev
 
   claim @scrolled_since(old self, listed(result)) == scroll_for(first, second, settings)
 
+  if settings.coast_time > 0s { @stroke.add(now, first, second) }
   gain = settings.signed_scroll_gain()
-  (x, y) = @scroll_carry.add((first.x + second.x) * gain, (first.y + second.y) * gain)
+  @scroll_by((first.x + second.x) * gain, (first.y + second.y) * gain)
+}
+
+fn Motion.scroll_by(edit self, right: Subpixels, down: Subpixels) -> Event? {
+  (x, y) = @scroll_carry.add(right, down)
   if x == 0 and y == 0 { none } else { :scroll(x, y) }
 }

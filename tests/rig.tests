@@ -72,10 +72,12 @@ pub fn Rig.tap(edit self, count: Int) {
 // Keeps everything as it is for a second, with frames still coming.
 pub fn Rig.rest(edit self) { @slide([], 0, 0, frames: 1s / @frame_time) }
 
-// Lets time pass with no frames, and ticks only if the pad has asked for that.
+// Lets time pass with no frames, and ticks only when the pad has asked for that.
 pub fn Rig.wait(edit self, time: Duration) {
   @now += time
-  if @pad.deadline() is some(deadline) and deadline <= @now { @events.append(@pad.tick(deadline)) }
+  while @pad.deadline() is some(deadline) and deadline <= @now {
+    @events.append(@pad.tick(deadline))
+  }
 }
 
 // Returns the events since the last time that this was called.

@@ -1,0 +1,221 @@
+import touchpad { Contact, Event, Settings }
+import ./rig { Rig, flat, mm, total_scroll }
+
+const coasting = Settings { button_top: 50 * mm, coast_time: 800ms }
+
+// Lands two fingers, rests them for 300 ms, and moves them by x and y in each of 10 frames.
+fn stroke(edit rig: Rig, x: Int = 0, y: Int = 2 * mm) {
+  rig.contacts.push(Contact { id: 1, x: 30 * mm, y: 10 * mm })
+  rig.land(2, 50 * mm, 10 * mm)
+  rig.slide([], 0, 0, frames: 30)
+  rig.slide([1, 2], x, y, frames: 10)
+}
+
+// Lifts both fingers in one frame, and forgets the events before it.
+fn lift_both(edit rig: Rig) {
+  _ = rig.new_events()
+  rig.contacts.retain(contact => contact.id != 1)
+  rig.lift(2)
+}
+
+fn flicked(settings: Settings = coasting, x: Int = 0, y: Int = 2 * mm) -> Rig {
+  var rig = Rig(settings)
+  stroke(edit rig, x, y)
+  lift_both(edit rig)
+  rig
+}
+
+// Ticks at each deadline for this long, and returns how far the page went.
+fn scrolled_in(edit rig: Rig, time: Duration) -> (Int, Int) {
+  rig.wait(time)
+  events = rig.new_events()
+  expect events.all(event => event is :scroll(_, _))
+  total_scroll(events)
+}
+
+fn halfway_through_a_coast() -> Rig {
+  var rig = flicked()
+  expect scrolled_in(edit rig, 400ms) == (0, 480)
+  rig
+}
+
+test "a flick coasts for the coast time" {
+  (is_scroll_natural, sign) = each((false, 1), (true, -1))
+  var rig = flicked(Settings { ..coasting, is_scroll_natural })
+  expect rig.new_events() == [] and rig.pad.deadline() == rig.now + 10ms
+  rig.wait(10ms)
+  expect rig.new_events() == [:scroll(0, sign * 15)] and rig.pad.deadline() == rig.now + 10ms
+  expect scrolled_in(edit rig, 390ms) == (0, sign * (480 - 15))
+  expect scrolled_in(edit rig, 400ms) == (0, sign * (640 - 480))
+  expect rig.pad.deadline() is none
+}
+
+test "with a coast time of 0, the page stops as the fingers lift" {
+  var rig = flicked(Settings { ..coasting, coast_time: 0s })
+  expect rig.new_events() == [] and rig.pad.deadline() is none
+}
+
+test "a tick or a frame sends all that's due, however late, and nothing twice" {
+  var rig = flicked()
+  is_frame = each(false, true)
+  events = [400ms, 400ms, 300ms, 5s].map(time => {
+    if is_frame { rig.pad.update(rig.now + time, [], false) } else { rig.pad.tick(rig.now + time) }
+  })
+
+  expect events == [[:scroll(0, 480)], [], [], [:scroll(0, 160)]]
+  expect rig.pad.deadline() is none
+}
+
+test "a late tick doesn't shift the deadlines" {
+  var rig = flicked()
+  expect rig.pad.tick(rig.now + 15ms) == [:scroll(0, 23)]
+  expect rig.pad.deadline() == rig.now + 20ms
+}
+
+test "a slow stroke doesn't coast, and a very fast one counts as 80 mm" {
+  expect flicked(y: 500).pad.deadline() is none
+  var rig = flicked(y: 15 * mm)
+  expect scrolled_in(edit rig, 1s) == (0, 3_200)
+}
+
+test "a coast carries on from the fraction that the fingers left" {
+  var rig = Rig(coasting)
+  stroke(edit rig, y: 511)
+  expect total_scroll(rig.new_events()) == (0, 40)
+  lift_both(edit rig)
+  expect scrolled_in(edit rig, 1s) == (0, 164)
+}
+
+test "fingers that rest before they lift coast less, or not at all" {
+  (frames, distance) = each((4, 320), (8, 0))
+  var rig = Rig(coasting)
+  stroke(edit rig)
+  rig.slide([], 0, 0, frames)
+  lift_both(edit rig)
+  expect (rig.pad.deadline() is none) == (distance == 0)
+  expect scrolled_in(edit rig, 1s) == (0, distance)
+}
+
+test "a slightly slanted flick goes straight" {
+  (x, distance) = each((900, 0), (mm, 320))
+  var rig = flicked(x: x)
+  expect scrolled_in(edit rig, 1s) == (distance, 640)
+}
+
+test "the last finger has to lift less than 100 ms after the first" {
+  (time, distance) = each((99ms, 640), (99_999us, 640), (100ms, 0))
+  var rig = Rig(coasting)
+  stroke(edit rig)
+  _ = rig.new_events()
+  rig.lift(1)
+  expect rig.pad.deadline() is none
+  rig.frame_time = time
+  rig.lift(2)
+  expect scrolled_in(edit rig, 1s) == (0, distance)
+}
+
+test "a key, a press or a landing before the last lift spoils a flick" {
+  var rig = Rig(coasting)
+  stroke(edit rig)
+  if each(false, true) { rig.lift(1) }
+  match each("key", "press", "landing", "leap") {
+    "key" => rig.type_key()
+    "press" => {
+      rig.press()
+      rig.release()
+    }
+    "landing" => {
+      rig.land(3, 70 * mm, 20 * mm)
+      rig.lift(3)
+    }
+    else => rig.slide([2], 30 * mm, 0)
+  }
+
+  lift_both(edit rig)
+  expect rig.new_events() == [] and rig.pad.deadline() is none
+}
+
+test "pointing, dragging and three fingers never coast" {
+  (count, is_pressed) = each((1, false), (1, true), (2, true), (3, false))
+  var rig = Rig(coasting)
+  rig.is_pressed = is_pressed
+  for id in 1..=count { rig.land(id, id * 20 * mm, 10 * mm) }
+  rig.rest()
+  rig.slide([1, 2, 3], 0, 2 * mm, frames: 10)
+  rig.contacts.clear()
+  rig.release()
+  expect rig.pad.deadline() is none
+}
+
+test "a key or a reset stops a coast" {
+  var rig = halfway_through_a_coast()
+  events = if each(false, true) { rig.pad.key_typed(rig.now + 5ms) } else { rig.pad.reset() }
+  expect events == [] and rig.pad.deadline() is none
+  expect rig.pad.tick(rig.now + 400ms) == []
+}
+
+test "a press stops a coast, and clicks as ever" {
+  var rig = halfway_through_a_coast()
+  rig.press()
+  rig.release()
+  rig.rest()
+  expect rig.new_events() == [:press(:left), :release(:left)]
+}
+
+test "a finger stops a coast, and what's unsent is dropped, even past the end time" {
+  var rig = halfway_through_a_coast()
+  rig.frame_time = each(10ms, 5s)
+  rig.land(3, 20 * mm, 20 * mm)
+  expect rig.pad.deadline() is none
+  rig.slide([], 0, 0, frames: 100)
+  expect rig.new_events() == []
+}
+
+test "a thumb that rests throughout doesn't stop a coast" {
+  var rig = Rig(coasting)
+  rig.land(9, 50 * mm, 55 * mm)
+  rig.wait(290ms)
+  stroke(edit rig)
+  lift_both(edit rig)
+  rig.rest()
+  expect total_scroll(rig.new_events()) == (0, 640)
+}
+
+test "nor does one that comes and goes" {
+  var rig = flicked()
+  rig.slide([], 0, 0, frames: 20)
+  rig.land(9, 50 * mm, 55 * mm)
+  rig.slide([], 0, 0, frames: 20)
+  rig.lift(9)
+  rig.rest()
+  expect total_scroll(rig.new_events()) == (0, 640)
+}
+
+test "a thumb or a palm stops a coast once it has slid over 4 mm" {
+  var rig = Rig(coasting)
+  is_palm = each(false, true)
+  rig.land(9, 80 * mm, if is_palm { 20 * mm } else { 55 * mm })
+  if is_palm { rig.type_key() }
+  rig.rest()
+  stroke(edit rig)
+  lift_both(edit rig)
+  rig.slide([9], 4 * mm, 0)
+  expect rig.new_events() == [:scroll(0, 15)]
+  rig.slide([9], 1, 0)
+  expect rig.new_events() == [] and rig.pad.deadline() is none
+}
+
+test "a frame that's refused leaves a coast as it was" {
+  var rig = halfway_through_a_coast()
+  finger = Contact { id: 3, x: 20 * mm, y: 20 * mm }
+  expect rig.pad.update(rig.now + 10ms, [finger, finger], true) fails _
+  expect scrolled_in(edit rig, 1s) == (0, 160)
+}
+
+test "a coast ends even if the clock runs out first" {
+  var rig = Rig(coasting)
+  rig.now = Duration.from_seconds(Int.max_value()) - 1s
+  stroke(edit rig)
+  lift_both(edit rig)
+  expect scrolled_in(edit rig, 1s) == (0, 640) and rig.pad.deadline() is none
+}
