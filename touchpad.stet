@@ -195,7 +195,7 @@ pub fn Touchpad.update(
 
   // A finger that holds still starts its drag after `tap_time`, even if the pad sent no frame then.
   if @taps.is_overdue(now, @settings) { @buttons.rule_out_tap() }
-  verdict = @taps.follow(now, fingers, @settings)
+  verdict = @taps.follow(now, fingers, @motion.is_coasting_at(now), @settings)
   var events = @buttons.follow_frame(now, is_pressed, fingers.ids.size, verdict, @settings)
 
   // This keeps the proof about a click's one button quick.

@@ -33,6 +33,11 @@ pub fn Motion.new() -> Motion { Motion {} }
 // Whether one of several fingers has only just lifted.
 pub spec fn Motion.is_lifting(self) -> Bool { @lifting_until is not none }
 
+// Whether the page is coasting, and isn't yet due to have stopped.
+pub fn Motion.is_coasting_at(self, now: Duration) -> Bool {
+  @coast is some(coast) and now < coast.end()
+}
+
 // How far the pointer has gone, counting both what these events sent and what's still carried.
 pub spec fn Motion.moved_since(self, before: Motion, events: [Event]) -> Travel {
   sent = pixels_moved(events)

@@ -6,8 +6,9 @@ import ./settings { Settings }
 // A tap that has just ended holds the most fingers that it had down at once.
 pub type Verdict = no_tap | undecided | tap(Size)
 
-// A touch that may still turn out to be a tap.
-data Attempt { since: Duration, most_fingers: Size }
+// A touch that may still turn out to be a tap. One that caught a coasting page is held back in the
+// same way, but never taps.
+data Attempt { since: Duration, most_fingers: Size, is_catch: Bool }
 
 pub type Taps { attempt: Attempt? = none }
 
@@ -24,9 +25,17 @@ pub fn Taps.is_overdue(self, now: Duration, settings: Settings) -> Bool {
   @attempt is some(attempt) and now - attempt.since > settings.tap_time
 }
 
+pub fn Taps.is_catching(self) -> Bool { @attempt is some(attempt) and attempt.is_catch }
+
 pub fn Taps.cancel(edit self) { @attempt = none }
 
-pub fn Taps.follow(edit self, now: Duration, fingers: Fingers, settings: Settings) -> Verdict {
+pub fn Taps.follow(
+  edit self,
+  now: Duration,
+  fingers: Fingers,
+  is_coasting: Bool,
+  settings: Settings,
+) -> Verdict {
   claim (result is :undecided) == @is_undecided()
   claim if fingers.ids.size == 0 { not @is_undecided() }
   claim if result is :tap(_) {
@@ -40,16 +49,27 @@ pub fn Taps.follow(edit self, now: Duration, fingers: Fingers, settings: Setting
 
   // A touch that has begun stays a tap for just as long as it's calm and within `tap_time`.
   claim if (old self).since() is some(since) and (fingers.ids.size == 0 or not fingers.are_new) {
-    (result is not :no_tap) == (fingers.are_calm and now - since <= settings.tap_time)
+    (result is not :no_tap)
+      == (fingers.are_calm
+        and now - since <= settings.tap_time
+        and not (fingers.ids.size == 0 and (old self).is_catching()))
   }
 
-  if settings.is_tap_enabled and fingers.ids.size > 0 and fingers.are_new {
-    @attempt = Attempt { since: now, most_fingers: 0 }
+  if fingers.ids.size > 0 and fingers.are_new {
+    // The contacts of one catch can replace each other, as when two on the strip turn into thumbs
+    // because a third lands above it.
+    is_catch = is_coasting or (@is_catching() and not @is_overdue(now, settings))
+    if settings.is_tap_enabled or is_catch {
+      @attempt = Attempt { since: now, most_fingers: 0, is_catch }
+    }
   }
 
-  Attempt { since, most_fingers } = @attempt.take() else return :no_tap
-  if not fingers.are_calm or now - since > settings.tap_time { return :no_tap }
-  if fingers.ids.size == 0 { return :tap(most_fingers) }
-  @attempt = Attempt { since, most_fingers: max(most_fingers, fingers.ids.size) }
+  attempt = @attempt.take() else return :no_tap
+  if not fingers.are_calm or now - attempt.since > settings.tap_time { return :no_tap }
+  if fingers.ids.size == 0 {
+    return if attempt.is_catch { :no_tap } else { :tap(attempt.most_fingers) }
+  }
+
+  @attempt = Attempt { ..attempt, most_fingers: max(attempt.most_fingers, fingers.ids.size) }
   :undecided
 }

@@ -1,4 +1,4 @@
-import touchpad { Contact, Event, Settings }
+import touchpad { Button, Contact, Event, Settings }
 import ./rig { Rig, flat, mm, total_scroll }
 
 const coasting = Settings { button_top: 50 * mm, coast_time: 800ms }
@@ -218,4 +218,100 @@ test "a coast ends even if the clock runs out first" {
   stroke(edit rig)
   lift_both(edit rig)
   expect scrolled_in(edit rig, 1s) == (0, 640) and rig.pad.deadline() is none
+}
+
+// Lands some fingers in one frame at this time from now, and lifts them 60 ms later.
+fn touch_after(edit rig: Rig, time: Duration, count: Int = 1) {
+  rig.wait(time - rig.frame_time)
+  for id in 1..=count {
+    rig.contacts.push(Contact { id: 2 + id, x: id * 20 * mm, y: 20 * mm })
+  }
+
+  rig.slide([], 0, 0, frames: 6)
+  rig.contacts.clear()
+  rig.send_frame()
+}
+
+test "the touch that catches the page doesn't click, but the next one does" {
+  var rig = halfway_through_a_coast()
+  touch_after(edit rig, 10ms, count: each(1..=4))
+  expect rig.new_events() == [] and rig.pad.deadline() is none
+  touch_after(edit rig, 100ms)
+  expect rig.new_events() == [:press(:left)]
+}
+
+test "a tap after a coast has ended clicks" {
+  var rig = flicked()
+  expect scrolled_in(edit rig, 800ms) == (0, 640)
+  touch_after(edit rig, 10ms)
+  expect rig.new_events() == [:press(:left)]
+}
+
+test "a touch is a catch until the end time, whether or not the ticks came" {
+  (time, clicks) = each((799_999us, false), (800ms, true), (5s, true))
+  var rig = flicked()
+  rig.now += time - 10ms
+  rig.land(3, 20 * mm, 20 * mm)
+  rig.lift(3)
+  expect rig.new_events() == if clicks { [:press(:left)] } else { [] }
+}
+
+test "a catch is held still like a possible tap, even with taps off, and may go on to point" {
+  var rig = flicked(Settings { ..flat, coast_time: 800ms, is_tap_enabled: each(true, false) })
+  rig.land(3, 20 * mm, 20 * mm)
+  rig.slide([3], 500, 0, frames: 3)
+  expect rig.new_events() == []
+
+  // It either goes too far for a tap, or stays too long.
+  (time, x) = each((0ms, 500), (200ms, -500))
+  rig.wait(time)
+  rig.slide([3], x, 0)
+  expect rig.new_events() == [:move(x / 250, 0)]
+}
+
+test "a finger that lands soon after a catch points, and doesn't drag" {
+  var rig = halfway_through_a_coast()
+  touch_after(edit rig, 10ms)
+  rig.land(3, 20 * mm, 20 * mm)
+  rig.slide([3], 2 * mm, 0)
+  expect rig.new_events() is [:move(_, 0)] and rig.pad.held_button() is none
+}
+
+test "a catch can press the pad" {
+  (count, button) = each((1, Button.left), (2, :right), (3, :middle))
+  var rig = halfway_through_a_coast()
+  for id in 1..=count { rig.land(id, id * 20 * mm, 20 * mm) }
+  rig.press()
+  rig.release()
+  for id in 1..=count { rig.lift(id) }
+  expect rig.new_events() == [:press(button), :release(button)]
+}
+
+test "a catch can flick again, which doesn't add to the old speed" {
+  var rig = flicked()
+  sign = each(1, -1)
+  stroke(edit rig, y: sign * mm)
+  lift_both(edit rig)
+  expect scrolled_in(edit rig, 1s) == (0, sign * 320)
+}
+
+test "a catch doesn't click if its fingers land on the strip and then above it" {
+  var rig = halfway_through_a_coast()
+  rig.contacts.push(Contact { id: 3, x: 20 * mm, y: 52 * mm })
+  rig.land(4, 60 * mm, 52 * mm)
+  rig.land(5, 40 * mm, 45 * mm)
+  rig.contacts.clear()
+  rig.rest()
+  expect rig.new_events() == []
+}
+
+test "a finger that replaces a catch is only part of it while that's held still" {
+  (time, clicks) = each((200ms, false), (200_001us, true))
+  var rig = halfway_through_a_coast()
+  rig.land(3, 20 * mm, 20 * mm)
+  rig.wait(time - 10ms)
+  rig.contacts.clear()
+  rig.land(4, 40 * mm, 20 * mm)
+  rig.lift(4)
+  expect rig.new_events() == if clicks { [:press(:left)] } else { [] }
 }
