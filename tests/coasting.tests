@@ -315,3 +315,11 @@ test "a finger that replaces a catch is only part of it while that's held still"
   rig.lift(4)
   expect rig.new_events() == if clicks { [:press(:left)] } else { [] }
 }
+
+test "fingers whose time has gone back to before a key are palms, and don't flick" {
+  var rig = Rig(Settings { ..coasting, typing_pause: 0s })
+  expect rig.pad.key_typed(1s) == []
+  stroke(edit rig)
+  lift_both(edit rig)
+  expect rig.new_events() == [] and rig.pad.deadline() is none
+}

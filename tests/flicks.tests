@@ -203,8 +203,8 @@ fn Bench.type_key(edit self) {
   @model.interrupt()
   @expect_coast(@pad.key_typed(@now), [])
 
-  // Nor does it follow palms.
-  if not @fingers.is_empty() { @lift(@fingers.size) }
+  // Nor does it follow palms. This frame also ends the pause, before the time can go back into it.
+  @lift(@fingers.size)
 }
 
 fn Bench.act(edit self) {
@@ -225,7 +225,7 @@ fn Bench.act(edit self) {
 
 fn played(seed: u64) -> Bench {
   var bench = Bench(seed)
-  for _ in 0..300 { bench.act() }
+  for _ in 0..500 { bench.act() }
   bench
 }
 
