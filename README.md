@@ -7,6 +7,7 @@ scrolling and its next deadline. It reads no clock or device itself.
 |-|-|
 | Moves one finger | Moves, and farther when the finger is fast |
 | Moves two fingers | Scrolls |
+| Flicks two fingers, if you've set `coast_time` | Goes on scrolling, and slows to a stop. A touch catches the page, and doesn't click |
 | Taps or presses with one, two or three fingers | Clicks the left, right or middle button |
 | Taps, lands again and moves | Drags. The finger may lift and come back, and a tap ends the drag |
 | Rests a thumb on the button, wobbles in a click, or brushes the pad while typing | Does nothing |
@@ -37,8 +38,8 @@ demo/main.stet has a whole event loop, and plays a recording of each gesture thr
 |-|-|
 | `update(now, contacts, is_pressed)` | For each frame. It fails with `DuplicateContact`, and changes nothing, if two contacts share an id |
 | `key_typed(now)` | For each key that goes down or repeats, apart from modifiers. Deliver its events before the key |
-| `deadline()` | After each call. If it gives a time, call `tick` then, or a tap's button stays down until the next frame |
-| `tick(now)` | At the deadline. Extra ticks do no harm |
+| `deadline()` | After each call. If it gives a time, call `tick` then, or a tap's button stays down and a coast stalls until the next frame |
+| `tick(now)` | At the deadline, which comes every 10 ms in a coast. Extra or late ticks do no harm |
 | `reset()` | When the pad is unplugged, its connection drops or your clock starts over |
 | `held_button()` | To see which button the events have left down |
 
@@ -61,6 +62,7 @@ a frame has gone without it, or the pointer may jump. A coordinate has to be wit
 | `drag_start_time` | 200 ms | How soon after a tap a finger has to land to drag |
 | `reposition_time` | 500 ms | How long a drag goes on with no finger down |
 | `typing_pause` | 400 ms | How long contacts are ignored after a key |
+| `coast_time` | 0 | How long the page coasts after a flick, up to 10 s. At 0 it doesn't |
 
 NOTES.md has the finer rules.
 
@@ -76,7 +78,10 @@ The input can't always say what the hand meant.
   has gone over 4 mm, and the pointer then waits 100 ms. A thumb that has gone over 1.5 mm by then
   goes on counting as a finger. The other way round, a scroll from the strip turns into pointing if
   one finger goes over 4 mm before the other has gone over 1.5 mm.
-- **One finger can't tap on the strip,** since it's taken for a thumb.
+- **A tap in a coast's last slow moments doesn't click,** even if the page seems to have stopped.
+  Any touch before `coast_time` is up only catches the page. Tap again, or press the pad.
+- **One finger can't tap on the strip,** or catch a coast by resting there, since it's taken for a
+  thumb.
 - **Wobble before the press is reported isn't suppressed.** A finger that rolls 1 mm by then clicks
   4 pixels off.
 - **Motion that's held back is dropped:** in a possible tap, in a click's wobble, and the first

@@ -225,6 +225,7 @@ pub fn wobble_in_a_click(edit pad: Touchpad, click: Frame, frames: [Frame]) -> L
   spec aimed = pad.hand
   for frame in frames {
     invariant has_no_motion(all) and pad.hand.is_pressed == click.is_pressed
+    invariant not pad.motion.has_momentum()
     invariant every id: Int { is_pinned_as(aimed, pad.hand, id) }
 
     spec before = pad.hand

@@ -34,6 +34,19 @@ pub type Touchpad {
   internal readonly motion: Motion,
 }
   claim @hand.is_pressed == @buttons.is_clicked()
+
+  // The page never coasts while a finger or a button is down.
+  claim if @motion.coast is some(coast) {
+    @hand.finger_ids().size == 0
+      and @buttons.held() is none
+      and not @taps.is_undecided()
+      and coast.duration == @settings.coast_time
+  }
+
+  claim if @motion.may_flick() {
+    @hand.finger_ids().size > 0 and @buttons.held() is none and @settings.coast_time > 0s
+  }
+
   claim every method { @settings == old @settings }
 
 pub fn Touchpad.new(settings: Settings) -> Touchpad {
@@ -66,7 +79,7 @@ pub fn Touchpad.update(
   }
 
   // Nor while a click is holding every finger still.
-  claim if succeeds and not has_no_motion(result) {
+  claim if succeeds and not has_no_motion(result) and not @lets_coast(old self) {
     any id in @hand.finger_ids() { @hand.pin_of(id) is none }
   }
 
@@ -86,8 +99,9 @@ pub fn Touchpad.update(
     }
   }
 
-  // Nor does the page. It takes just two fingers and no button, and goes no farther than they do.
-  claim if succeeds {
+  // Nor does the page. Apart from a coast, it takes just two fingers and no button, and goes no
+  // farther than they do.
+  claim if succeeds and not @lets_coast(old self) {
     every event in result {
       if event is :scroll(x, y) {
         @held_button() is none and @fingers_allow_scroll(old self, x, y)
@@ -98,10 +112,32 @@ pub fn Touchpad.update(
   // No fraction is lost. What's sent and what's carried grow by just what the fingers' steps are
   // worth if the pad is following them, and otherwise by nothing.
   claim if succeeds { @has_moved_exactly(old self, result) }
-  claim if succeeds { @has_scrolled_exactly(old self, result) }
+  claim if succeeds and not @lets_coast(old self) { @has_scrolled_exactly(old self, result) }
+
+  // A frame with no finger and no press sends what a coast owes, and nothing else.
+  claim if succeeds and @lets_coast(old self) { @has_coasted(old self, now, result) }
+
+  // Any other frame only leaves a coast by starting it, as the last finger of a flick lifts.
+  claim if succeeds and @motion.coast is some(coast) and not @lets_coast(old self) {
+    (old @motion).may_flick() and coast.start == now and coast.elapsed == 0s
+  }
+
+  // A flick takes two fingers that have scrolled since the latest landing.
+  claim if succeeds and @motion.may_flick() {
+    every id in @hand.finger_ids() { @hand.step_of(id) is not none }
+  }
+
+  claim if succeeds and @motion.may_flick() and not (old @motion).may_flick() {
+    @hand.finger_ids().size == 2 and any id in @hand.finger_ids() { @hand.pin_of(id) is none }
+  }
+
+  claim if succeeds { @motion.finger_count == @hand.finger_ids().size }
 
   // Once a lone contact has moved the pointer, it's followed until a leap, a click or a key.
-  claim if succeeds and contacts is [contact] and not has_no_motion(result) {
+  claim if succeeds
+      and contacts is [contact]
+      and not has_no_motion(result)
+      and not @lets_coast(old self) {
     @is_tracking(contact.id)
   }
 
@@ -149,8 +185,14 @@ pub fn Touchpad.update(
   // Without that click, a button only goes down as the last finger of a possible tap lifts.
   claim if succeeds and not is_pressed and result.any(event => event is :press(_)) {
     @hand.finger_ids().size == 0
+      and (old @taps).may_click()
       and (old @taps).since() is some(since)
       and now - since <= @settings.tap_time
+  }
+
+  // A touch only becomes a possible tap as it begins, and not if the page is coasting then.
+  claim if succeeds and @taps.may_click() and not (old @taps).may_click() {
+    not (old @motion).is_coasting_at(now) and every id: Int { @hand.step_of(id) is none }
   }
 
   // Motion is held back for `tap_time` at most, in case the touch is a tap. That time only starts
@@ -172,7 +214,13 @@ pub fn Touchpad.update(
   }
 
   claim if @deadline() is some(deadline) and @deadline() != (old self).deadline() {
-    deadline <= now + max(@settings.drag_start_time, @settings.reposition_time)
+    deadline
+      <= now
+        + if @is_coasting() {
+          10ms
+        } else {
+          max(@settings.drag_start_time, @settings.reposition_time)
+        }
   }
 
   // A tap waits `drag_start_time` and a drag `reposition_time`, and neither is ever put off.
@@ -181,7 +229,7 @@ pub fn Touchpad.update(
   }
 
   // Nor is it cut short while the pad is left alone.
-  claim if succeeds and contacts.size == 0 and not is_pressed {
+  claim if succeeds and contacts.size == 0 and not is_pressed and not (old self).is_coasting() {
     if (old self).deadline() is some(deadline) and now < deadline {
       result == [] and @deadline() == deadline
     }
@@ -203,7 +251,7 @@ pub fn Touchpad.update(
 
   // A tap has to click where the pointer was before the finger landed.
   if verdict is :undecided { fingers.steps.clear() }
-  is_dragging = @held_button() is not none
+  is_dragging = @buttons.held() is not none
   motion = @motion.follow(now, fingers, is_dragging, @settings)
 
   // A move comes from one finger's own travel, which keeps the proof about jumps quick.
@@ -228,7 +276,7 @@ pub fn Touchpad.update(
 // hold while they point. Deliver the events before the key, since they may finish a click.
 pub fn Touchpad.key_typed(edit self, now: Duration) -> List<Event> {
   claim leads((old self).held_button(), result, @held_button())
-  claim has_no_motion(result) and @deadline() is none
+  claim has_no_motion(result) and @deadline() is none and not @motion.has_momentum()
   claim @motion.moved_since(old @motion, result) == Travel {}
   claim @motion.scrolled_since(old @motion, result) == Travel {}
   claim if (old @buttons).is_clicked() { result == [] and identical(self, old self) }
@@ -258,11 +306,19 @@ pub fn Touchpad.deadline(self) -> Duration? { @buttons.deadline() else @motion.c
 // Lets time pass with no frame. It does no harm to call it early, late or often.
 pub fn Touchpad.tick(edit self, now: Duration) -> List<Event> {
   claim leads((old self).held_button(), result, @held_button())
-  claim has_no_motion(result) and identical(self, Touchpad { ..old self, buttons: @buttons })
-  claim if (old self).deadline() is some(deadline) and now >= deadline {
-    @held_button() is none and @deadline() is none
+  claim if (old self).is_coasting() {
+    @has_coasted(old self, now, result)
+      and identical(self, Touchpad { ..old self, motion: @motion })
   } else {
-    result == [] and identical(self, old self)
+    has_no_motion(result) and identical(self, Touchpad { ..old self, buttons: @buttons })
+  }
+
+  claim if not (old self).is_coasting() {
+    if (old self).deadline() is some(deadline) and now >= deadline {
+      @held_button() is none and @deadline() is none
+    } else {
+      result == [] and identical(self, old self)
+    }
   }
 
   var events = @buttons.follow_time(now)
@@ -295,6 +351,19 @@ internal fn Touchpad.ignores_keys(self) -> Bool {
 // Whether a hand is keeping a button down by this time, in a click or a drag.
 spec fn Touchpad.is_gripped(self, now: Duration) -> Bool {
   @buttons.is_gripped() or (@buttons.is_touched() and @taps.is_overdue(now, @settings))
+}
+
+internal spec fn Touchpad.is_coasting(self) -> Bool { @motion.coast is not none }
+
+// Whether the page was coasting, and the latest frame has no finger and no press to stop it.
+spec fn Touchpad.lets_coast(self, before: Touchpad) -> Bool {
+  before.is_coasting() and @hand.finger_ids().size == 0 and not @hand.is_pressed
+}
+
+spec fn Touchpad.has_coasted(self, before: Touchpad, now: Duration, events: [Event]) -> Bool {
+  events is [] | [:scroll(_, _)]
+    and @motion.has_coasted(before.motion, now, events, @settings)
+    and @motion.moved_since(before.motion, events) == Travel {}
 }
 
 spec fn Touchpad.fingers_allow_scroll(self, before: Touchpad, x: Int, y: Int) -> Bool {
@@ -337,7 +406,10 @@ spec fn Touchpad.is_following_since(self, before: Touchpad) -> Bool {
 }
 
 internal spec fn Touchpad.is_quiet_until(self, until: Duration) -> Bool {
-  @hand.typing_until == until and @held_button() is none and not @taps.is_undecided()
+  @hand.typing_until == until
+    and @held_button() is none
+    and not @taps.is_undecided()
+    and not @motion.has_momentum()
 }
 
 // Whether the pointer is following the only contact, with nothing to hold it back.

@@ -8,9 +8,11 @@ import touchpad { Contact, Event, Settings, Touchpad }
 type Input = frame(List<Contact>, Bool) | key | caption(Text)
 
 fn main() {
-  var pad = Touchpad(Settings { button_top: 50_000 })
+  var pad = Touchpad(Settings { button_top: 50_000, coast_time: 800ms })
   for (now, input) in recording() {
-    if pad.deadline() is some(deadline) and deadline <= now { show(deadline, pad.tick(deadline)) }
+    while pad.deadline() is some(deadline) and deadline <= now {
+      show(deadline, pad.tick(deadline))
+    }
 
     match input {
       :frame(contacts, is_pressed) => show(now, pad.update(now, contacts, is_pressed))
@@ -19,7 +21,7 @@ fn main() {
     }
   }
 
-  show(6s, pad.reset())
+  show(7s, pad.reset())
 }
 
 fn show(now: Duration, events: [Event]) {
@@ -61,14 +63,22 @@ fn recording() -> List<(Duration, Input)> {
     (2_700ms, touching([at(6, 30, 20)])),
     (2_750ms, touching([])),
 
-    (4_000ms, :caption("Two fingers scroll")),
+    (4_000ms, :caption("Two fingers scroll, and rest before they lift")),
     (4_000ms, touching([at(7, 30, 10), at(8, 50, 10)])),
     (4_050ms, touching([at(7, 30, 15), at(8, 50, 15)])),
-    (4_100ms, touching([])),
+    (4_200ms, touching([])),
 
-    (5_000ms, :caption("A palm brushes the pad during typing, and nothing happens")),
-    (5_000ms, :key),
-    (5_100ms, touching([at(9, 5, 5)])),
-    (5_150ms, touching([])),
+    (5_000ms, :caption("Two fingers flick, and the page coasts until a touch catches it")),
+    (5_000ms, touching([at(9, 30, 10), at(10, 50, 10)])),
+    (5_040ms, touching([at(9, 30, 18), at(10, 50, 18)])),
+    (5_080ms, touching([at(9, 30, 26), at(10, 50, 26)])),
+    (5_090ms, touching([])),
+    (5_175ms, touching([at(11, 40, 20)])),
+    (5_235ms, touching([])),
+
+    (6_000ms, :caption("A palm brushes the pad during typing, and nothing happens")),
+    (6_000ms, :key),
+    (6_100ms, touching([at(12, 5, 5)])),
+    (6_150ms, touching([])),
   ]
 }

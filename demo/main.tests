@@ -18,8 +18,19 @@ test "the demo prints each gesture's events" {
       2250 ms  move(76, 0)
       2700 ms  move(76, 0)
       3250 ms  release(left)
-    Two fingers scroll
+    Two fingers scroll, and rest before they lift
       4050 ms  scroll(0, 40)
+    Two fingers flick, and the page coasts until a touch catches it
+      5040 ms  scroll(0, 64)
+      5080 ms  scroll(0, 64)
+      5100 ms  scroll(0, 15)
+      5110 ms  scroll(0, 16)
+      5120 ms  scroll(0, 16)
+      5130 ms  scroll(0, 15)
+      5140 ms  scroll(0, 15)
+      5150 ms  scroll(0, 15)
+      5160 ms  scroll(0, 15)
+      5170 ms  scroll(0, 14)
     A palm brushes the pad during typing, and nothing happens
     """
 }

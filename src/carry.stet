@@ -1,5 +1,7 @@
 // Turns fine motion into whole pixels, and keeps the fraction that's left for next time.
 
+import ./events { Pixels }
+
 // Micrometers times pixels per meter gives millionths of a pixel. A subpixel is half of that, so
 // that the average of two fingers has nothing to round either.
 pub const subpixels_per_pixel = 2_000_000
@@ -15,6 +17,11 @@ pub spec data Travel { x: Int = 0, y: Int = 0 }
 // What these whole pixels and the change in the fraction add up to.
 pub spec fn Carry.travel_since(self, before: Carry, x: Int, y: Int) -> Travel {
   Travel { x: x * subpixels_per_pixel + @x - before.x, y: y * subpixels_per_pixel + @y - before.y }
+}
+
+// The whole pixels in this travel and the fraction together.
+pub spec fn Carry.pixels_in(self, travel: Travel) -> Pixels {
+  Pixels { x: (@x + travel.x) / subpixels_per_pixel, y: (@y + travel.y) / subpixels_per_pixel }
 }
 
 pub fn Carry.new() -> Carry { Carry {} }

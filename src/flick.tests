@@ -1,7 +1,7 @@
 import ./geometry { Offset }
 
 // The flick of two fingers that both make this one step, as their average.
-fn flick_of(x: Offset, y: Offset) -> (Int, Int)? {
+fn flick_for(x: Offset, y: Offset) -> (Int, Int)? {
   var stroke = Stroke()
   stroke.add(0ms, Step { x, y }, Step { x, y })
   stroke.flick_at(10ms).map(flick => (flick.x / 2, flick.y / 2))
@@ -9,22 +9,22 @@ fn flick_of(x: Offset, y: Offset) -> (Int, Int)? {
 
 test "one axis has to be over 4 mm" {
   sign = each(1, -1)
-  expect flick_of(sign * 4_000, 4_000) is none
-  expect flick_of(sign * 4_001, 0) == (sign * 4_001, 0)
-  expect flick_of(3_000, sign * 4_001) == (3_000, sign * 4_001)
+  expect flick_for(sign * 4_000, 4_000) is none
+  expect flick_for(sign * 4_001, 0) == (sign * 4_001, 0)
+  expect flick_for(3_000, sign * 4_001) == (3_000, sign * 4_001)
 }
 
 test "an axis with less than half the other's travel counts as 0" {
   sign = each(1, -1)
-  expect flick_of(sign * 4_999, -10_000) == (0, -10_000)
-  expect flick_of(sign * 5_000, -10_000) == (sign * 5_000, -10_000)
-  expect flick_of(10_000, sign * 4_999) == (10_000, 0)
+  expect flick_for(sign * 4_999, -10_000) == (0, -10_000)
+  expect flick_for(sign * 5_000, -10_000) == (sign * 5_000, -10_000)
+  expect flick_for(10_000, sign * 4_999) == (10_000, 0)
 }
 
 test "each axis counts as 80 mm at most, once the slant has been judged" {
   sign = each(1, -1)
-  expect flick_of(sign * 80_001, 79_999) == (sign * 80_000, 79_999)
-  expect flick_of(90_000, sign * 200_000) == (0, sign * 80_000)
+  expect flick_for(sign * 80_001, 79_999) == (sign * 80_000, 79_999)
+  expect flick_for(90_000, sign * 200_000) == (0, sign * 80_000)
 }
 
 test "a frame counts for 80 ms, and both fingers count alike" {

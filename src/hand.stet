@@ -337,12 +337,14 @@ fn Hand.fingers_since(self, before: Hand) -> Fingers {
     every id: Int { @step_of(id) is none }
   }
 
+  claim result.has_landing == any id: Int { @is_finger(id) and @step_of(id) is none }
   claim result.steps.size == if @is_steady_since(before) { result.ids.size } else { 0 }
   claim every at, step in result.steps { @step_of(@finger_ids()[at]) == step }
 
   ids = list_fingers(@touches)
   steps = finger_steps(@touches)
   proof counts_show_same_fingers(before.touches, @touches)
+  proof counts_show_landing(@touches)
   are_same = steps.size == ids.size and ids.size == finger_count(before.touches)
   has_clicked = @is_pressed != before.is_pressed
   have_stayed = @touches.all((_, touch) => touch.has_stayed() or not touch.acts_as_finger())

@@ -2,7 +2,7 @@
 
 import ./carry { Carry, Subpixels, Travel }
 import ./coast { Coast }
-import ./events { Event, pixels_moved, pixels_scrolled }
+import ./events { Event, Pixels, pixels_moved, pixels_scrolled }
 import ./flick { Flick, Stroke }
 import ./geometry { Step }
 import ./hand { Fingers }
@@ -36,6 +36,36 @@ pub spec fn Motion.is_lifting(self) -> Bool { @lifting_until is not none }
 // Whether the page is coasting, and isn't yet due to have stopped.
 pub fn Motion.is_coasting_at(self, now: Duration) -> Bool {
   @coast is some(coast) and now < coast.end()
+}
+
+// Whether fingers that are down have scrolled in a way that may become a coast.
+pub spec fn Motion.may_flick(self) -> Bool { not @stroke.is_empty() or @flick is not none }
+
+pub spec fn Motion.has_momentum(self) -> Bool { @may_flick() or @coast is not none }
+
+// The whole pixels that this much more scrolling comes to, with the fraction that's carried.
+pub spec fn Motion.scroll_pixels_in(self, travel: Travel) -> Pixels {
+  @scroll_carry.pixels_in(travel)
+}
+
+// Whether the coast has gone on to this time, and these events send just what came due.
+pub spec fn Motion.has_coasted(
+  self,
+  before: Motion,
+  now: Duration,
+  events: [Event],
+  settings: Settings,
+) -> Bool {
+  was = before.coast else return false
+  due = was.travel_between(was.elapsed, was.elapsed_at(now), settings)
+  @scrolled_since(before, events) == due
+    and pixels_scrolled(events) == before.scroll_pixels_in(due)
+    and (@coast is none) == (now >= was.end())
+    and if @coast is some(coast) {
+      coast.continues(was) and coast.elapsed == was.elapsed_at(now)
+    } else {
+      true
+    }
 }
 
 // How far the pointer has gone, counting both what these events sent and what's still carried.
@@ -86,6 +116,9 @@ pub fn Motion.follow(
   is_dragging: Bool,
   settings: Settings,
 ) -> Event? {
+  proved require @coast is none
+    or (not @may_flick() and fingers.has_landing == (fingers.ids.size > 0))
+  spec is_coasting = old @coast is not none and fingers.ids.size == 0 and not is_dragging
   claim result is none | some(:move(_, _) | :scroll(_, _))
   claim if result is some(:move(x, y)) {
     any step in fingers.steps {
@@ -93,7 +126,7 @@ pub fn Motion.follow(
     }
   }
 
-  claim if result is some(:scroll(x, y)) {
+  claim if result is some(:scroll(x, y)) and not is_coasting {
     not is_dragging
       and fingers.steps is [first, second]
       and (first != Step {} or second != Step {})
@@ -111,10 +144,29 @@ pub fn Motion.follow(
     @moved_since(old self, listed(result)) == Travel {}
   }
 
-  claim if not is_dragging and not @is_lifting() and fingers.steps is [first, second] {
+  claim if is_coasting {
+    @has_coasted(old self, now, listed(result), settings)
+  } else if not is_dragging and not @is_lifting() and fingers.steps is [first, second] {
     @scrolled_since(old self, listed(result)) == scroll_for(first, second, settings)
   } else {
     @scrolled_since(old self, listed(result)) == Travel {}
+  }
+
+  // Only scrolling gives momentum, and it only becomes a coast as the last finger lifts.
+  claim if @may_flick() { fingers.ids.size > 0 and not is_dragging }
+  claim if @may_flick() and (fingers.has_landing or not (old self).may_flick()) {
+    settings.coast_time > 0s
+      and fingers.steps is [first, second]
+      and (first != Step {} or second != Step {})
+  }
+
+  claim if @coast is some(coast) and not is_coasting {
+    (old self).may_flick()
+      and fingers.ids.size == 0
+      and not is_dragging
+      and coast.start == now
+      and coast.duration == settings.coast_time
+      and coast.elapsed == 0s
   }
 
   claim @finger_count == fingers.ids.size
@@ -156,6 +208,14 @@ pub fn Motion.follow(
 
 // Sends what a coast has come to owe by this time.
 pub fn Motion.follow_time(edit self, now: Duration, settings: Settings) -> Event? {
+  claim result is none | some(:scroll(_, _))
+  claim identical(self, Motion { ..old self, scroll_carry: @scroll_carry, coast: @coast })
+  claim if old @coast is none {
+    result is none and identical(self, old self)
+  } else {
+    @has_coasted(old self, now, listed(result), settings)
+  }
+
   edit coast = @coast else return none
   (x, y) = coast.advance(now, settings)
   if now >= coast.end() { @coast = none }

@@ -27,6 +27,9 @@ pub fn Taps.is_overdue(self, now: Duration, settings: Settings) -> Bool {
 
 pub fn Taps.is_catching(self) -> Bool { @attempt is some(attempt) and attempt.is_catch }
 
+// Whether the fingers that are down would click if they lifted now.
+pub spec fn Taps.may_click(self) -> Bool { @is_undecided() and not @is_catching() }
+
 pub fn Taps.cancel(edit self) { @attempt = none }
 
 pub fn Taps.follow(
@@ -43,6 +46,12 @@ pub fn Taps.follow(
   }
 
   claim if result is not :no_tap { (old self).is_undecided() or fingers.are_new }
+
+  // A touch that begins in a coast never comes to click.
+  claim if result is :tap(_) { (old self).may_click() }
+  claim if @may_click() {
+    if fingers.are_new { not is_coasting } else { (old self).may_click() }
+  }
 
   // Only new fingers start the time again.
   claim if @is_undecided() and not fingers.are_new { @since() == (old self).since() }

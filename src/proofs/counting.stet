@@ -52,6 +52,18 @@ proof fn counts_show_same_fingers(before: Map<Int, Touch>, after: Map<Int, Touch
   }
 }
 
+proof fn counts_show_landing(touches: Map<Int, Touch>) {
+  claim (stepping_ids_in(touches).size < finger_ids_in(touches).size)
+    == any id: Int { is_finger_in(touches, id) and step_in(touches, id) is none }
+
+  pigeonhole(stepping_ids_in(touches), id => id, finger_ids_in(touches))
+  if every id: Int {
+    not is_finger_in(touches, id) or step_in(touches, id) is not none
+  } {
+    pigeonhole(finger_ids_in(touches), id => id, stepping_ids_in(touches))
+  }
+}
+
 pub proof fn lone_contact(hand: Hand, id: Int) {
   claim if hand.has_only(id) {
     hand.finger_ids() == if hand.is_finger(id) { [id] } else { [] }
