@@ -111,16 +111,33 @@ Motion
   into a thumb, or the physical button changes. If the pad gives a new finger the old one's id,
   that's only noticed when it seems to leap over 20 mm at over 2 m/s.
 - **The pointer never jumps.** A frame moves or scrolls once at most, and `tick`, `key_typed` and
-  `reset` never do. A move takes a finger, and not a thumb or a palm, that has moved since the frame
-  before. It goes no farther than that finger's step at the higher gain, plus a carried fraction of
-  a pixel. A scroll takes two fingers and no button, and their average limits it in the same way.
+  `reset` never do, except that a tick scrolls in a coast. A move takes a finger, and not a thumb or
+  a palm, that has moved since the frame before. It goes no farther than that finger's step at the
+  higher gain, plus a carried fraction of a pixel. Outside a coast, a scroll takes two fingers and
+  no button, and their average limits it in the same way.
 - **No fraction of a pixel is lost,** in pointing, dragging or scrolling. In each frame, what's sent
-  and what's carried grow by exactly the steps that the pad follows, times the gain. Only `reset`
-  clears what's carried. The pad follows no step during a possible tap or a click's wobble. In a
-  drag it follows one finger at a time, and otherwise it pauses after one of several fingers lifts.
+  and what's carried grow by exactly the steps that the pad follows, times the gain, or by what a
+  coast has come to owe. Only `reset` clears what's carried. The pad follows no step during a
+  possible tap or a click's wobble. In a drag it follows one finger at a time, and otherwise it
+  pauses after one of several fingers lifts.
 - **Slow movement adds up.** Once a lone contact has moved the pointer at a measured 20 mm/s or
   less, and while it stays that slow, the pointer is within two pixels of its travel at `slow_gain`.
   That's for any distance, in a drag too, until a key is typed or the physical button changes.
+
+Coasting
+- **A coast that nothing stops goes the same number of pixels,** however often, late or out of order
+  the ticks and frames come. Each sends what the formula in NOTES.md has made due, in one scroll at
+  most, whatever thumbs or palms are down.
+- **It ends by itself,** at the first tick or frame that reaches its end time. If you tick at each
+  deadline, that takes 1,000 ticks at most.
+- **The page never coasts while a finger or a button is down, and a coast never moves the pointer.**
+  A key, a press, a reset or a finger stops it, and that call scrolls nothing.
+- **A coast only starts as the last finger lifts,** after two fingers have been down and moving with
+  no key, button or landing since. With a `coast_time` of 0, none does.
+- **A touch that begins before a coast's end time presses no button,** unless the pad is pressed.
+  That holds up to and including the first frame in which none of its fingers has stayed down.
+- Given the fingers' travel, the flick follows the rules about slant, 80 mm and 4 mm. Adding up
+  that travel is only tested.
 
 What's ignored
 - **Wobble in a click.** From the frame that presses the pad, nothing moves or scrolls while the
@@ -149,9 +166,12 @@ A touch is held back as a possible tap for `tap_time` at most. No call panics.
 - When a thumb or a palm becomes a finger, and the other rules for several contacts on the strip,
   such as that two which slide or rest there together stay fingers.
 - That the fingers which are left pause for 100 ms after one lifts, and no longer.
-- That a resting thumb changes no event at all, and that missed ticks and the order of contacts
-  don't. Nor does leaving out frames in which nothing changed, except that the next step is measured
-  as slower. These are tried on generated sessions.
+- Which frames count toward a flick, that a flick does start a coast, and the 100 ms between the two
+  lifts. These are compared with a plain model on generated sessions.
+- That a catch is held still, and that a finger which replaces it doesn't click either.
+- With coasting off, that a resting thumb changes no event at all, and that missed ticks and the
+  order of contacts don't. Nor does leaving out frames in which nothing changed, except that the
+  next step is measured as slower. These are tried on generated sessions.
 
 The tests try each distance and time at its limit and just past it, and each of the caller's times
 both above and below its default. The values have only been tried on made-up input, and not on a

@@ -303,7 +303,8 @@ pub fn Touchpad.held_button(self) -> Button? { @buttons.held() }
 // time to pass. Any other call may change it.
 pub fn Touchpad.deadline(self) -> Duration? { @buttons.deadline() else @motion.coast?.deadline() }
 
-// Lets time pass with no frame. It does no harm to call it early, late or often.
+// Lets time pass with no frame, which may release a button or scroll a coasting page. It does no
+// harm to call it early, late or often.
 pub fn Touchpad.tick(edit self, now: Duration) -> List<Event> {
   claim leads((old self).held_button(), result, @held_button())
   claim if (old self).is_coasting() {
