@@ -405,10 +405,7 @@ proof fn glide_goes_one_way(flicked: Int, from: Int, to: Int, whole: Int) {
     }
   }
 
-  if 0 <= from <= to <= whole {
-    prove (to - from) * (2 * whole - to - from) >= 0
-    prove 2 * whole * from - from * from <= 2 * whole * to - to * to
-  }
+  if 0 <= from <= to <= whole { prove (to - from) * (2 * whole - to - from) >= 0 }
 }
 
 spec fn is_in(frame: Frame, id: Int) -> Bool {
