@@ -1,15 +1,15 @@
 # Notes
 
 ## Open questions about the spec
-- Should a touch that catches a coast be held still when taps are off? The ticket says "held still
-  like a possible tap", with no exception, so it is. Other touches aren't held when taps are off.
+None.
 
 ## Rules that must always hold
 README.md has the known limits, where the input can't say what the hand meant.
 
 1. Adding or lifting a finger never makes the pointer jump, and neither does a contact turning back
    into a thumb.
-2. A button is released as the same button that was pressed, even if the finger count changed.
+2. A button is released as the same button that was pressed, even if the finger count changed or
+   the buttons were swapped in between.
 3. No button stays down after I've taken my hand away.
 4. Slow movement adds up: once the pointer is following my finger, no fraction of a pixel is lost.
 5. A thumb resting on the button changes nothing that my fingers do.
@@ -21,8 +21,13 @@ README.md has the known limits, where the input can't say what the hand meant.
    come, and it ends by itself.
 10. The page never coasts while a finger or a button is down, and a coast never moves the pointer.
 11. The touch that stops a coast never clicks, unless I press the pad.
+12. Swapping the buttons changes only which button an event names. Motion, scrolling, deadlines and
+    the moments at which buttons go down and up are all as they would have been.
+13. No call changes the settings, except the switch that swaps the buttons, which changes only that.
 
 ## Other rules
+"Left" and "right" are the buttons of a pad that isn't swapped.
+
 Motion
 - Nothing moves or scrolls in a frame in which a finger lands or lifts, or the physical button changes.
 - When one of several fingers lifts, the rest do nothing for 100 ms, unless they're dragging.
@@ -51,7 +56,8 @@ Coasting
 - A key, a press, a reset or a finger's landing stops a coast. That call scrolls nothing, and what's
   unsent is dropped, even if the end time has passed. A thumb or a palm changes nothing.
 - A touch that begins before a coast's end time only catches the page. It's held still like a
-  possible tap, but doesn't click or start a drag. It may go on to point, scroll or flick afresh.
+  possible tap, even when taps are off, but doesn't click or start a drag. It may go on to point,
+  scroll or flick afresh.
 - While it's held still, a finger that replaces it with no frame in between is part of the catch.
 
 Clicks
@@ -70,6 +76,14 @@ Taps and drags
   or three presses and releases at once, so only the left button drags by tapping.
 - Two fingers that land after a tap, or while a drag is waiting, release the left button, and then
   scroll or tap as usual.
+
+Swapped buttons
+- The swap trades left for right in taps, drags and physical clicks. The middle button stays, and
+  each gesture keeps its timing.
+- A button is chosen as it goes down, by how the swap is set then, even if the fingers landed before
+  the switch. The switch gives no event, and a reset keeps the latest choice.
+- A button that's down at the switch stays down as that button until its gesture ends. So a drag
+  that follows a tap, or is repositioned, or turns into a physical click, keeps the tap's button.
 
 Thumbs
 - The caller says where the strip begins, and a thumb is a contact that lands on it.
