@@ -63,6 +63,7 @@ a frame has gone without it, or the pointer may jump. A coordinate has to be wit
 | `reposition_time` | 500 ms | How long a drag goes on with no finger down |
 | `typing_pause` | 400 ms | How long contacts are ignored after a key |
 | `coast_time` | 0 | How long the page coasts after a flick, up to 10 s. At 0 it doesn't |
+| `are_buttons_swapped` | false | Whether the left and right buttons trade places, in taps, drags and physical clicks |
 
 NOTES.md has the finer rules.
 

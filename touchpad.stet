@@ -168,8 +168,8 @@ pub fn Touchpad.update(
   // The number of fingers chooses a physical click's button, and thumbs and palms aren't counted.
   claim if succeeds and is_pressed and not (old self).is_gripped(now) {
     @held_button() == match @hand.finger_ids().size {
-      0 | 1 => Button.left
-      2 => :right
+      0 | 1 => if @settings.are_buttons_swapped { Button.right } else { :left }
+      2 => if @settings.are_buttons_swapped { :left } else { :right }
       else => :middle
     }
   }
@@ -225,7 +225,8 @@ pub fn Touchpad.update(
 
   // A tap waits `drag_start_time` and a drag `reposition_time`, and neither is ever put off.
   claim if succeeds {
-    @buttons.has_right_deadline(old @buttons, now, result.has(:press(:left)), @settings)
+    has_tapped = result.has(:press(@settings.primary_button()))
+    @buttons.has_right_deadline(old @buttons, now, has_tapped, @settings)
   }
 
   // Nor is it cut short while the pad is left alone.

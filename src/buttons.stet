@@ -4,32 +4,33 @@ import ./events { Button, Event, events_join, has_no_motion, leads, mouse_holdin
 import ./settings { Settings }
 import ./taps { Verdict }
 
-// Why a button is down. All but a physical click hold the left one.
+// Why a button is down.
 type Hold =
   | nothing
-  | click(Button)
+  | click
   | waiting(After, Duration)  // For a finger to land, until this deadline.
   | touched(After)            // By a finger that landed in time, and may either tap or drag.
   | dragging
 
 type After = tap | drag
 
-pub type Buttons { hold: Hold }
+pub type Buttons {
+  hold: Hold,
+
+  // The one that went down last. It's chosen then, and stays the same through all of its holds.
+  button: Button = :left,
+}
 
 pub fn Buttons.new() -> Buttons { Buttons { hold: :nothing } }
 
 pub fn Buttons.held(self) -> Button? {
-  match @hold {
-    :nothing => none
-    :click(button) => button
-    :waiting(_, _) | :touched(_) | :dragging => :left
-  }
+  if @hold is :nothing { none } else { @button }
 }
 
-pub fn Buttons.is_clicked(self) -> Bool { @hold is :click(_) }
+pub fn Buttons.is_clicked(self) -> Bool { @hold is :click }
 
 // Whether a hand is keeping a button down, in a click or a drag.
-pub fn Buttons.is_gripped(self) -> Bool { @hold is :click(_) | :dragging }
+pub fn Buttons.is_gripped(self) -> Bool { @hold is :click | :dragging }
 
 // Whether a finger has landed in time to drag, but may still only tap.
 pub fn Buttons.is_touched(self) -> Bool { @hold is :touched(_) }
@@ -54,11 +55,13 @@ pub spec fn Buttons.has_right_deadline(
   deadline == (before.deadline() else (now + settings.reposition_time))
 }
 
-// A click with no finger at all is a left click, since something pressed the pad.
-table button_for(finger_count: Size) -> Button {
-  0..=1 => :left
-  2     => :right
-  else  => :middle
+// A click with no finger at all counts as one finger's, since something pressed the pad.
+fn button_for(finger_count: Size, settings: Settings) -> Button {
+  match finger_count {
+    0..=1 => settings.primary_button()
+    2 => settings.secondary_button()
+    else => :middle
+  }
 }
 
 pub fn Buttons.follow_frame(
@@ -81,15 +84,15 @@ pub fn Buttons.follow_frame(
   }
 
   claim if result.any(event => event is :press(_)) { is_pressed or verdict is :tap(_) }
-  claim if is_pressed and not (old self).is_gripped() { @held() == button_for(count) }
-  claim @has_right_deadline(old self, now, result.has(:press(:left)), settings)
+  claim if is_pressed and not (old self).is_gripped() { @held() == button_for(count, settings) }
+  claim @has_right_deadline(old self, now, result.has(:press(settings.primary_button())), settings)
   claim if count == 0 and not is_pressed and (old self).deadline() is some(deadline) {
     now >= deadline or (result == [] and self == old self)
   }
 
   spec start = mouse_holding(@held())
   expired = @follow_time(now)
-  clicked = @follow_click(is_pressed, count)
+  clicked = @follow_click(is_pressed, count, settings)
   touched = @follow_fingers(now, count, verdict, settings)
   proof events_join(start, expired, clicked)
   proof events_join(start, expired + clicked, touched)
@@ -102,16 +105,21 @@ pub fn Buttons.follow_time(edit self, now: Duration) -> List<Event> {
   if @deadline() is some(deadline) and now >= deadline { @release() } else { [] }
 }
 
-fn Buttons.follow_click(edit self, is_pressed: Bool, finger_count: Size) -> List<Event> {
+fn Buttons.follow_click(
+  edit self,
+  is_pressed: Bool,
+  finger_count: Size,
+  settings: Settings,
+) -> List<Event> {
   claim leads((old self).held(), result, @held())
 
   match @hold {
-    :click(_) => if is_pressed { [] } else { @release() }
+    :click => if is_pressed { [] } else { @release() }
     _ if not is_pressed => []
 
     // Leaning on the pad in the middle of a drag mustn't drop what's being dragged.
-    :dragging => @keep_left_as(:click(:left))
-    :nothing | :waiting(_, _) | :touched(_) => @change_to(:click(button_for(finger_count)))
+    :dragging => @keep_down_as(:click)
+    :nothing | :waiting(_, _) | :touched(_) => @press(button_for(finger_count, settings), :click)
   }
 }
 
@@ -125,7 +133,7 @@ fn Buttons.follow_fingers(
   claim leads((old self).held(), result, @held())
 
   match (@hold, verdict) {
-    (:click(_), _) => []
+    (:click, _) => []
     (:nothing | :touched(:tap), :tap(fingers)) => @tap(now, fingers, settings)
     (:nothing, _) => []
 
@@ -135,17 +143,17 @@ fn Buttons.follow_fingers(
 
     // Several fingers have come to scroll or to tap, and not to drag.
     (:waiting(_, _) | :touched(_), :undecided) if count > 1 => @release()
-    (:waiting(after, _) | :touched(after), :undecided) => @keep_left_as(:touched(after))
-    _ if count > 0 => @keep_left_as(:dragging)
-    else => @keep_left_as(:waiting(:drag, now + settings.reposition_time))
+    (:waiting(after, _) | :touched(after), :undecided) => @keep_down_as(:touched(after))
+    _ if count > 0 => @keep_down_as(:dragging)
+    else => @keep_down_as(:waiting(:drag, now + settings.reposition_time))
   }
 }
 
 fn Buttons.tap(edit self, now: Duration, fingers: Size, settings: Settings) -> List<Event> {
   match fingers {
-    1 => @change_to(:waiting(:tap, now + settings.drag_start_time))
+    1 => @press(button_for(fingers, settings), :waiting(:tap, now + settings.drag_start_time))
     2..=3 => {
-      events = @change_to(:click(button_for(fingers)))
+      events = @press(button_for(fingers, settings), :click)
       events + @release()
     }
 
@@ -154,20 +162,22 @@ fn Buttons.tap(edit self, now: Duration, fingers: Size, settings: Settings) -> L
   }
 }
 
-pub fn Buttons.release(edit self) -> List<Event> { @change_to(:nothing) }
-
-// Releases whatever is down, and presses what the new hold needs. Every button event comes from
-// here.
-fn Buttons.change_to(edit self, hold: Hold) -> List<Event> {
-  var events = List<Event>()
-  if @held() is some(button) { events.push(:release(button)) }
-  @hold = hold
-  if @held() is some(button) { events.push(:press(button)) }
+// Releases whatever is down first.
+fn Buttons.press(edit self, button: Button, hold: Hold) -> List<Event> {
+  var events = @release()
+  self = Buttons { hold, button }
+  events.push(:press(button))
   events
 }
 
-// Changes why the left button is down, which a mouse has no event for.
-fn Buttons.keep_left_as(edit self, hold: Hold) -> List<Event> {
+pub fn Buttons.release(edit self) -> List<Event> {
+  button = @held() else return []
+  @hold = :nothing
+  [:release(button)]
+}
+
+// Changes why the button is down, which a mouse has no event for.
+fn Buttons.keep_down_as(edit self, hold: Hold) -> List<Event> {
   @hold = hold
   []
 }

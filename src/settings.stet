@@ -1,3 +1,4 @@
+import ./events { Button }
 import ./geometry { Coordinate }
 
 // How many pixels one meter of finger travel is worth. 4_000 is four pixels for each millimeter.
@@ -25,7 +26,7 @@ pub data Settings {
   // The longest that a tap may last.
   tap_time: Delay = 200ms,
 
-  // How long a tap keeps the left button down, in case a finger lands again to drag.
+  // How long a tap keeps its button down, in case a finger lands again to drag.
   drag_start_time: Delay = 200ms,
 
   // How long a drag goes on with no finger on the pad.
@@ -36,6 +37,19 @@ pub data Settings {
 
   // How long the page goes on scrolling after a flick. At 0, it stops as the fingers lift.
   coast_time: CoastTime = 0s,
+
+  // If true, what would press the left button presses the right one, and the other way round.
+  are_buttons_swapped: Bool = false,
+}
+
+// The button that one finger presses.
+pub fn Settings.primary_button(self) -> Button {
+  if @are_buttons_swapped { :right } else { :left }
+}
+
+// The button that two fingers press.
+pub fn Settings.secondary_button(self) -> Button {
+  if @are_buttons_swapped { :left } else { :right }
 }
 
 // The scroll gain, with the sign that gives the page's direction.

@@ -80,5 +80,6 @@ test "the defaults are the ones in README.md" {
     reposition_time: 500ms,
     typing_pause: 400ms,
     coast_time: 0s,
+    are_buttons_swapped: false,
   }
 }
