@@ -47,7 +47,7 @@ pub type Touchpad {
     @hand.finger_ids().size > 0 and @buttons.held() is none and @settings.coast_time > 0s
   }
 
-  claim every method { @settings == old @settings }
+  claim every method except [set_buttons_swapped] { @settings == old @settings }
 
 pub fn Touchpad.new(settings: Settings) -> Touchpad {
   claim result.settings == settings
@@ -300,6 +300,19 @@ pub fn Touchpad.key_typed(edit self, now: Duration) -> List<Event> {
 // Returns the button that the events so far have left down.
 pub fn Touchpad.held_button(self) -> Button? { @buttons.held() }
 
+// Turns the swap of the left and right buttons on or off, from the next press on. A button that's
+// down stays down, and is released as the one that was pressed.
+pub fn Touchpad.set_buttons_swapped(edit self, are_buttons_swapped: Bool) {
+  claim @are_buttons_swapped() == are_buttons_swapped
+  claim @settings == Settings { ..old @settings, are_buttons_swapped }
+  claim identical(self, Touchpad { ..old self, settings: @settings })
+
+  @settings.are_buttons_swapped = are_buttons_swapped
+}
+
+// Returns the latest choice, which is the one in the settings until it's changed.
+pub fn Touchpad.are_buttons_swapped(self) -> Bool { @settings.are_buttons_swapped }
+
 // Returns when to call `tick`, unless a frame comes first. It's none if nothing is waiting for the
 // time to pass. Any other call may change it.
 pub fn Touchpad.deadline(self) -> Duration? { @buttons.deadline() else @motion.coast?.deadline() }
@@ -329,7 +342,7 @@ pub fn Touchpad.tick(edit self, now: Duration) -> List<Event> {
 }
 
 // Releases any button that's down, and starts afresh. Call it when the pad stops sending frames,
-// as when it's unplugged or its connection drops.
+// as when it's unplugged or its connection drops. The buttons stay swapped if they were.
 pub fn Touchpad.reset(edit self) -> List<Event> {
   claim leads((old self).held_button(), result, none) and @held_button() is none
   claim @deadline() is none

@@ -1,5 +1,5 @@
 import touchpad { Button, Contact, Settings }
-import ./rig { Rig, mm, total_move }
+import ./rig { Rig, mm, total_move, total_scroll }
 
 const plain = Settings { button_top: 50 * mm }
 const swapped = Settings { ..plain, are_buttons_swapped: true }
@@ -93,4 +93,140 @@ test "swapped, a physical click keeps a drag's right button, and ends the drag" 
   rig.release()
   expect rig.now == 960ms and rig.new_events() == [:release(:right)]
   expect rig.pad.deadline() is none
+}
+
+test "the swap can be turned on and off between taps" {
+  var rig = Rig(plain)
+  expect not rig.pad.are_buttons_swapped()
+  tap_at(edit rig, 0ms)
+  rig.wait(240ms)
+  expect rig.new_events() == [:press(:left), :release(:left)]
+
+  for _ in 0..2 { rig.pad.set_buttons_swapped(true) }
+  expect rig.pad.are_buttons_swapped()
+  tap_at(edit rig, 400ms)
+  expect rig.new_events() == [:press(:right)]
+  expect_release_at(edit rig, 660ms, :right)
+
+  rig.wait(40ms)
+  rig.pad.set_buttons_swapped(false)
+  tap_at(edit rig, 800ms)
+  expect rig.new_events() == [:press(:left)]
+  expect_release_at(edit rig, 1_060ms, :left)
+}
+
+test "the switch doesn't wait for the fingers to lift" {
+  var rig = Rig(plain)
+  frame_at(edit rig, 0ms, 1)
+  rig.pad.set_buttons_swapped(true)
+  frame_at(edit rig, 60ms, 0)
+  expect rig.new_events() == [:press(:right)]
+  expect_release_at(edit rig, 260ms, :right)
+}
+
+test "a reset keeps the latest choice" {
+  (settings, choice, button) = each((plain, true, Button.right), (swapped, false, Button.left))
+  var rig = Rig(settings)
+  rig.pad.set_buttons_swapped(choice)
+  expect rig.pad.reset() == [] and rig.pad.are_buttons_swapped() == choice
+  tap_at(edit rig, 0ms)
+  expect rig.new_events() == [:press(button)]
+}
+
+fn flip(edit rig: Rig) {
+  rig.pad.set_buttons_swapped(not rig.pad.are_buttons_swapped())
+}
+
+test "flipping the switch loses no fraction of a pixel" {
+  var rig = Rig(plain)
+  frame_at(edit rig, 0ms, 1)
+  frame_at(edit rig, 300ms, 1)
+  for _ in 0..50 {
+    rig.slide([1], 100, 0)
+    flip(edit rig)
+  }
+
+  expect total_move(rig.new_events()) == (20, 0)
+}
+
+test "the switch doesn't end the typing pause" {
+  var rig = Rig(plain)
+  rig.type_key()
+  rig.pad.set_buttons_swapped(true)
+  tap_at(edit rig, 200ms)
+  rig.rest()
+  expect rig.new_events() == []
+}
+
+test "the switch doesn't disturb a coast" {
+  var rig = Rig(Settings { ..plain, coast_time: 800ms })
+  frame_at(edit rig, 0ms, 2)
+  frame_at(edit rig, 300ms, 2)
+  rig.slide([1, 2], 0, 2 * mm, frames: 10)
+  _ = rig.new_events()
+  frame_at(edit rig, 410ms, 0)
+  rig.wait(400ms)
+  rig.pad.set_buttons_swapped(true)
+  expect rig.pad.deadline() == 820ms
+  rig.wait(390ms)
+  expect rig.pad.deadline() == 1_210ms
+  rig.wait(10ms)
+  expect rig.pad.deadline() is none and total_scroll(rig.new_events()) == (0, 640)
+}
+
+// Returns a pad that was flipped just after a tap at 0, the tap's button, and the opposite one.
+fn each_flip_after_a_tap() -> (Rig, Button, Button) {
+  (down, other) = each((Button.left, Button.right), (:right, :left))
+  var rig = Rig(if down == :left { plain } else { swapped })
+  tap_at(edit rig, 0ms)
+  expect rig.new_events() == [:press(down)]
+  flip(edit rig)
+  expect rig.pad.held_button() == down
+  (rig, down, other)
+}
+
+test "a button that's down at the switch is released as itself, whatever releases it" {
+  (flipped, down, _) = each_flip_after_a_tap()
+  var rig = copy flipped
+  events = match each(0..4) {
+    0 => rig.pad.tick(260ms)
+    1 => rig.pad.update(260ms, [], false)
+    2 => rig.pad.key_typed(100ms)
+    else => rig.pad.reset()
+  }
+
+  expect events == [:release(down)]
+}
+
+test "a drag keeps its tap's button past the switch, when it's repositioned and pressed too" {
+  (flipped, down, _) = each_flip_after_a_tap()
+  var rig = copy flipped
+  drag_after_a_tap(edit rig)
+  rig.lift(1)
+  expect rig.pad.deadline() == 1_410ms
+  frame_at(edit rig, 1s, 1)
+  frame_at(edit rig, 1_300ms, 1, is_pressed: true)
+  expect rig.new_events() == [] and rig.pad.held_button() == down
+  rig.release()
+  expect rig.new_events() == [:release(down)]
+}
+
+test "a second tap releases the old button, and presses the new one" {
+  (flipped, down, other) = each_flip_after_a_tap()
+  var rig = copy flipped
+  tap_at(edit rig, 150ms)
+  expect rig.new_events() == [:release(down), :press(other)]
+  expect_release_at(edit rig, 410ms, other)
+}
+
+test "a physical click keeps its button past the switch, and the next one changes" {
+  (fingers, first, next) = each((1, Button.left, Button.right), (2, :right, :left))
+  var rig = Rig(plain)
+  frame_at(edit rig, 0ms, fingers, is_pressed: true)
+  flip(edit rig)
+  rig.rest()
+  expect rig.new_events() == [:press(first)] and rig.pad.held_button() == first
+  rig.release()
+  rig.press()
+  expect rig.new_events() == [:release(first), :press(next)]
 }
