@@ -7,7 +7,12 @@ import ./src/hand { Hand, have_distinct_ids, positions_by_id }
 import ./src/touch { Pin }
 import ./touchpad { Contact, Event, Settings, Touchpad }
 
-pub type Call = update(Duration, List<Contact>, Bool) | key_typed(Duration) | tick(Duration) | reset
+pub type Call =
+  | update(Duration, List<Contact>, Bool)
+  | key_typed(Duration)
+  | tick(Duration)
+  | reset
+  | set_buttons_swapped(Bool)
 
 // Whatever a caller does, each release is of the button that's down, and nothing is pressed twice.
 // Once the hand has gone and the deadline has come, every button is up.
@@ -25,6 +30,10 @@ pub fn use_and_walk_away(settings: Settings, calls: [Call], end: Duration) -> Li
       :key_typed(now) => pad.key_typed(now)
       :tick(now) => pad.tick(now)
       :reset => pad.reset()
+      :set_buttons_swapped(choice) => {
+        pad.set_buttons_swapped(choice)
+        continue
+      }
     })
   }
 
@@ -54,6 +63,10 @@ pub fn brush_while_typing(edit pad: Touchpad, first_key: Duration, calls: [Call]
         pad.key_typed(now)
       }
       :tick(now) => pad.tick(now)
+      :set_buttons_swapped(choice) => {
+        pad.set_buttons_swapped(choice)
+        continue
+      }
       :update(_, _, _) | :reset => break
     })
   }
@@ -138,7 +151,7 @@ pub fn rest_a_thumb(settings: Settings, thumb: Int, corner: Point, calls: [Call]
 
   var pad = Touchpad(settings)
   for call in calls {
-    invariant pad.settings == settings
+    invariant pad.settings.button_top == settings.button_top
     invariant every id: Int { id == thumb or not pad.hand.is_from_button(id) }
     invariant pad.hand.position_of(thumb) is none or is_resting_near(pad.hand, thumb, corner)
 
@@ -154,6 +167,7 @@ pub fn rest_a_thumb(settings: Settings, thumb: Int, corner: Point, calls: [Call]
       :key_typed(now) => _ = pad.key_typed(now)
       :tick(now) => _ = pad.tick(now)
       :reset => _ = pad.reset()
+      :set_buttons_swapped(choice) => pad.set_buttons_swapped(choice)
     }
   }
 
@@ -306,6 +320,10 @@ pub fn coast_undisturbed(edit pad: Touchpad, calls: [Call], end: Duration) -> Li
         (now, events)
       }
       :tick(now) => (now, pad.tick(now))
+      :set_buttons_swapped(choice) => {
+        pad.set_buttons_swapped(choice)
+        continue
+      }
       :update(_, _, true) | :key_typed(_) | :reset => return none
     }
 
@@ -363,7 +381,7 @@ spec fn has_only_coasted(start: Touchpad, pad: Touchpad, events: [Event]) -> Boo
   first = start.motion.coast else return false
   elapsed = pad.motion.coast?.elapsed else first.duration
   gone = first.travel_between(first.elapsed, elapsed, start.settings)
-  pad.settings == start.settings
+  pad.settings.is_same_but_for_swap(start.settings)
     and pad.held_button() is none
     and not pad.taps.is_undecided()
     and not pad.motion.may_flick()

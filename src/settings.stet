@@ -52,6 +52,10 @@ pub fn Settings.secondary_button(self) -> Button {
   if @are_buttons_swapped { :left } else { :right }
 }
 
+pub spec fn Settings.is_same_but_for_swap(self, other: Settings) -> Bool {
+  self == Settings { ..other, are_buttons_swapped: @are_buttons_swapped }
+}
+
 // The scroll gain, with the sign that gives the page's direction.
 pub fn Settings.signed_scroll_gain(self) -> Int {
   if @is_scroll_natural { -@scroll_gain } else { @scroll_gain }
