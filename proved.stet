@@ -1,11 +1,16 @@
 // Rules that span several calls. This file is only here for its proofs, and users can't import it.
 
+part proofs/swapping
+
+import ./src/buttons { Buttons }
 import ./src/coast { glide }
 import ./src/events { events_join, has_no_motion, leads, pixels_moved, pixels_scrolled }
 import ./src/geometry { Point, Step }
-import ./src/hand { Hand, have_distinct_ids, positions_by_id }
+import ./src/hand { Fingers, Hand, have_distinct_ids, positions_by_id }
+import ./src/motion { Motion, listed }
+import ./src/taps { Taps, Verdict }
 import ./src/touch { Pin }
-import ./touchpad { Contact, Event, Settings, Touchpad }
+import ./touchpad { Button, Contact, Event, Settings, Touchpad }
 
 pub type Call =
   | update(Duration, List<Contact>, Bool)
@@ -372,6 +377,60 @@ pub fn catch_the_page(edit pad: Touchpad, first: Frame, frames: [Frame]) -> Proo
   }
 
   proof_only(not has_clicked)
+}
+
+// Whenever the switch is set, a pad gives the events and deadlines of one that's never swapped,
+// except for the buttons' names. Each press goes by the latest choice, even after a reset.
+pub fn swap_at_will(settings: Settings, calls: [Call]) -> ProofOnly<Bool> {
+  claim result
+
+  var pad = Touchpad(settings)
+  var plain = Touchpad(Settings { ..settings, are_buttons_swapped: false })
+  spec var is_swapped = settings.are_buttons_swapped
+  spec var have_agreed = true
+  for call in calls {
+    invariant have_agreed and are_alike(pad, plain)
+    invariant pad.are_buttons_swapped() == is_swapped and not plain.are_buttons_swapped()
+
+    (events, expected) = match call {
+      :update(now, contacts, is_pressed) => {
+        update_both(edit pad, edit plain, now, contacts, is_pressed) catch _ { continue }
+      }
+      :key_typed(now) => (pad.key_typed(now), plain.key_typed(now))
+      :tick(now) => (pad.tick(now), plain.tick(now))
+      :reset => (pad.reset(), plain.reset())
+      :set_buttons_swapped(choice) => {
+        pad.set_buttons_swapped(choice)
+        spec is_swapped = choice
+        (List<Event>(), List<Event>())
+      }
+    }
+
+    spec have_agreed = have_agreed
+      and are_renamed(events, expected, is_swapped)
+      and pad.deadline() == plain.deadline()
+  }
+
+  proof_only(have_agreed)
+}
+
+// A release only has to come at the same point, since `use_and_walk_away` settles its name.
+spec fn are_renamed(events: [Event], plain: [Event], is_swapped: Bool) -> Bool {
+  events.size == plain.size and every at, event in plain {
+    match event {
+      :press(button) => events[at] == :press(if is_swapped { opposite(button) } else { button })
+      :release(_) => events[at] is :release(_)
+      :move(_, _) | :scroll(_, _) => events[at] == event
+    }
+  }
+}
+
+spec fn opposite(button: Button) -> Button {
+  match button {
+    :left => :right
+    :right => :left
+    :middle => :middle
+  }
 }
 
 spec fn has_press(events: [Event]) -> Bool { events.any(event => event is :press(_)) }

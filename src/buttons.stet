@@ -35,6 +35,8 @@ pub fn Buttons.is_gripped(self) -> Bool { @hold is :click | :dragging }
 // Whether a finger has landed in time to drag, but may still only tap.
 pub fn Buttons.is_touched(self) -> Bool { @hold is :touched(_) }
 
+pub spec fn Buttons.has_same_hold(self, other: Buttons) -> Bool { @hold == other.hold }
+
 pub fn Buttons.rule_out_tap(edit self) {
   if @is_touched() { @hold = :dragging }
 }
