@@ -8,7 +8,7 @@ scrolling and its next deadline. It reads no clock or device itself.
 | Moves one finger | Moves, and farther when the finger is fast |
 | Moves two fingers | Scrolls |
 | Flicks two fingers, if you've set `coast_time` | Goes on scrolling, and slows to a stop. A touch catches the page, and doesn't click |
-| Taps or presses with one, two or three fingers | Clicks the left, right or middle button |
+| Taps or presses with one, two or three fingers | Clicks the left, right or middle button. You can swap the first two |
 | Taps, lands again and moves | Drags. The finger may lift and come back, and a tap ends the drag |
 | Rests a thumb on the button, wobbles in a click, or brushes the pad while typing | Does nothing |
 
@@ -42,8 +42,10 @@ demo/main.stet has a whole event loop, and plays a recording of each gesture thr
 | `tick(now)` | At the deadline, which comes every 10 ms in a coast. Extra or late ticks do no harm |
 | `reset()` | When the pad is unplugged, its connection drops or your clock starts over |
 | `held_button()` | To see which button the events have left down |
+| `set_buttons_swapped(choice)` | At any moment, to turn the swap of left and right on or off. It gives no event |
+| `are_buttons_swapped()` | To see which way that's set |
 
-The calls that change the pad return a list of events: `:move(x, y)`, `:scroll(x, y)`,
+`update`, `key_typed`, `tick` and `reset` return a list of events: `:move(x, y)`, `:scroll(x, y)`,
 `:press(button)` and `:release(button)`. Distances are whole pixels, to the right and down.
 
 `now` is a Duration since any moment that you choose, such as `Clock.monotonic() - start`. Use one
@@ -67,8 +69,32 @@ a frame has gone without it, or the pointer may jump. A coordinate has to be wit
 
 NOTES.md has the finer rules.
 
+### Swapping the buttons
+For a computer that's set up for a left-handed mouse, make the pad with `are_buttons_swapped: true`,
+or flip it while it's in use. It keeps its fingers, its typing pause and any coast, and `reset`
+keeps your latest choice.
+
+```stet
+import input/touchpad { Contact, Settings, Touchpad }
+
+fn main() {
+  var pad = Touchpad(Settings { button_top: 50_000 })
+  finger = Contact { id: 1, x: 30_000, y: 20_000 }
+  Console.print("{pad.update(0ms, [finger], false)}")  // []
+
+  // The very next press goes by the switch, even if the finger has already landed.
+  pad.set_buttons_swapped(true)
+  Console.print("{pad.are_buttons_swapped()}")  // true
+  Console.print("{pad.update(60ms, [], false)}")  // [press(right)]
+
+  // A button that's already down stays as it is, until its click or drag is over.
+  pad.set_buttons_swapped(false)
+  Console.print("{pad.tick(260ms)}")  // [release(right)]
+}
+```
+
 ## Known limits
-The input can't always say what the hand meant.
+The input can't always say what the hand meant. The buttons named here are before any swap.
 - **A palm that lands just after a tap or a drag** is taken for a dragging finger until the next
   key. If it has slid over 4 mm by then, keys are ignored and it drags until it lifts. The other way
   round, a key ends a real drag whose finger hasn't yet gone over 4 mm since it last landed.
@@ -99,7 +125,12 @@ are in proved.stet.
 Buttons
 - **A button is released as the same button that was pressed,** and none is pressed while one is
   down. A physical click holds one button from start to finish, unless you call `reset`. The number
-  of fingers chooses that button, unless the click comes in the middle of a drag.
+  of fingers and the swap choose that button, unless the click comes in the middle of a drag. All
+  this holds if the swap is flipped while a button is down.
+- **Swapping changes only which button an event names.** However often the switch is set, each call
+  gives the same events and deadline as on a pad that's never swapped, except that left and right
+  trade places in a press made while the swap is on, and so in its release. The latest choice is
+  the one that counts and that the pad reports, even after a reset.
 - **No button goes down by itself.** It takes the physical click, or the last finger lifting within
   `tap_time` of when the touch began.
 - **No button sticks.** After a frame with no contact and no click, either every button is up or
@@ -157,7 +188,8 @@ What's ignored
 - **Nor does a contact that has stayed within 1.5 mm of where it landed on the strip,** while a
   finger that's down has ever been over 4 mm from where it landed.
 
-No call changes the settings, and `reset` leaves the pad just like a new one with those settings.
+No call changes the settings, except `set_buttons_swapped`, which changes its one setting and nothing
+else in the pad. `reset` leaves the pad just like a new one with the settings that it has then.
 A touch is held back as a possible tap for `tap_time` at most. No call panics.
 
 ## What's only tested
