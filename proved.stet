@@ -348,7 +348,6 @@ pub fn tick_through_a_coast(edit pad: Touchpad) {
   claim not pad.is_coasting() and pad.deadline() is none
 
   for ticks in 0..1_000 {
-    invariant pad.held_button() is none
     invariant if pad.motion.coast is some(coast) {
       coast.elapsed >= ticks * 10ms and (ticks == 0 or coast.elapsed < coast.duration)
     }

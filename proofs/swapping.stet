@@ -111,6 +111,8 @@ proof fn dry_runs_are_alike(
   buttons_ignore_swap(
     p.ready, q.ready, now, is_pressed, p.fingers.ids.size, p.verdict, a.settings, b.settings,
   )
+
+  // The motion only asks whether a button is down, and never which.
   motion_ignores_swap(
     a.motion,
     now,
