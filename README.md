@@ -188,9 +188,9 @@ What's ignored
 - **Nor does a contact that has stayed within 1.5 mm of where it landed on the strip,** while a
   finger that's down has ever been over 4 mm from where it landed.
 
-No call changes the settings, except `set_buttons_swapped`, which changes its one setting and nothing
-else in the pad. `reset` leaves the pad just like a new one with the settings that it has then.
-A touch is held back as a possible tap for `tap_time` at most. No call panics.
+No call changes the settings, except `set_buttons_swapped`, which changes its one setting and
+nothing else in the pad. `reset` leaves the pad just like a new one with the settings that it has
+then. A touch is held back as a possible tap for `tap_time` at most. No call panics.
 
 ## What's only tested
 - Which touches are taps, which button a tap chooses, and which landings start or resume a drag.
