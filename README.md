@@ -122,6 +122,9 @@ The input can't always say what the hand meant. The buttons named here are befor
 These hold for any settings. The claims about one call are in touchpad.stet, and those about many
 are in proved.stet.
 
+Here a finger is a contact that the pad counts, and not one that it takes for a thumb or a palm.
+That an ordinary contact does count is only tested.
+
 Buttons
 - **A button is released as the same button that was pressed,** and none is pressed while one is
   down. A physical click holds one button from start to finish, unless you call `reset`. The number
@@ -131,8 +134,9 @@ Buttons
   gives the same events and deadline as on a pad that's never swapped, except that left and right
   trade places in a press made while the swap is on, and so in its release. The latest choice is
   the one that counts and that the pad reports, even after a reset.
-- **No button goes down by itself.** It takes the physical click, or the last finger lifting within
-  `tap_time` of when the touch began.
+- **No button goes down by itself.** In a frame, it takes the physical click, or the last finger
+  lifting within `tap_time` of when the touch began. That `tick`, `key_typed` and `reset` never
+  click is only tested.
 - **No button sticks.** After a frame with no contact and no click, either every button is up or
   there's a deadline, and a tick at that deadline releases it. The deadline is `drag_start_time`
   after a tap, and otherwise `reposition_time` after the fingers have gone. Empty frames don't move
@@ -147,14 +151,15 @@ Motion
   a palm, that has moved since the frame before. It goes no farther than that finger's step at the
   higher gain, plus a carried fraction of a pixel. Outside a coast, a scroll takes two fingers and
   no button, and their average limits it in the same way.
-- **No fraction of a pixel is lost,** in pointing, dragging or scrolling. In each frame, what's sent
-  and what's carried grow by exactly the steps that the pad follows, times the gain, or by what a
-  coast has come to owe. Only `reset` clears what's carried. The pad follows no step during a
-  possible tap or a click's wobble. In a drag it follows one finger at a time, and otherwise it
-  pauses after one of several fingers lifts.
-- **Slow movement adds up.** Once a lone contact has moved the pointer at a measured 20 mm/s or
-  less, and while it stays that slow, the pointer is within two pixels of its travel at `slow_gain`.
-  That's for any distance, in a drag too, until a key is typed or the physical button changes.
+- **No fraction of a pixel is lost,** in pointing, dragging, scrolling or coasting. Each step that
+  the pad follows counts in full, times the gain, and the fraction that's left is carried until a
+  `reset`. Steps are skipped in a possible tap, a click's wobble or the pause after a finger lifts.
+  In a drag, each frame follows one finger's step. If several fingers move, the pointer can go
+  farther in all than any of them.
+- **Slow movement adds up.** Once a finger has moved the pointer at a measured 20 mm/s or less, and
+  while every step stays that slow, the pointer is within two pixels of its travel at `slow_gain`.
+  That's for any distance, in a drag too, until a key is typed or the physical button changes. It's
+  proved with nothing else on the pad, not even a thumb.
 
 Coasting
 - **A coast that nothing stops goes the same number of pixels,** however often, late or out of order
@@ -166,24 +171,25 @@ Coasting
   A key, a press, a reset or a finger stops it, and that call scrolls nothing.
 - **A coast only starts as the last finger lifts,** after two fingers have been down and moving with
   no key, button or landing since. With a `coast_time` of 0, none does.
-- **A touch that begins before a coast's end time presses no button,** unless the pad is pressed.
-  That holds up to and including the first frame in which none of its fingers has stayed down.
-- Given the fingers' travel, the flick follows the rules about slant, 80 mm and 4 mm. Adding up
-  that travel is only tested.
+- **The fingers that catch a coast don't click,** even as they lift, unless the pad is pressed. Once
+  they've all lifted or turned into thumbs, another finger can tap, even before the coast's end
+  time.
+- **A flick follows the rules in NOTES.md about its slant and its length.** Adding up the fingers'
+  travel is only tested, and so is giving the coast the flick's speed and direction.
 
 What's ignored
 - **Wobble in a click.** From the frame that presses the pad, nothing moves or scrolls while the
   same contacts stay within 1.5 mm of where they were. The same holds for 200 ms from the release.
   While the pad stays pressed, it also holds if contacts lift, or land up to 80 ms after the press
   and stay within 1.5 mm of where they landed.
-- **Brushing the pad while typing.** Once a key has released any button, there's no event until
-  `typing_pause` after the latest key, unless the pad is pressed or reset. That leaves out a key in
-  a physical click, or in a drag with a finger down that has been over 4 mm from where it landed.
-- **A resting palm never keeps a tap's button down past a key.** Every other key releases the
-  button, so one does if the pad isn't pressed and its only contact has stayed in a square 2.8 mm
-  wide since it landed.
+- **Brushing the pad while typing.** A key releases any button that's down. Then there's no event
+  until `typing_pause` after the latest key, unless the pad is pressed or reset. But a key does
+  nothing in a physical click, or in a drag with a finger down that has been over 4 mm from where it
+  landed.
+- **A resting palm never keeps a tap's button down past a key.** That's proved if the pad isn't
+  pressed, and the palm is its only contact and has stayed in a square 2.8 mm wide since it landed.
 - **A resting thumb or palm never counts as a finger,** while it stays in a square 2.8 mm wide. For
-  a thumb, that's proved if it's on the strip and no other contact has been since the pad was new.
+  a thumb, that's proved if it's the only contact to have touched the strip since the pad was new.
   For a palm, it's proved if it was down as a key started the pause, and stays down.
 - **Nor does a contact that has stayed within 1.5 mm of where it landed on the strip,** while a
   finger that's down has ever been over 4 mm from where it landed.
@@ -196,12 +202,14 @@ then. A touch is held back as a possible tap for `tap_time` at most. No call pan
 - Which touches are taps, which button a tap chooses, and which landings start or resume a drag.
 - Which of several fingers a drag follows, and that the others' trembling changes nothing.
 - How fast a finger is measured to go above 20 mm/s, and so which gain between the two it gets.
-- When a thumb or a palm becomes a finger, and the other rules for several contacts on the strip,
-  such as that two which slide or rest there together stay fingers.
+- That a contact which lands above the strip counts as a finger, and when a thumb or a palm becomes
+  one.
+- The other rules for several contacts on the strip, such as that two which slide or rest there
+  together stay fingers.
 - That the fingers which are left pause for 100 ms after one lifts, and no longer.
 - Which frames count toward a flick, that a flick does start a coast, and the 100 ms between the two
   lifts. These are compared with a plain model on generated sessions.
-- That a catch is held still, and that a finger which replaces it doesn't click either.
+- That a catch is held still, and that a finger which replaces it meanwhile doesn't click either.
 - With coasting off, that a resting thumb changes no event at all, and that missed ticks and the
   order of contacts don't. Nor does leaving out frames in which nothing changed, except that the
   next step is measured as slower. These are tried on generated sessions.
