@@ -90,3 +90,75 @@ all four, and README.md now calls them only tested.
 
 README.md also said that any touch which begins before a coast's end time presses no button. That's
 only proved for the fingers that stop the coast, and it now says so.
+
+## 2027-01-09, a second review, at a6de669
+The code is the same as in the review above, so its three bugs are still open. The units and
+settings are as there, except that **the pointer gains are the defaults** unless a case says
+otherwise.
+
+### What I tried
+I added the package to a separate program, and looked where the first review didn't.
+- Speed and leaps when frames come unevenly: one for each contact's event, repeated, or in bunches.
+- 4,000 random sessions, of about 490,000 calls, with varied settings and mostly with coasting on.
+  No answer changed when each call was made twice, when stale ticks were added, or when a thumb or a
+  palm trembled in the fingers' own frames. Mirroring the pad and natural scrolling only changed
+  signs.
+- Times of 0 and of forever, the largest gains and coordinates, and a coast of 1 ms and of 10 s.
+- Ten minutes at 1 µm a frame gave exactly its 2,400 pixels. A drag with 80,000 contacts, and
+  500,000 scrolling frames with the clock stopped, each took under 0.2 s.
+
+I found no panic. I didn't check what README.md calls proved. All input was made up.
+
+### Bugs, worst first
+Both need an app that sends a frame for each contact's event, with every contact listed in each.
+
+**4. A resting thumb makes the pointer go half as far again.**
+- Input: a finger lands at (10, 20) at 0, and a thumb at (50, 55). They rest, with a frame at 300.
+  The finger then goes 1.6 mm to the right at each of 316, 332… 780, which is 48 mm at 100 mm/s.
+  The thumb trembles between x = 50 and 50.01. At each of those times there's a frame with the
+  thumb's change, and then one with the finger's.
+- Right answer: 399 pixels, as with no thumb, or with both changes in one frame. Rule 5 says that a
+  resting thumb changes nothing that my fingers do.
+- What it did: 610 pixels. It's 577 if the thumb's frame comes 1 ms before the finger's, and 446 if
+  it comes halfway between two.
+- It spoils fine aim too. In 150 steps of 0.32 mm, which is 20 mm/s, 48 mm gives 235 pixels, where
+  `slow_gain` makes it 192.
+- A still finger that holds the pad down for a drag does the same as the thumb: 610 against 399.
+
+**5. A resting thumb makes a fast stroke vanish.**
+- Input: as in bug 4, but the finger makes three steps of 21 mm, at 316, 332 and 348.
+- Right answer: 1,260 pixels, as with no thumb. That's rule 5 again, and at 1.3 m/s the finger is
+  well under the 2 m/s of a leap.
+- What it did: no event at all. It's the same with the thumb's frames halfway between the finger's,
+  with both gains at 4,000, or with the steps 33 ms apart, which is only 0.64 m/s. Steps of 20 mm
+  are fine.
+- A hard flick is lost in the same way, with no thumb. There's no strip, and `coast_time` is 800.
+  Fingers land at (30, 5) and (50, 5) at 0, go 21 mm down at each of 316, 332, 348 and 364, and lift
+  at 380. With a frame for each finger, the page goes 336 pixels and doesn't coast. With shared
+  frames it goes 3,872.
+
+### For the owner to decide
+These follow the written rules, but could hurt a user. None is among README.md's known limits.
+- **Frames that arrive in bunches speed the pointer up,** as when an app times them by their arrival
+  over a network. Bug 4's stroke, with no thumb, goes 601 pixels and not 399 if its frames come in
+  threes, every 48 ms. Repeating the latest frame every 1 ms makes it 511. README.md only says that
+  a step after a silence is measured as slower.
+- **A contact that flickers clicks,** since a tap has no shortest time. A pointing finger lifts at
+  310, and is seen again only at 320. That's a left click, and if it's back for good at 340, it goes
+  on to drag. Two fingers that flicker like that after a scroll give a right click.
+- **A palm that creeps becomes a finger.** One that was down at a key creeps 4.1 mm in 41 s. A
+  finger's tap beside it then does nothing, its pointing scrolls, and its press is a right click.
+- **A drag is dropped if its finger comes back on the strip.** It lands at (30, 52), 400 ms after it
+  lifted, and goes up at 30 mm/s. The button is released 100 ms later, with the finger down and
+  moving. From (30, 49) the drag goes on.
+- **Fingers on both sides of the strip's edge are miscounted.** Two at y = 49 and 51 point instead
+  of scrolling sideways, and their tap is a left click. A tap by three, at y = 45, 51 and 51, is a
+  left click, or a right click if the upper one lifts at 60 and the others at 70.
+- **A right click just after a tap can be lost.** After a tap from 0 to 60, a finger lands at 150
+  and rests, and a second lands at 400. A press from 500 to 600 only releases the left button.
+- **A key that overlaps the end of a click starts no pause.** The key is at 390, and the pad is let
+  up at 400. A brush from 450 to 510 clicks.
+- **A key that's reported out of order shortens the pause.** After keys timed 500 and then 300, a
+  brush from 720 to 780 clicks.
+- **A reset in a physical click presses again,** perhaps as another button. A two-finger press that
+  has one finger left gives right down, right up at the reset, and left down in the next frame.
