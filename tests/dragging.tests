@@ -181,6 +181,45 @@ test "two fingers right after a tap or a drag scroll, and don't drag" {
   expect rig.new_events() == [:release(:left), :scroll(0, 16)]
 }
 
+// A finger lands, and goes 1 mm down every 10 ms for 200 ms. A second lands after this delay, and
+// moves with it. Returns the events before that frame, in it, and from then until both have lifted.
+fn scroll_with_a_late_finger(
+  edit rig: Rig,
+  delay: Duration,
+) -> (List<Event>, List<Event>, List<Event>) {
+  rig.land(1, 30 * mm, 10 * mm)
+  frames = delay / rig.frame_time
+  rig.slide([1], 0, mm, frames: frames - 1)
+  before = rig.new_events()
+  rig.shift([1], 0, mm)
+  rig.land(2, 50 * mm, 12 * mm)
+  landing = rig.new_events()
+  rig.slide([1, 2], 0, mm, frames: 20 - frames)
+  rig.contacts.clear()
+  rig.send_frame()
+  (before, landing, rig.new_events())
+}
+
+test "a second finger within 80 ms turns a drag into a scroll, even if the first has moved" {
+  (has_dragged, pause) = each((false, 90ms), (true, 340ms))
+  (delay, moved, scrolled) = each((20ms, 0, 144), (80ms, 24, 96))
+  var rig = waiting_for_a_finger(has_dragged)
+  rig.wait(pause - rig.frame_time)
+  (before, landing, after) = scroll_with_a_late_finger(edit rig, delay)
+  expect before == List.filled(moved / 4, :move(0, 4))
+  expect landing == [:release(:left)]
+  expect after == List.filled(scrolled / 8, :scroll(0, 8))
+  expect rig.pad.deadline() is none
+}
+
+test "a later second finger joins the drag" {
+  var rig = waiting_for_a_finger(each(false, true))
+  rig.wait(80ms)
+  (before, landing, after) = scroll_with_a_late_finger(edit rig, 90ms)
+  expect landing == [] and before + after == List.filled(72 / 4, :move(0, 4))
+  expect rig.pad.deadline() == rig.now + 500ms
+}
+
 test "a two-finger tap right after a tap or a drag is a right click" {
   var rig = waiting_for_a_finger(each(false, true))
   rig.tap(2)
