@@ -420,6 +420,46 @@ test "in a drag, fingers that only tremble change nothing that the pointer does"
   }
 }
 
+// The first finger goes at any pace, and a short tap time may run out before the second lands.
+test "two fingers that land within 80 ms do the same after a tap or a drag as without one" (
+  seed: u64,
+) {
+  var rng = random.new(seed)
+  settings = Settings { ..flat, tap_time: (1 + rng.below(20)) * 10ms, coast_time: 800ms }
+  var held = Rig(settings), fresh = Rig(settings)
+  held.tap(1)
+  if rng.below(2) == 0 {
+    held.land(1, 20 * mm, 20 * mm)
+    held.slide([1], 2 * mm, 0)
+    held.lift(1)
+  }
+
+  held.wait(rng.below(190) * 1ms)
+  fresh.now = held.now
+  delay = if rng.below(4) == 0 { 80ms } else { rng.below(80_000) * 1us }
+  (frames, pace) = (1 + rng.below(8), 1 << rng.below(14))
+  (x, y) = (rng.below(2 * pace + 1) - pace, rng.below(2 * pace + 1) - pace)
+  var rigs = [held, fresh]
+  for edit rig in rigs {
+    rig.land(1, 20 * mm, 20 * mm)
+    landed_at = rig.now
+    rig.frame_time = delay / frames
+    rig.slide([1], x, y, frames: frames - 1)
+    _ = rig.new_events()
+
+    rig.frame_time = landed_at + delay - rig.now
+    rig.shift([1], x, y)
+    rig.land(2, 40 * mm, 20 * mm)
+    rig.frame_time = 10ms
+    rig.slide([1, 2], x, y, frames: 10)
+    rig.lift(1)
+    rig.lift(2)
+    rig.wait(1s)
+  }
+
+  expect rigs[0].new_events() == [Event.release(:left)] + rigs[1].new_events()
+}
+
 // The fingers wander at any pace, so some only wobble and others go on to drag.
 test "fingers that are reported up to 80 ms after a press move just as if they weren't late" (
   seed: u64,
