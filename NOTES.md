@@ -74,8 +74,10 @@ Taps and drags
 - A tap counts the most fingers that were down at once. Four or more don't click.
 - A one-finger tap presses as the finger lifts, and releases `drag_start_time` later. A tap with two
   or three presses and releases at once, so only the left button drags by tapping.
-- Two fingers that land after a tap, or while a drag is waiting, release the left button, and then
-  scroll or tap as usual.
+- When a finger lands after a tap, or while a drag is waiting, a second that lands up to and
+  including 80 ms later releases the left button, even if the first has moved. So does a later one,
+  while the first may still be a tap. They then scroll or tap as usual, and motion that was sent
+  stays. Any other second finger joins the drag, as does one in a physical click.
 
 Swapped buttons
 - The swap trades left for right in taps, drags and physical clicks. The middle button stays, and

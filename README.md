@@ -98,6 +98,9 @@ The input can't always say what the hand meant. The buttons named here are befor
 - **A palm that lands just after a tap or a drag** is taken for a dragging finger until the next
   key. If it has slid over 4 mm by then, keys are ignored and it drags until it lifts. The other way
   round, a key ends a real drag whose finger hasn't yet gone over 4 mm since it last landed.
+- **A scroll just after a tap or a drag can drag.** Until its second finger lands, the first one's
+  motion is sent with the button down. If that's over 80 ms, and the first has gone over 1.5 mm, it
+  stays a drag. The other way round, a second finger within 80 ms always ends a tap's drag.
 - **A finger that's reported over 80 ms after the press** isn't held, so its wobble drags. One that
   comes sooner loses the first 1.5 mm of a drag that it meant, and isn't counted in choosing the
   button.

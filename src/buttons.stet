@@ -3,6 +3,7 @@
 import ./events { Button, Event, events_join, has_no_motion, leads, mouse_holding }
 import ./settings { Settings }
 import ./taps { Verdict }
+import ./touch { together_time }
 
 // Why a button is down.
 type Hold =
@@ -19,6 +20,9 @@ pub type Buttons {
 
   // The one that went down last. It's chosen then, and stays the same through all of its holds.
   button: Button = :left,
+
+  // When a finger ended the latest wait, until a second one joins it.
+  lone_since: Duration? = none,
 }
 
 pub fn Buttons.new() -> Buttons { Buttons { hold: :nothing } }
@@ -35,7 +39,9 @@ pub fn Buttons.is_gripped(self) -> Bool { @hold is :click | :dragging }
 // Whether a finger has landed in time to drag, but may still only tap.
 pub fn Buttons.is_touched(self) -> Bool { @hold is :touched(_) }
 
-pub spec fn Buttons.has_same_hold(self, other: Buttons) -> Bool { @hold == other.hold }
+pub spec fn Buttons.has_same_hold(self, other: Buttons) -> Bool {
+  @hold == other.hold and @lone_since == other.lone_since
+}
 
 pub fn Buttons.rule_out_tap(edit self) {
   if @is_touched() { @hold = :dragging }
@@ -82,7 +88,9 @@ pub fn Buttons.follow_frame(
   claim if count > 0 and verdict is :no_tap {
     @is_gripped()
       or (@held() is none
-        and (not (old self).is_gripped() or (old self).is_clicked() != is_pressed))
+        and (not (old self).is_gripped()
+          or (old self).is_clicked() != is_pressed
+          or count > 1 and old @lone_since is some(since) and now - since <= 80ms))
   }
 
   claim if result.any(event => event is :press(_)) { is_pressed or verdict is :tap(_) }
@@ -134,6 +142,9 @@ fn Buttons.follow_fingers(
 ) -> List<Event> {
   claim leads((old self).held(), result, @held())
 
+  if @hold is :waiting(_, _) and count > 0 { @lone_since = now }
+  came_together = count > 1 and @lone_since.take() is some(since) and now - since <= together_time
+
   match (@hold, verdict) {
     (:click, _) => []
     (:nothing | :touched(:tap), :tap(fingers)) => @tap(now, fingers, settings)
@@ -144,7 +155,8 @@ fn Buttons.follow_fingers(
     (:waiting(_, _), _) if count == 0 => []
 
     // Several fingers have come to scroll or to tap, and not to drag.
-    (:waiting(_, _) | :touched(_), :undecided) if count > 1 => @release()
+    _ if came_together => @release()
+    (:touched(_), :undecided) if count > 1 => @release()
     (:waiting(after, _) | :touched(after), :undecided) => @keep_down_as(:touched(after))
     _ if count > 0 => @keep_down_as(:dragging)
     else => @keep_down_as(:waiting(:drag, now + settings.reposition_time))

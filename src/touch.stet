@@ -12,7 +12,7 @@ const drift = 4_000
 const release_time = 200ms
 
 // Contacts that land this close in time were put down together.
-const together_time = 80ms
+pub const together_time = 80ms
 
 type Role =
   | finger

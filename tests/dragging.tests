@@ -1,12 +1,13 @@
 import touchpad { Event }
 import ./rig { Rig, mm, total_move }
 
-// Taps, lands again and drags by eight pixels.
+// Taps, lands again and drags by eight pixels. It's then too late for a second finger to scroll.
 fn dragging() -> Rig {
   var rig = Rig()
   rig.tap(1)
   rig.land(1, 20 * mm, 20 * mm)
   rig.slide([1], 2 * mm, 0)
+  rig.wait(80ms)
   expect rig.new_events() == [:press(:left), :move(8, 0)]
   rig
 }
@@ -218,6 +219,27 @@ test "a later second finger joins the drag" {
   (before, landing, after) = scroll_with_a_late_finger(edit rig, 90ms)
   expect landing == [] and before + after == List.filled(72 / 4, :move(0, 4))
   expect rig.pad.deadline() == rig.now + 500ms
+}
+
+test "a second finger doesn't end a drag that has become a physical click" {
+  var rig = waiting_for_a_finger(false)
+  rig.land(1, 20 * mm, 20 * mm)
+  rig.slide([1], 2 * mm, 0)
+  expect rig.new_events() == [:move(8, 0)]
+  rig.is_pressed = true
+  if each(false, true) { rig.send_frame() }
+  rig.land(2, 80 * mm, 40 * mm)
+  expect rig.new_events() == []
+}
+
+test "a frame that's out of order doesn't make a later second finger an early one" {
+  var rig = waiting_for_a_finger(false)
+  rig.land(1, 20 * mm, 20 * mm)
+  rig.slide([1], mm, 0, frames: 8)
+  rig.land(2, 80 * mm, 40 * mm)
+  rig.frame_time = -20ms
+  rig.send_frame()
+  expect rig.pad.held_button() == :left
 }
 
 test "a two-finger tap right after a tap or a drag is a right click" {
