@@ -18,6 +18,9 @@ pub type Rig {
 
 pub fn Rig.new(settings: Settings = flat) -> Rig { Rig { pad: Touchpad(settings) } }
 
+// Returns a rig whose frames take no time, for a test that gives each time by `wait_until`.
+pub fn Rig.timed(settings: Settings = flat) -> Rig { Rig { ..Rig(settings), frame_time: 0s } }
+
 pub fn Rig.send_frame(edit self) {
   @now += @frame_time
   @events.append(@pad.update(@now, @contacts, @is_pressed))
@@ -79,6 +82,8 @@ pub fn Rig.wait(edit self, time: Duration) {
     @events.append(@pad.tick(deadline))
   }
 }
+
+pub fn Rig.wait_until(edit self, time: Duration) { @wait(time - @now) }
 
 // Returns the events since the last time that this was called.
 pub fn Rig.new_events(edit self) -> List<Event> { replace(edit @events, []) }

@@ -1,0 +1,66 @@
+// Some apps send a frame for each contact's event, so a finger stays put in the others' frames.
+
+import touchpad { Settings }
+import ./rig { Rig, mm, total_move }
+
+const accelerated = Settings { button_top: 50 * mm }
+const thumb = 9
+
+// A finger lands, and makes these steps to the right, 16 ms apart from 316 ms on. If there's a
+// thumb, it trembles in a frame of its own this long before each step. Returns the pointer's
+// travel.
+fn stroke(landing: Duration, steps: [Int], thumb_lead: Duration?) -> (Int, Int) {
+  var rig = Rig.timed(accelerated)
+  if thumb_lead is not none { rig.land(thumb, 50 * mm, 55 * mm) }
+  rig.wait_until(landing)
+  rig.land(1, 10 * mm, 20 * mm)
+  for at, step in steps {
+    time = 316ms + at * 16ms
+    if thumb_lead is some(lead) {
+      rig.wait_until(time - lead)
+      rig.slide([thumb], if at % 2 == 0 { 10 } else { -10 }, 0)
+    }
+
+    rig.wait_until(time)
+    rig.slide([1], step, 0)
+  }
+
+  total_move(rig.new_events())
+}
+
+fn each_thumb_lead() -> Duration? { each(none, 0ms, 1ms, 8ms) }
+
+test "a thumb's own frames don't speed the pointer up" {
+  expect stroke(300ms, List.filled(30, 1_600), each_thumb_lead()) == (399, 0)
+}
+
+test "nor do they spoil a slow aim" {
+  expect stroke(0ms, List.filled(150, 320), each_thumb_lead()) == (192, 0)
+}
+
+test "nor does repeating the latest frame" {
+  var rig = Rig(accelerated)
+  rig.frame_time = 1ms
+  rig.land(1, 10 * mm, 20 * mm)
+  for _ in 0..30 {
+    rig.slide([], 0, 0, frames: 15)
+    rig.slide([1], 1_600, 0)
+  }
+
+  expect total_move(rig.new_events()) == (399, 0)
+}
+
+test "nor do the frames of a still finger in a drag" {
+  var rig = Rig.timed(accelerated)
+  rig.land(2, 50 * mm, 20 * mm)
+  rig.press()
+  rig.wait_until(300ms)
+  rig.land(1, 10 * mm, 20 * mm)
+  for at in 0..30 {
+    rig.wait(16ms)
+    rig.slide([2], if at % 2 == 0 { 10 } else { -10 }, 0)
+    rig.slide([1], 1_600, 0)
+  }
+
+  expect total_move(rig.new_events()) == (399, 0)
+}
