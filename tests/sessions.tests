@@ -103,21 +103,55 @@ test "only a slide moves or scrolls, and by no more than its own length" (seed: 
   }
 }
 
+// A finger that landed on the button together with a thumb would be taken for its partner.
+fn session_above_the_strip(seed: u64) -> List<Action> {
+  session(seed).map(action => {
+    if action is :land_or_lift(id, _) { Action.land_or_lift(id, false) } else { action }
+  })
+}
+
+// The thumb lands, trembles or lifts, without a frame being sent.
+fn stir_thumb(edit rig: Rig, edit rng: random.Rng) {
+  rig.contacts.retain(contact => contact.id != 9)
+  if rng.below(10) > 0 {
+    thumb = Contact { id: 9, x: 50 * mm + rng.below(2_800), y: 50 * mm + rng.below(2_800) }
+    rig.contacts.insert(0, thumb)
+  }
+}
+
 test "a thumb that comes, trembles and goes changes no event" (seed: u64) {
   var bare = Rig(), with_thumb = Rig(), rng = random.new(seed)
-  for generated in session(seed) {
-    // A finger that landed on the button together with the thumb would be taken for its partner.
-    action: Action = if generated is :land_or_lift(id, _) {
-      :land_or_lift(id, false)
-    } else {
-      generated
-    }
+  for action in session_above_the_strip(seed) {
+    stir_thumb(edit with_thumb, edit rng)
+    act(edit bare, action)
+    act(edit with_thumb, action)
+    expect with_thumb.new_events() == bare.new_events()
+  }
+}
 
-    with_thumb.contacts.retain(contact => contact.id != 9)
-    if rng.below(10) > 0 {
-      thumb = Contact { id: 9, x: 50 * mm + rng.below(2_800), y: 50 * mm + rng.below(2_800) }
-      with_thumb.contacts.insert(0, thumb)
-    }
+// Sends a few frames in which only the thumb stirs, within this time from now. The rig's clock
+// stays as it was, so that the next action comes when it would have.
+fn send_thumb_frames(edit rig: Rig, edit rng: random.Rng, time: Duration) {
+  (start, frame_time) = (rig.now, rig.frame_time)
+  for _ in 0..rng.below(4) {
+    stir_thumb(edit rig, edit rng)
+    rig.frame_time = (start + time - rig.now) * rng.below(5) / 4
+    rig.send_frame()
+  }
+
+  rig.now = start
+  rig.frame_time = frame_time
+}
+
+test "nor does one that has frames of its own, at any gains" (seed: u64) {
+  settings = Settings { ..unusual_settings(seed), button_top: 50 * mm }
+  var bare = Rig(settings), with_thumb = Rig(settings), rng = random.new(seed)
+  for action in session_above_the_strip(seed) {
+    send_thumb_frames(edit with_thumb, edit rng, match action {
+      :wait(time) => time
+      :type_key => 0s
+      else => bare.frame_time
+    })
 
     act(edit bare, action)
     act(edit with_thumb, action)
@@ -273,11 +307,9 @@ fn unusual_settings(seed: u64) -> Settings {
   }
 }
 
-// Some pads only send a frame when something changes. The gain is flat, since a step that follows a
-// silence is measured as slower.
+// Some pads only send a frame when something changes.
 test "frames that only repeat the one before change no event" (seed: u64) {
-  unusual = unusual_settings(seed)
-  settings = each(flat, Settings { ..unusual, fast_gain: unusual.slow_gain })
+  settings = each(flat, unusual_settings(seed))
   var silent = Rig(settings), repeating = Rig(settings)
   for action in session(seed) {
     act(edit silent, action)
