@@ -116,6 +116,8 @@ The input can't always say what the hand meant. The buttons named here are befor
   4 pixels off.
 - **Motion that's held back is dropped:** in a possible tap, in a click's wobble, and the first
   0.5 mm when another finger takes over a drag.
+- **The first step after a rest is measured as slower,** since it's timed from when that finger last
+  moved. It makes no difference whether frames came meanwhile.
 - **Fingers that landed in the typing pause don't count until they slide,** so a click with two of
   them is a left click.
 - **An id that's reused with no frame in between** is only noticed as a leap. A finger that lands
@@ -213,9 +215,9 @@ then. A touch is held back as a possible tap for `tap_time` at most. No call pan
 - Which frames count toward a flick, that a flick does start a coast, and the 100 ms between the two
   lifts. These are compared with a plain model on generated sessions.
 - That a catch is held still, and that a finger which replaces it meanwhile doesn't click either.
-- With coasting off, that a resting thumb changes no event at all, and that missed ticks and the
-  order of contacts don't. Nor does leaving out frames in which nothing changed, except that the
-  next step is measured as slower. These are tried on generated sessions.
+- With coasting off, that a resting thumb changes no event at all, even with frames of its own, and
+  that missed ticks and the order of contacts don't. Nor does leaving out frames in which nothing
+  changed. These are tried on generated sessions, whose steps are under 20 mm.
 
 The tests try each distance and time at its limit and just past it, and each of the caller's times
 both above and below its default. The values have only been tried on made-up input, and not on a

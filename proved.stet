@@ -109,6 +109,7 @@ pub fn follow_a_slow_finger(
     invariant pad.is_tracking(id) and pad.motion.speedometer.speed <= 20_000
     invariant pad.settings == start.settings and pad.hand.is_pressed == is_pressed
     invariant pad.hand.position_of(id) == path[i - 1].at and pad.hand.seen_at == path[i - 1].now
+    invariant pad.hand.moved_at_of(id) is some(since) and since <= path[i - 1].now
     invariant pad.motion.moved_since(start.motion, all)
       == pad.motion.move_for(path[0].at.step_to(path[i - 1].at), pad.settings)
 

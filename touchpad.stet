@@ -436,11 +436,10 @@ internal spec fn Touchpad.is_tracking(self, id: Int) -> Bool {
     and not @taps.is_undecided()
     and (@buttons.is_gripped() or not @motion.is_lifting())
     and @motion.finger_count == 1
-    and @motion.speedometer.measured_at == @hand.seen_at
 }
 
 internal spec fn Touchpad.has_tracked(self, before: Touchpad, id: Int, events: [Event]) -> Bool {
   step = @hand.travel_since(before.hand, id)
   @motion.moved_since(before.motion, events) == @motion.move_for(step, @settings)
-    and @motion.speedometer.stays_slow(before.motion.speedometer, step)
+    and @motion.speedometer.stays_slow(before.motion.speedometer, step, @hand.change_of(id))
 }

@@ -4,7 +4,7 @@ part proofs/counting
 
 import ./geometry { Coordinate, Point, Step }
 import ./settings { Settings }
-import ./touch { Pin, Touch, Trail, find_thumbs, has_no_partner, has_slid_finger, is_alone }
+import ./touch { Change, Pin, Touch, Trail, find_thumbs, has_no_partner, has_slid_finger, is_alone }
 
 // One thing that's touching the pad, in micrometers. Its id stays the same until it lifts.
 pub data Contact { id: Int, x: Coordinate, y: Coordinate }
@@ -66,7 +66,14 @@ pub data Fingers {
   // There's a step for each id, unless a finger landed or lifted, or the physical button changed.
   // Then there are none, because that shifts the other fingers too.
   steps: List<Step>,
+
+  // There's always one of these for each id.
+  changes: List<Change>,
 } where steps.size == 0 or steps.size == ids.size
+
+pub fn Fingers.step_of(self, id: Int) -> Step? { @steps.get(try @ids.find(id)) }
+
+pub fn Fingers.change_of(self, id: Int) -> Change? { @changes.get(try @ids.find(id)) }
 
 // No finger goes this far in one frame at over 2 m/s. When a contact seems to, one finger has
 // lifted as another landed, and the pad has given both the same id.
@@ -129,6 +136,11 @@ pub spec fn Hand.pin_of(self, id: Int) -> Pin? {
 }
 
 pub spec fn Hand.trail_of(self, id: Int) -> Trail? { @touches.get(id)?.trail }
+
+// When this contact last landed or moved.
+pub spec fn Hand.moved_at_of(self, id: Int) -> Duration? { @touches.get(id)?.moved_at }
+
+pub spec fn Hand.change_of(self, id: Int) -> Change? { @touches.get(id)?.change }
 
 // Whether this contact is a finger, and has ever been over 4 mm from where it landed.
 pub spec fn Hand.is_slid_finger(self, id: Int) -> Bool {
@@ -215,6 +227,19 @@ pub fn Hand.after_frame(
       } else {
         Trail { landing: at }
       }
+  }
+
+  // A move is timed from when that same contact last landed or moved, whatever frames came between.
+  claim every id, at in positions {
+    if @moved_at_of(id) is some(since) and not result.has_leaped(self, id) {
+      if @position_of(id) == at {
+        result.change_of(id) == :stayed_put and result.moved_at_of(id) == since
+      } else {
+        result.change_of(id) == :moved(now - since) and result.moved_at_of(id) == now
+      }
+    } else {
+      result.change_of(id) == :landed and result.moved_at_of(id) == now
+    }
   }
 
   // A palm that stays in its place stays a palm.
@@ -340,6 +365,8 @@ fn Hand.fingers_since(self, before: Hand) -> Fingers {
   claim result.has_landing == any id: Int { @is_finger(id) and @step_of(id) is none }
   claim result.steps.size == if @is_steady_since(before) { result.ids.size } else { 0 }
   claim every at, step in result.steps { @step_of(@finger_ids()[at]) == step }
+  claim result.changes.size == result.ids.size
+  claim every at, change in result.changes { @change_of(@finger_ids()[at]) == change }
 
   ids = list_fingers(@touches)
   steps = finger_steps(@touches)
@@ -354,6 +381,7 @@ fn Hand.fingers_since(self, before: Hand) -> Fingers {
     has_landing: steps.size < ids.size,
     are_calm: have_stayed and not @is_pressed and not has_clicked,
     steps: if are_same and not has_clicked { steps } else { [] },
+    changes: finger_changes(@touches),
   }
 }
 
@@ -446,4 +474,11 @@ fn finger_steps(touches: Map<Int, Touch>) -> List<Step> {
   claim every at, step in result { step_in(touches, stepping_ids_in(touches)[at]) == step }
 
   touches.filter_map((_, touch) => touch.finger_step())
+}
+
+fn finger_changes(touches: Map<Int, Touch>) -> List<Change> {
+  claim result.size == finger_ids_in(touches).size
+  claim every at, change in result { touches.get(finger_ids_in(touches)[at])?.change == change }
+
+  touches.filter_map((_, touch) => if touch.acts_as_finger() { touch.change } else { none })
 }

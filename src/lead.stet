@@ -54,11 +54,6 @@ pub fn Lead.follow(edit self, fingers: Fingers) {
   }
 }
 
-// Returns the step of the finger that's in the lead.
-pub fn Lead.step_among(self, fingers: Fingers) -> Step? {
-  fingers.steps.get(try fingers.ids.find(try @finger))
-}
-
 // It's none if this step takes the finger farther than a tremble.
 fn Lead.slack_after(self, id: Int, step: Step) -> Slack? {
   slack = @slack.get(id) else Slack {}

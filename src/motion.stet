@@ -15,7 +15,7 @@ import ./speed { Speedometer, gain_at }
 const lift_time = 100ms
 
 pub type Motion {
-  pub readonly speedometer: Speedometer = Speedometer.at_rest(0s),
+  pub readonly speedometer: Speedometer = Speedometer(),
   pointer_carry: Carry = Carry(),
   scroll_carry: Carry = Carry(),
   pub readonly finger_count: Size = 0,
@@ -175,7 +175,7 @@ pub fn Motion.follow(
   }
 
   claim if fingers.steps is [step] {
-    @speedometer.measured_at == now and @speedometer.stays_slow(old @speedometer, step)
+    @speedometer.stays_slow(old @speedometer, step, fingers.changes.first())
   }
 
   if fingers.has_landing or is_dragging { @drop_momentum() }
@@ -189,21 +189,21 @@ pub fn Motion.follow(
   @finger_count = fingers.ids.size
   if @lifting_until is some(until) and now >= until { @lifting_until = none }
   if is_dragging { @lead.follow(fingers) } else { @lead = Lead() }
-  if fingers.steps.is_empty() or (@lifting_until is not none and not is_dragging) {
-    @speedometer = Speedometer.at_rest(now)
-    return coasted
+  pointing = @pointing_finger(fingers, is_dragging)
+  @speedometer.follow(fingers, pointing)
+
+  if pointing is some(id) and fingers.step_of(id) is some(step) { return @point(step, settings) }
+  if not is_dragging and @lifting_until is none and fingers.steps is [first, second] {
+    return @scroll(now, first, second, settings)
   }
 
-  // There's no finger in the lead until one has moved.
-  if is_dragging {
-    return @point(now, @lead.step_among(fingers) else Step {}, settings)
-  }
+  coasted
+}
 
-  match fingers.steps {
-    [step] => @point(now, step, settings)
-    [first, second] => @scroll(now, first, second, settings)
-    else => none
-  }
+// The pointer follows a lone finger, or in a drag, the one in the lead once any has moved.
+fn Motion.pointing_finger(self, fingers: Fingers, is_dragging: Bool) -> Int? {
+  if is_dragging { return @lead.finger }
+  if @lifting_until is none and fingers.ids is [only] { only } else { none }
 }
 
 // Sends what a coast has come to owe by this time.
@@ -235,7 +235,7 @@ fn Motion.follow_flick(edit self, now: Duration, count: Size, settings: Settings
   }
 }
 
-fn Motion.point(edit self, now: Duration, step: Step, settings: Settings) -> Event? {
+fn Motion.point(edit self, step: Step, settings: Settings) -> Event? {
   claim result is none | some(:move(_, _))
   claim if result is some(:move(x, y)) {
     step != Step {} and settings.allows(x, step.x) and settings.allows(y, step.y)
@@ -243,7 +243,7 @@ fn Motion.point(edit self, now: Duration, step: Step, settings: Settings) -> Eve
 
   claim @moved_since(old self, listed(result)) == @move_for(step, settings)
 
-  gain = gain_at(@speedometer.measure(now, step), settings)
+  gain = gain_at(@speedometer.speed, settings)
   (x, y) = @pointer_carry.add(2 * step.x * gain, 2 * step.y * gain)
   if x == 0 and y == 0 { none } else { :move(x, y) }
 }

@@ -1,7 +1,9 @@
 // Measures how fast the finger is going, and chooses a gain for that speed.
 
 import ./geometry { Step }
+import ./hand { Fingers }
 import ./settings { PixelsPerMeter, Settings }
+import ./touch { Change }
 
 // Speeds are in micrometers per second. The gain changes only between these two.
 const slow_speed = 20_000
@@ -12,25 +14,41 @@ const smoothing_micros = 20_000
 
 pub type Speed = Int where 0 <= it <= fast_speed
 
-pub type Speedometer { pub readonly speed: Speed = 0, pub readonly measured_at: Duration }
-
-pub fn Speedometer.at_rest(now: Duration) -> Speedometer { Speedometer { measured_at: now } }
-
-// Whether the speed is still 20 mm/s at most, if it was before and this step was no faster.
-pub spec fn Speedometer.stays_slow(self, before: Speedometer, step: Step) -> Bool {
-  micros = (@measured_at - before.measured_at).micros()
-  @speed <= 20_000 or before.speed > 20_000 or step.length() * 1_000_000 > 20_000 * micros
+pub type Speedometer {
+  pub readonly speed: Speed = 0,
+  finger: Int? = none,  // Whose speed it is.
 }
 
-pub fn Speedometer.measure(edit self, now: Duration, step: Step) -> Speed {
-  claim result == @speed and @measured_at == now and @stays_slow(old self, step)
+pub fn Speedometer.new() -> Speedometer { Speedometer {} }
+
+// Whether the speed is still 20 mm/s at most, if it was before and this step was no faster.
+pub spec fn Speedometer.stays_slow(self, before: Speedometer, step: Step, change: Change?) -> Bool {
+  @speed <= 20_000
+    or before.speed > 20_000
+    or change is some(:moved(time)) and step.length() * 1_000_000 > 20_000 * time.micros()
+}
+
+// Takes each frame, with the finger that the pointer follows in it, if any. A finger keeps its
+// speed while it stays put, but starts from rest after a move that the pointer didn't follow.
+pub fn Speedometer.follow(edit self, fingers: Fingers, followed: Int?) {
+  if followed is some(id)
+      and fingers.change_of(id) is some(:moved(time))
+      and fingers.step_of(id) is some(step)
+      and step != Step {} {
+    speed = speed_after(if @finger == id { @speed } else { 0 }, step, time)
+    self = Speedometer { speed, finger: id }
+  } else if @finger is some(id) and fingers.change_of(id) != :stayed_put {
+    self = Speedometer()
+  }
+}
+
+fn speed_after(speed: Speed, step: Step, time: Duration) -> Speed {
+  claim result <= 20_000 or speed > 20_000 or step.length() * 1_000_000 > 20_000 * time.micros()
 
   // A frame that's out of order counts as having arrived together with the one before.
-  elapsed_micros = max(now - @measured_at, 0s).micros()
-  travel = @speed * smoothing_micros + step.length() * 1_000_000
-  @speed = min(travel / (smoothing_micros + elapsed_micros), fast_speed)
-  @measured_at = now
-  @speed
+  elapsed_micros = max(time, 0s).micros()
+  travel = speed * smoothing_micros + step.length() * 1_000_000
+  min(travel / (smoothing_micros + elapsed_micros), fast_speed)
 }
 
 pub fn gain_at(speed: Speed, settings: Settings) -> PixelsPerMeter {

@@ -29,10 +29,16 @@ pub data Pin { place: Point, until: Duration? }
 // Where a touch landed, and the farthest that it has ever been from there.
 pub data Trail { landing: Point, reach: Int = 0 }
 
+// What a touch did in the latest frame. A move holds the time since it had last landed or moved,
+// since the frames in between may only have been sent for other contacts.
+pub type Change = landed | stayed_put | moved(Duration)
+
 pub type Touch {
   pub readonly position: Point,
   role: Role,
   landed_at: Duration,
+  pub readonly moved_at: Duration,  // When it last landed or moved.
+  pub readonly change: Change = :landed,
   pub readonly trail: Trail,
   is_from_leap: Bool = false,
   pub readonly pin: Pin? = none,
@@ -43,7 +49,7 @@ pub type Touch {
 
 pub fn Touch.new(now: Duration, position: Point, button_top: Coordinate?) -> Touch {
   role = first_role(position, button_top)
-  Touch { position, role, landed_at: now, trail: Trail { landing: position } }
+  Touch { position, role, landed_at: now, moved_at: now, trail: Trail { landing: position } }
 }
 
 fn first_role(position: Point, button_top: Coordinate?) -> Role {
@@ -88,6 +94,8 @@ pub fn Touch.move_to(edit self, now: Duration, position: Point) {
   if @pin is some(pin) and not pin.holds(now, position) { @pin = none }
   step = if @pin is none { @position.step_to(position) } else { Step {} }
   @step = if @acts_as_finger() { step } else { none }
+  @change = if position == @position { :stayed_put } else { :moved(now - @moved_at) }
+  if position != @position { @moved_at = now }
   @position = position
 }
 

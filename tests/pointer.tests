@@ -109,3 +109,41 @@ test "a stroke's speed doesn't depend on the stroke before it" {
   rig.slide([2], 0, 16 * mm)
   expect rig.new_events() == [:move(0, 192)]
 }
+
+// Drags one finger at 500 mm/s, beside another that has been still since they pressed the pad.
+fn in_a_fast_drag() -> Rig {
+  var rig = Rig(Settings { button_top: none })
+  rig.press()
+  rig.wait(80ms)
+  rig.land(1, 10 * mm, 20 * mm)
+  rig.land(2, 10 * mm, 40 * mm)
+  rig.slide([1], 5 * mm, 0, frames: 10)
+  _ = rig.new_events()
+  rig
+}
+
+test "a finger keeps its speed as another lands or lifts, unless its own step is dropped" {
+  // From 300 mm/s, 4 mm in 20 ms averages out at 250 mm/s and 68.6 pixels. From rest, it's 100 mm/s
+  // and 34.3 pixels. The drag has left 0.55 of a pixel to carry.
+  (shift, time, pixels) = each((0, 10ms, 69), (mm, 20ms, 34))
+  var rig = in_a_fast_drag()
+  rig.shift([1], shift, 0)
+  if each(false, true) { rig.land(3, 80 * mm, 40 * mm) } else { rig.lift(2) }
+  rig.frame_time = time
+  rig.slide([1], 4 * mm, 0)
+  expect rig.new_events() == [:move(pixels, 0)]
+}
+
+test "a slow finger that takes a drag over doesn't get the speed of a fast one that has stopped" {
+  var rig = in_a_fast_drag()
+  rig.slide([], 0, 0, frames: 10)
+  rig.slide([2], 0, 100, frames: 15)
+  expect total_move(rig.new_events()) == (0, 4)
+}
+
+test "the first step after a rest is measured as slower, whether or not frames came" {
+  var rig = in_a_fast_drag()
+  if each(false, true) { rig.slide([], 0, 0, frames: 49) } else { rig.wait(490ms) }
+  rig.slide([1], 4 * mm, 0)
+  expect rig.new_events() == [:move(16, 0)]
+}
