@@ -1,7 +1,7 @@
 // Some apps send a frame for each contact's event, so a finger stays put in the others' frames.
 
 import touchpad { Settings }
-import ./rig { Rig, mm, total_move }
+import ./rig { Rig, flat, mm, total_move }
 
 const accelerated = Settings { button_top: 50 * mm }
 const thumb = 9
@@ -63,4 +63,52 @@ test "nor do the frames of a still finger in a drag" {
   }
 
   expect total_move(rig.new_events()) == (399, 0)
+}
+
+// Two fingers land at 0, and press the pad at 300 ms.
+fn pressed_by_two(settings: Settings = flat) -> Rig {
+  var rig = Rig.timed(settings)
+  rig.land(1, 20 * mm, 20 * mm)
+  rig.land(2, 40 * mm, 20 * mm)
+  rig.wait_until(300ms)
+  rig.press()
+  expect rig.new_events() == [:press(:right)]
+  rig
+}
+
+test "two fingers drag as far when they're reported in turn as together" {
+  (settings, pixels) = each((flat, 116), (accelerated, 237))
+  is_in_turn = each(false, true)
+  var rig = pressed_by_two(settings)
+  for _ in 0..30 {
+    rig.wait(5ms)
+    if is_in_turn { rig.slide([1], mm, 0) } else { rig.shift([1], mm, 0) }
+    rig.wait(5ms)
+    rig.slide([2], mm, 0)
+  }
+
+  expect total_move(rig.new_events()) == (pixels, 0)
+}
+
+test "a drag doesn't take the longer of two fingers' uneven steps each time" {
+  var rig = pressed_by_two()
+  for at in 0..30 {
+    step = if at % 2 == 0 { 600 } else { 1_400 }
+    rig.wait(10ms)
+    rig.shift([1], step, 0)
+    rig.slide([2], 2 * mm - step, 0)
+  }
+
+  expect total_move(rig.new_events()) == (117, 0)
+}
+
+test "another finger takes a drag over 100 ms after the first has stopped" {
+  var rig = pressed_by_two()
+  rig.frame_time = 10ms
+  rig.slide([1], mm, 0, frames: 10)
+  expect total_move(rig.new_events()) == (36, 0)
+  rig.slide([2], 0, mm, frames: 9)
+  expect rig.new_events() == [] and rig.now == 490ms
+  rig.slide([2], 0, mm, frames: 11)
+  expect rig.new_events() == List.filled(11, :move(0, 4))
 }
