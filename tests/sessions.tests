@@ -453,6 +453,50 @@ test "in a drag, fingers that only tremble change nothing that the pointer does"
   }
 }
 
+// Each finger goes its own way, and over 0.5 mm in every round of at most 49 ms. Within a round
+// they're reported together or in turn, in any order. At this gain, a micrometer is a pixel.
+test "while several fingers keep moving in a drag, the pointer follows just one of them" (
+  seed: u64,
+) {
+  var rng = random.new(seed)
+  var rig = Rig.timed(Settings { ..flat, slow_gain: 1_000_000, fast_gain: 1_000_000 })
+  ways = [(1, 0), (0, 1), (-1, -1)]
+  var ids: List<Int> = if rng.below(2) == 0 { [0, 1] } else { [0, 1, 2] }
+  if rng.below(2) == 0 { rig.tap(1) } else { rig.press() }
+  for id in ids {
+    rig.wait(90ms)
+    rig.land(id, id * 20 * mm, 20 * mm)
+    rig.slide([id], 2 * mm, 0)
+  }
+
+  rig.wait(rng.below(200) * 1ms)
+  _ = rig.new_events()
+  var start = copy rig.contacts
+  (pace, parts) = (1 << rng.below(13), 1 + rng.below(3))
+  for round in 0..100 {
+    for _ in 0..parts {
+      rng.shuffle(edit ids)
+      for id in ids {
+        rig.wait(rng.below(49_000 / (parts * ids.size) + 1) * 1us)
+        step = 500 / parts + 1 + rng.below(pace)
+        rig.shift([id], ways[id].0 * step, ways[id].1 * step)
+        if rng.below(2) == 0 { rig.send_frame() }
+      }
+
+      rig.send_frame()
+    }
+
+    // Which one it will be is settled by the end of the first round.
+    if round == 0 {
+      start = copy rig.contacts
+      _ = rig.new_events()
+    }
+  }
+
+  travels = ids.map(id => (rig.contacts[id].x - start[id].x, rig.contacts[id].y - start[id].y))
+  expect travels.has(total_move(rig.new_events()))
+}
+
 // The first finger goes at any pace, and a short tap time may run out before the second lands.
 test "two fingers that land within 80 ms do the same after a tap or a drag as without one" (
   seed: u64,
