@@ -25,6 +25,7 @@ README.md has the known limits, where the input can't say what the hand meant.
 12. Swapping the buttons changes only which button an event names. Motion, scrolling, deadlines and
     the moments at which buttons go down and up are all as they would have been.
 13. No call changes the settings, except the switch that swaps the buttons, which changes only that.
+14. While two fingers keep moving in a drag, the pointer follows just one of them.
 
 ## Other rules
 "Left" and "right" are the buttons of a pad that isn't swapped.
@@ -43,7 +44,11 @@ Motion
   would be a jump.
 - Three or more fingers neither point nor scroll.
 - While a button is down, the pointer follows the first finger to move. Another takes over once it
-  has gone over 0.5 mm along an axis before that one has, and that first 0.5 mm is dropped.
+  has gone over 0.5 mm along an axis before that one has. The step that takes over counts in full,
+  and its earlier ones are dropped.
+- Each time the finger that's followed has gone over 0.5 mm along an axis, as it has in taking over,
+  no other takes over until 100 ms later, unless it lifts or leaps. What the others travel meanwhile
+  is dropped, and doesn't count toward taking over.
 
 Coasting
 - When either of two scrolling fingers lifts, their flick is their average travel in the frames at

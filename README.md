@@ -114,8 +114,11 @@ The input can't always say what the hand meant. The buttons named here are befor
   thumb.
 - **Wobble before the press is reported isn't suppressed.** A finger that rolls 1 mm by then clicks
   4 pixels off.
-- **Motion that's held back is dropped:** in a possible tap, in a click's wobble, and the first
-  0.5 mm when another finger takes over a drag.
+- **Motion that's held back is dropped:** in a possible tap, in a click's wobble, and up to 0.5 mm
+  when another finger takes over a drag.
+- **Changing fingers in a drag loses up to 100 ms of the new one's travel,** unless the old one
+  lifts. The other way round, two fingers that each take over 100 ms to go 0.5 mm, or rest that long
+  between steps, can take turns, and then their travel adds up.
 - **The first step after a rest is measured as slower,** since it's timed from when that finger last
   moved. It makes no difference whether frames came meanwhile.
 - **Fingers that landed in the typing pause don't count until they slide,** so a click with two of
@@ -159,8 +162,7 @@ Motion
 - **No fraction of a pixel is lost,** in pointing, dragging, scrolling or coasting. Each step that
   the pad follows counts in full, times the gain, and the fraction that's left is carried until a
   `reset`. Steps are skipped in a possible tap, a click's wobble or the pause after a finger lifts.
-  In a drag, each frame follows one finger's step. If several fingers move, the pointer can go
-  farther in all than any of them.
+  In a drag, each frame follows one finger's step.
 - **Slow movement adds up.** Once a finger has moved the pointer at a measured 20 mm/s or less, and
   while every step stays that slow, the pointer is within two pixels of its travel at `slow_gain`.
   That's for any distance, in a drag too, until a key is typed or the physical button changes. It's
@@ -205,7 +207,8 @@ then. A touch is held back as a possible tap for `tap_time` at most. No call pan
 
 ## What's only tested
 - Which touches are taps, which button a tap chooses, and which landings start or resume a drag.
-- Which of several fingers a drag follows, and that the others' trembling changes nothing.
+- Which of several fingers a drag follows, that it's just one while they keep moving, and that the
+  others' trembling changes nothing.
 - How fast a finger is measured to go above 20 mm/s, and so which gain between the two it gets.
 - That a contact which lands above the strip counts as a finger, and when a thumb or a palm becomes
   one.

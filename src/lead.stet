@@ -8,6 +8,10 @@ import ./hand { Fingers }
 // A finger that's at rest trembles by up to this many micrometers along each axis.
 const tremble = 500
 
+// Fingers that move together would each take the lead in turn, and their travel would add up. So
+// the one in the lead keeps it for this long, each time that it has gone farther than a tremble.
+const keep_time = 100ms
+
 type Tremble = Int where -tremble <= it <= tremble
 data Slack { x: Tremble = 0, y: Tremble = 0 }
 
@@ -15,13 +19,16 @@ pub type Lead {
   // The id of the finger that the pointer follows, once one has moved.
   pub readonly finger: Int? = none,
 
-  // How far each finger has got since the lead was last taken.
+  // No other finger takes over before this time.
+  kept_until: Duration? = none,
+
+  // How far each finger has got since the one in the lead last took it or kept it.
   slack: Map<Int, Slack> = Map(),
 }
 
 pub fn Lead.new() -> Lead { Lead {} }
 
-pub fn Lead.follow(edit self, fingers: Fingers) {
+pub fn Lead.follow(edit self, now: Duration, fingers: Fingers) {
   claim if @finger is some(id) {
     fingers.ids.has(id)
   } else {
@@ -33,8 +40,31 @@ pub fn Lead.follow(edit self, fingers: Fingers) {
     any at, step in fingers.steps { @finger == fingers.ids[at] and step != Step {} }
   }
 
-  if @finger is some(id) and not fingers.ids.has(id) { @finger = none }
+  // It doesn't lose it to another for 100 ms after it has gone farther than a tremble.
+  claim if old @finger is some(id) and fingers.change_of(id) is some(:stayed_put | :moved(_)) {
+    if fingers.step_of(id) is some(step) and (old self).slack_after(id, step) is none {
+      @finger == id and @kept_until == now + 100ms
+    } else if old @kept_until is some(until) and now < until {
+      @finger == id and @kept_until == until
+    } else {
+      true
+    }
+  }
+
+  if @finger is some(id) and not fingers.ids.has(id) { self = Lead() }
   if fingers.steps.is_empty() { @slack.clear() }
+
+  // After a leap, the finger that was keeping the lead has lifted, though its id is still here.
+  if @finger is some(id) and fingers.change_of(id) == :landed { @kept_until = none }
+
+  // The one in the lead goes first. While it keeps the lead, the others' travel is dropped.
+  if @finger is some(id) and fingers.step_of(id) is some(step) {
+    slack = @slack_after(id, step) else return @give_to(id, now, step)
+    if @kept_until is some(until) and now < until {
+      @slack[id] = slack
+      return
+    }
+  }
 
   var takers = List<(Int, Step)>()
   for at, step in fingers.steps {
@@ -48,10 +78,17 @@ pub fn Lead.follow(edit self, fingers: Fingers) {
   }
 
   // Ties go by direction and id, so that the order of the contacts doesn't matter.
-  if takers.max_by(((id, step)) => (step.length(), step.x, step.y, id)) is some((id, _)) {
-    @finger = id
-    @slack.clear()
+  if takers.max_by(((id, step)) => (step.length(), step.x, step.y, id)) is some((id, step)) {
+    @give_to(id, now, step)
   }
+}
+
+// The first finger to move takes the lead with any step, but has to go farther to keep it.
+fn Lead.give_to(edit self, id: Int, now: Duration, step: Step) {
+  short_start = @slack_after(id, step)
+  @finger = id
+  @slack.clear()
+  if short_start is some(slack) { @slack[id] = slack } else { @kept_until = now + keep_time }
 }
 
 // It's none if this step takes the finger farther than a tremble.

@@ -188,7 +188,7 @@ pub fn Motion.follow(
 
   @finger_count = fingers.ids.size
   if @lifting_until is some(until) and now >= until { @lifting_until = none }
-  if is_dragging { @lead.follow(fingers) } else { @lead = Lead() }
+  if is_dragging { @lead.follow(now, fingers) } else { @lead = Lead() }
   pointing = @pointing_finger(fingers, is_dragging)
   @speedometer.follow(fingers, pointing)
 

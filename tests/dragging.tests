@@ -116,6 +116,7 @@ test "a resting finger's creep is forgotten as the drag goes on, or as another f
   rig.land(2, 80 * mm, 40 * mm)
   rig.slide([2], 0, 400)
   if each(false, true) { rig.slide([1], mm, 0) } else { rig.land(3, 60 * mm, 40 * mm) }
+  rig.wait(100ms)
   _ = rig.new_events()
   rig.slide([2], 0, 400)
   expect rig.new_events() == []
@@ -148,9 +149,17 @@ test "a drag moves the pointer once in a frame, however many fingers move" {
   expect rig.new_events() == [:move(4, 0)]
 }
 
-test "when two fingers drag the same way, their order doesn't choose the one that's followed" {
+// A drag goes on with two fingers, of which neither has moved yet.
+fn dragging_with_no_lead() -> Rig {
   var rig = dragging()
   rig.land(2, 80 * mm, 40 * mm)
+  rig.lift(1)
+  rig.land(1, 20 * mm, 20 * mm)
+  rig
+}
+
+test "when two fingers drag the same way, their order doesn't choose the one that's followed" {
+  var rig = dragging_with_no_lead()
   if each(true, false) { rig.contacts.reverse() }
   rig.slide([1, 2], mm, 0)
   rig.slide([2], 250, 0)
@@ -158,12 +167,55 @@ test "when two fingers drag the same way, their order doesn't choose the one tha
 }
 
 test "when two fingers drag equally far, their order doesn't matter" {
-  var rig = dragging()
-  rig.land(2, 80 * mm, 40 * mm)
+  var rig = dragging_with_no_lead()
   if each(true, false) { rig.contacts.reverse() }
   rig.shift([1], 0, mm)
   rig.slide([2], mm, 0)
   expect rig.new_events() == [:move(4, 0)]
+}
+
+test "a finger that's still moving keeps the lead, however slowly the frames come" {
+  var rig = dragging()
+  rig.land(2, 80 * mm, 40 * mm)
+  rig.frame_time = 200ms
+  rig.shift([1], mm, 0)
+  rig.slide([2], 0, 2 * mm)
+  expect rig.new_events() == [:move(4, 0)]
+}
+
+test "the first small step of the finger in the lead counts toward keeping it" {
+  var rig = dragging_with_no_lead()
+  for _ in 0..10 {
+    rig.slide([1], 300, 0)
+    rig.slide([2], 0, 300)
+  }
+
+  expect total_move(rig.new_events()) == (12, 0)
+}
+
+test "what another finger travels while the lead is kept doesn't count toward taking over" {
+  var rig = dragging_with_no_lead()
+  rig.slide([1], mm, 0)
+  rig.slide([2], 0, 50, frames: 9)
+  rig.slide([2], 0, 500)
+  expect rig.new_events() == [:move(4, 0)]
+  rig.slide([2], 0, 250)
+  expect rig.new_events() == [:move(0, 1)]
+}
+
+test "the lead stops being kept when its finger lifts or leaps, but not when a third lands" {
+  var rig = dragging_with_no_lead()
+  rig.slide([1], mm, 0)
+  _ = rig.new_events()
+  action = each("lift", "leap", "landing")
+  match action {
+    "lift" => rig.lift(1)
+    "leap" => rig.slide([1], 30 * mm, 0)
+    else => rig.land(3, 60 * mm, 40 * mm)
+  }
+
+  rig.slide([2], 0, mm)
+  expect rig.new_events() == if action == "landing" { [] } else { [:move(0, 4)] }
 }
 
 // Leaves the left button down, and no finger on the pad.

@@ -158,11 +158,29 @@ test "a second finger takes a drag over once it has gone 0.5 mm along an axis, h
   rig.land(1, 30 * mm, 20 * mm)
   rig.slide([1], mm, 0)
   rig.land(2, 50 * mm, 20 * mm)
+  rig.wait(100ms)
   _ = rig.new_events()
   rig.slide([2], x, y, frames: 500)
   expect rig.new_events() == []
   rig.slide([2], x, y, frames: 2)
   expect rig.new_events() == [:move(x, y), :move(x, y)]
+}
+
+test "a finger keeps the lead for 100 ms each time that it has gone over 0.5 mm along an axis" {
+  (x, y) = each((1, 0), (-1, 0), (0, 1), (0, -1), (1, 1))
+  (length, time, is_kept) = each((501, 99_999us, true), (501, 100ms, false), (500, 0ms, false))
+  var rig = with_one_finger()
+  rig.press()
+  rig.wait(80ms)
+  rig.land(2, 50 * mm, 20 * mm)
+  rig.slide([1], 2 * mm, 0)
+  rig.rest()
+  rig.slide([1], x * 250, y * 250)
+  rig.slide([1], x * (length - 250), y * (length - 250))
+  _ = rig.new_events()
+  rig.frame_time = time
+  rig.slide([2], mm, 0)
+  expect has_move(rig.new_events()) == not is_kept
 }
 
 test "the finger that's left does nothing for 100 ms after another lifts" {

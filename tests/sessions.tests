@@ -432,7 +432,7 @@ test "in a drag, fingers that only tremble change nothing that the pointer does"
   for id in ids {
     still.land(id, id * 20 * mm, 20 * mm)
     still.slide([id], 2 * mm, 0)
-    still.wait(80ms)
+    still.wait(100ms)
   }
 
   mover = 1 + rng.below(ids.size)
