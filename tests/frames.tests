@@ -1,7 +1,7 @@
 // Some apps send a frame for each contact's event, so a finger stays put in the others' frames.
 
 import touchpad { Settings }
-import ./rig { Rig, flat, mm, total_move }
+import ./rig { Rig, flat, mm, total_move, total_scroll }
 
 const accelerated = Settings { button_top: 50 * mm }
 const thumb = 9
@@ -111,4 +111,35 @@ test "another finger takes a drag over 100 ms after the first has stopped" {
   expect rig.new_events() == [] and rig.now == 490ms
   rig.slide([2], 0, mm, frames: 11)
   expect rig.new_events() == List.filled(11, :move(0, 4))
+}
+
+test "a fast stroke isn't taken for a leap beside a thumb" {
+  expect stroke(300ms, [5 * mm, 21 * mm, 21 * mm, 21 * mm], each_thumb_lead()) == (1_313, 0)
+}
+
+test "an id that turns up far away after a long rest is still a leap" {
+  var rig = Rig(accelerated)
+  rig.land(1, 10 * mm, 20 * mm)
+  rig.slide([], 0, 0, frames: 30)
+  rig.slide([1], 30 * mm, 0)
+  expect rig.new_events() == []
+}
+
+test "a hard flick goes as far when its fingers are reported in turn as together" {
+  is_in_turn = each(false, true)
+  var rig = Rig.timed(Settings { button_top: none, coast_time: 800ms })
+  rig.wait_until(300ms)
+  rig.land(1, 30 * mm, 5 * mm)
+  rig.land(2, 50 * mm, 5 * mm)
+  for _ in 0..4 {
+    rig.wait(16ms)
+    if is_in_turn { rig.slide([1], 0, 21 * mm) } else { rig.shift([1], 0, 21 * mm) }
+    rig.slide([2], 0, 21 * mm)
+  }
+
+  rig.wait_until(380ms)
+  rig.contacts.clear()
+  rig.send_frame()
+  rig.wait(1s)
+  expect total_scroll(rig.new_events()) == (0, 3_872)
 }
