@@ -159,6 +159,31 @@ test "nor does one that has frames of its own, at any gains" (seed: u64) {
   }
 }
 
+// The steps are at most 100 ms apart, and over 1.5 mm so that none is held back.
+test "a step counts unless it's over 20 mm at over 2 m/s, whatever frames come before it" (
+  seed: u64,
+) {
+  var rng = random.new(seed), rig = Rig()
+  ids: List<Int> = if rng.below(2) == 0 { [1] } else { [1, 2] }
+  for id in ids { rig.contacts.push(Contact { id, x: 0, y: id * 20 * mm }) }
+  rig.send_frame()
+  for _ in 0..100 {
+    time = if rng.below(10) == 0 { 100ms } else { rng.below(30_000) * 1us }
+    (step, way) = ((2 + rng.below(40)) * mm, 2 * rng.below(2) - 1)
+    send_thumb_frames(edit rig, edit rng, time)
+    rig.frame_time = time
+    for id in ids {
+      rig.slide([id], way * step, 0)
+      rig.frame_time = 0s
+    }
+
+    pixels = way * step / 250
+    event: Event = if ids.size == 1 { :move(pixels, 0) } else { :scroll(pixels, 0) }
+    is_leap = step > 20 * mm and step > 2 * time.micros()
+    expect rig.new_events() == if is_leap { [] } else { List.filled(ids.size, event) }
+  }
+}
+
 // The finger may go in any direction and at any pace, and so may stay on the button or pass 4 mm
 // while the two are still new there. At this gain, a micrometer is a pixel.
 test "a thumb that landed with a finger is as good as lifted once that one has slid" (seed: u64) {
