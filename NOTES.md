@@ -13,7 +13,7 @@ README.md has the known limits, where the input can't say what the hand meant.
 3. No button stays down after I've taken my hand away.
 4. Slow movement adds up: once the pointer is following my finger, no fraction of a pixel is lost.
 5. A thumb resting on the button changes nothing that my fingers do, even when it has frames of its
-   own.
+   own, apart from a first step of over 20 mm after a rest.
 6. A click lands where I aimed it. It doesn't move the pointer while my finger only wobbles, even if
    the pad reports the finger up to 80 ms after the press.
 7. Brushing the pad while I type never clicks, scrolls or moves the pointer.
@@ -33,7 +33,9 @@ README.md has the known limits, where the input can't say what the hand meant.
 Motion
 - Nothing moves or scrolls in a frame in which a finger lands or lifts, or the physical button changes.
 - When one of several fingers lifts, the rest do nothing for 100 ms, unless they're dragging.
-- A contact that goes over 20 mm in one frame, at over 2 m/s, is taken for a new one, which can't tap.
+- A contact that goes over 20 mm in one frame, at over 2 m/s, has leaped. It's taken for a new one,
+  which can't tap. The step is timed from when that contact last landed or moved, if that was at
+  most 100 ms ago, and otherwise from the frame before.
 - For the pointer's speed, a finger's step is timed from the latest frame in which that finger
   landed or moved. A frame in which it stays put doesn't change its speed, even if another finger
   lands or lifts.

@@ -124,7 +124,10 @@ The input can't always say what the hand meant. The buttons named here are befor
 - **Fingers that landed in the typing pause don't count until they slide,** so a click with two of
   them is a left click.
 - **An id that's reused with no frame in between** is only noticed as a leap. A finger that lands
-  19 mm away, or anywhere after a silence, can throw the pointer by hundreds of pixels.
+  19 mm away, or anywhere after a silence, can throw the pointer by hundreds of pixels. So can one
+  up to 200 mm away, if the old one landed or moved in the last 100 ms.
+- **A first step of over 20 mm, after a rest of over 100 ms, may be taken for a leap** and move
+  nothing. It's timed from the frame before, even if that was only a thumb's.
 
 ## What's proved
 These hold for any settings. The claims about one call are in touchpad.stet, and those about many
@@ -153,7 +156,7 @@ Buttons
 Motion
 - **Nothing moves or scrolls in a frame in which a finger lands or lifts,** a contact turns back
   into a thumb, or the physical button changes. If the pad gives a new finger the old one's id,
-  that's only noticed when it seems to leap over 20 mm at over 2 m/s.
+  that's only noticed when it seems to leap over 20 mm at over 2 m/s, timed as NOTES.md says.
 - **The pointer never jumps.** A frame moves or scrolls once at most, and `tick`, `key_typed` and
   `reset` never do, except that a tick scrolls in a coast. A move takes a finger, and not a thumb or
   a palm, that has moved since the frame before. It goes no farther than that finger's step at the
@@ -220,7 +223,8 @@ then. A touch is held back as a possible tap for `tap_time` at most. No call pan
 - That a catch is held still, and that a finger which replaces it meanwhile doesn't click either.
 - With coasting off, that a resting thumb changes no event at all, even with frames of its own, and
   that missed ticks and the order of contacts don't. Nor does leaving out frames in which nothing
-  changed. These are tried on generated sessions, whose steps are under 20 mm.
+  changed. These are tried on generated sessions whose steps are under 20 mm. Longer steps are tried
+  beside a thumb's frames too, up to 100 ms apart.
 
 The tests try each distance and time at its limit and just past it, and each of the caller's times
 both above and below its default. The values have only been tried on made-up input, and not on a

@@ -79,9 +79,9 @@ pub fn Fingers.change_of(self, id: Int) -> Change? { @changes.get(try @ids.find(
 // lifted as another landed, and the pad has given both the same id.
 const longest_step = 20_000
 
-fn is_leap(distance: Int, elapsed: Duration) -> Bool {
-  distance > longest_step and distance > 2 * elapsed.micros()
-}
+// A step is timed from when its contact last landed or moved, unless it has rested for longer than
+// this. Its id may have been reused since then, so the step is timed from the frame before.
+const longest_rest = 100ms
 
 // A pad may report a press this long before the finger that made it.
 const report_lag = 80ms
@@ -163,8 +163,10 @@ pub spec fn Hand.travel_since(self, before: Hand, id: Int) -> Step {
 }
 
 pub spec fn Hand.has_leaped(self, before: Hand, id: Int) -> Bool {
+  moved_at = before.moved_at_of(id) else return false
+  since = if @seen_at - moved_at <= 100ms { moved_at } else { before.seen_at }
   micrometers = @travel_since(before, id).length()
-  micrometers > 20_000 and micrometers > 2 * (@seen_at - before.seen_at).micros()
+  micrometers > 20_000 and micrometers > 2 * (@seen_at - since).micros()
 }
 
 // Whether no finger has landed or lifted, and the physical button is as it was.
@@ -420,8 +422,8 @@ fn Hand.touch_at(
   settings: Settings,
 ) -> Touch {
   claim result.position == position
-  claim if @is_finger(id) and @typing_until is none and @position_of(id) is some(from) {
-    result.acts_as_finger() or is_leap(from.distance_to(position), now - @seen_at)
+  claim if @is_finger(id) and @typing_until is none and @touches.get(id) is some(touch) {
+    result.acts_as_finger() or @is_leap(touch, now, position)
   }
 
   claim if settings.button_top is some(top) and position.y < top and result.is_from_button() {
@@ -443,12 +445,18 @@ fn Hand.touch_at(
 
 fn Hand.moved_touch(self, id: Int, now: Duration, position: Point, settings: Settings) -> Touch {
   var touch = @touches.get(id) else return @admit(Touch(now, position, settings.button_top), now)
-  if is_leap(touch.position.distance_to(position), now - @seen_at) {
+  if @is_leap(touch, now, position) {
     return @admit(Touch.in_motion(now, position, settings.button_top), now)
   }
 
   touch.move_to(now, position)
   touch
+}
+
+fn Hand.is_leap(self, touch: Touch, now: Duration, position: Point) -> Bool {
+  since = if now - touch.moved_at <= longest_rest { touch.moved_at } else { @seen_at }
+  distance = touch.position.distance_to(position)
+  distance > longest_step and distance > 2 * (now - since).micros()
 }
 
 // A new contact that comes just after a press may be what made it, so the click holds it too.

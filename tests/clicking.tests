@@ -110,7 +110,7 @@ test "a finger that's reported after the press drags once it leaves where it lan
 test "a finger that's reported late under another one's id is held too" {
   var rig = with_fingers(1)
   rig.press()
-  rig.slide([1], 40 * mm, 0)
+  rig.slide([1], 41 * mm, 0)
   rig.slide([1], mm, 0)
   expect rig.new_events() == [:press(:left)]
 }

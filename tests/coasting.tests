@@ -128,7 +128,7 @@ test "a key, a press or a landing before the last lift spoils a flick" {
       rig.land(3, 70 * mm, 20 * mm)
       rig.lift(3)
     }
-    else => rig.slide([2], 30 * mm, 0)
+    else => rig.slide([2], 41 * mm, 0)
   }
 
   lift_both(edit rig)

@@ -80,6 +80,18 @@ test "a longer step is a leap if it's faster than 2 m/s" {
   expect has_move(rig.new_events()) == not is_past
 }
 
+test "a long step is timed from the frame before if its contact has rested for over 100 ms" {
+  (rest, moves) = each((100ms, true), (100_001us, false))
+  var rig = Rig()
+  rig.land(1, 30 * mm, 20 * mm)
+  if each(false, true) { rig.slide([1], 2 * mm, 0) }
+  _ = rig.new_events()
+  rig.slide([], 0, 0, frames: 9)
+  rig.frame_time = rest - 90ms
+  rig.slide([1], 30 * mm, 0)
+  expect has_move(rig.new_events()) == moves
+}
+
 test "a thumb or a palm may drift by 4 mm" {
   is_past = each(false, true)
   (x, y) = each_step(4 * mm, is_past)

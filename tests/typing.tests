@@ -212,7 +212,7 @@ test "a click keeps a drag whose finger hasn't slid, and keys are then ignored" 
 test "a key is ignored beside a palm while the finger that slid is down, and no longer" {
   var rig = landed_after_a_tap(20 * mm, 20 * mm)
   rig.slide([2], 5 * mm, 0)
-  rig.wait(80ms)
+  rig.wait(100ms)
   rig.land(9, 90 * mm, 10 * mm)
   expect rig.pad.key_typed(rig.now) == []
 
