@@ -316,6 +316,28 @@ test "a finger that replaces a catch is only part of it while that's held still"
   expect rig.new_events() == if clicks { [:press(:left)] } else { [] }
 }
 
+test "a finger that replaces a catch within the tap time doesn't click, even if the catch moved" {
+  (time, clicks) = each((640ms, false), (800ms, false), (800_001us, true), (810ms, true))
+  var rig = flicked()
+  rig.frame_time = 0s
+  rig.wait_until(600ms)
+  _ = rig.new_events()
+  rig.contacts.push(Contact { id: 3, x: 30 * mm, y: 55 * mm })
+  rig.land(4, 50 * mm, 55 * mm)
+  expect rig.pad.deadline() is none
+  rig.wait_until(620ms)
+  rig.slide([3], 0, -2 * mm)
+  expect rig.new_events() == [:scroll(0, -7)]  // The coast left a fraction the other way.
+
+  rig.wait_until(time)
+  rig.land(5, 70 * mm, 20 * mm)
+  rig.wait(60ms)
+  rig.contacts.clear()
+  rig.send_frame()
+  expect rig.new_events() == if clicks { [:press(:left)] } else { [] }
+  expect rig.pad.deadline() == if clicks { time + 260ms } else { none }
+}
+
 test "fingers whose time has gone back to before a key are palms, and don't flick" {
   var rig = Rig(Settings { ..coasting, typing_pause: 0s })
   expect rig.pad.key_typed(1s) == []
