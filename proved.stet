@@ -358,7 +358,8 @@ pub fn tick_through_a_coast(edit pad: Touchpad) {
 }
 
 // A touch that begins before a coast's end time presses no button unless the pad is pressed. The
-// touch lasts up to and including the first frame in which none of its fingers has stayed down.
+// touch goes on while any of its fingers stays down, or others replace them within `tap_time` of
+// its beginning. The frame that ends it is included.
 pub fn catch_the_page(edit pad: Touchpad, first: Frame, frames: [Frame]) -> ProofOnly<Bool> {
   proved require pad.motion.is_coasting_at(first.now)
   proved require not first.is_pressed and every frame in frames { not frame.is_pressed }
@@ -366,6 +367,7 @@ pub fn catch_the_page(edit pad: Touchpad, first: Frame, frames: [Frame]) -> Proo
   claim if have_distinct_ids(first.contacts) { succeeds }
 
   landing = pad.update(first.now, first.contacts, first.is_pressed)
+  spec has_caught = pad.hand.finger_ids().size > 0
   spec var has_clicked = has_press(landing)
   spec var is_same_touch = true
   for frame in frames {
@@ -373,7 +375,10 @@ pub fn catch_the_page(edit pad: Touchpad, first: Frame, frames: [Frame]) -> Proo
 
     events = pad.update(frame.now, frame.contacts, frame.is_pressed) catch _ { continue }
     spec has_clicked = has_clicked or (is_same_touch and has_press(events))
-    spec is_same_touch = is_same_touch and any id: Int { pad.hand.step_of(id) is not none }
+    spec may_replace = has_caught and frame.now - first.now <= pad.settings.tap_time
+    spec is_same_touch = is_same_touch and any id: Int {
+      pad.hand.step_of(id) is not none or (may_replace and pad.hand.is_finger(id))
+    }
   }
 
   proof_only(not has_clicked)
