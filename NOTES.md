@@ -1,7 +1,9 @@
 # Notes
 
 ## Open questions about the spec
-None.
+- Should a catch always end `tap_time` after it began? A finger that replaces it is held still for a
+  `tap_time` of its own, and one that replaces that one meanwhile doesn't click either. That's on
+  the safe side of rule 11, but a chain of still replacements can go on for any time.
 
 ## Rules that must always hold
 README.md has the known limits, where the input can't say what the hand meant.
@@ -71,7 +73,9 @@ Coasting
 - A touch that begins before a coast's end time only catches the page. It's held still like a
   possible tap, even when taps are off, but doesn't click or start a drag. It may go on to point,
   scroll or flick afresh.
-- While it's held still, a finger that replaces it with no frame in between is part of the catch.
+- A finger that replaces a catch's fingers, with no frame in between, is part of that catch if it
+  comes within `tap_time` of the catch's beginning, whether or not they've moved. So is a later one,
+  if those that it replaces are being held still. A key ends a catch.
 
 Clicks
 - A physical click with no finger is a left click, and with four or more it's a middle click.

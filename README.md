@@ -110,6 +110,9 @@ The input can't always say what the hand meant. The buttons named here are befor
   one finger goes over 4 mm before the other has gone over 1.5 mm.
 - **A tap in a coast's last slow moments doesn't click,** even if the page seems to have stopped.
   Any touch before `coast_time` is up only catches the page. Tap again, or press the pad.
+- **A finger that replaces a catch over `tap_time` after it began can tap.** So if you stop the page
+  with two contacts on the strip, and a third lands above it that late, lifting them may click. The
+  other way round, a real tap that comes sooner doesn't click unless the catch has lifted first.
 - **One finger can't tap on the strip,** or catch a coast by resting there, since it's taken for a
   thumb.
 - **Wobble before the press is reported isn't suppressed.** A finger that rolls 1 mm by then clicks
@@ -181,9 +184,9 @@ Coasting
   A key, a press, a reset or a finger stops it, and that call scrolls nothing.
 - **A coast only starts as the last finger lifts,** after two fingers have been down and moving with
   no key, button or landing since. With a `coast_time` of 0, none does.
-- **The fingers that catch a coast don't click,** even as they lift, unless the pad is pressed. Once
-  they've all lifted or turned into thumbs, another finger can tap, even before the coast's end
-  time.
+- **The fingers that catch a coast don't click,** even as they lift, unless the pad is pressed. Nor
+  do any that replace them, with no frame in between and within `tap_time` of the catch's beginning,
+  however they've moved.
 - **A flick follows the rules in NOTES.md about its slant and its length.** Adding up the fingers'
   travel is only tested, and so is giving the coast the flick's speed and direction.
 
@@ -220,7 +223,8 @@ then. A touch is held back as a possible tap for `tap_time` at most. No call pan
 - That the fingers which are left pause for 100 ms after one lifts, and no longer.
 - Which frames count toward a flick, that a flick does start a coast, and the 100 ms between the two
   lifts. These are compared with a plain model on generated sessions.
-- That a catch is held still, and that a finger which replaces it meanwhile doesn't click either.
+- That a catch is held still, that a finger which replaces it meanwhile doesn't click even after the
+  first `tap_time`, and that the next touch can tap, even before the coast's end time.
 - With coasting off, that a resting thumb changes no event at all, even with frames of its own, and
   that missed ticks and the order of contacts don't. Nor does leaving out frames in which nothing
   changed. These are tried on generated sessions whose steps are under 20 mm. Longer steps are tried

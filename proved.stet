@@ -372,6 +372,9 @@ pub fn catch_the_page(edit pad: Touchpad, first: Frame, frames: [Frame]) -> Proo
   spec var is_same_touch = true
   for frame in frames {
     invariant not has_clicked and not (is_same_touch and pad.taps.may_click())
+    invariant if is_same_touch and has_caught {
+      pad.taps.caught_at == first.now and not pad.is_coasting()
+    }
 
     events = pad.update(frame.now, frame.contacts, frame.is_pressed) catch _ { continue }
     spec has_clicked = has_clicked or (is_same_touch and has_press(events))

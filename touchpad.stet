@@ -195,6 +195,15 @@ pub fn Touchpad.update(
     not (old @motion).is_coasting_at(now) and every id: Int { @hand.step_of(id) is none }
   }
 
+  // Nor within `tap_time` of a catch's beginning, which is remembered while any finger is down.
+  claim if succeeds and @taps.may_click() and not (old @taps).may_click() {
+    if old @taps.caught_at is some(caught_at) { now - caught_at > @settings.tap_time }
+  }
+
+  claim if succeeds and @hand.finger_ids().size > 0 {
+    @taps.caught_at == if (old @motion).is_coasting_at(now) { now } else { old @taps.caught_at }
+  }
+
   // Motion is held back for `tap_time` at most, in case the touch is a tap. That time only starts
   // again if no finger has stayed down.
   claim if succeeds and @taps.since() is some(since) {

@@ -360,6 +360,7 @@ fn Hand.fingers_since(self, before: Hand) -> Fingers {
   proved require every id: Int { @step_of(id) is none or before.is_finger(id) }
   claim result.ids == @finger_ids()
   claim if result.steps.size > 0 { not result.are_new }
+  claim if before.finger_ids().size == 0 { result.are_new }
   claim if result.are_new {
     every id: Int { @step_of(id) is none }
   }

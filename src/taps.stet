@@ -10,7 +10,12 @@ pub type Verdict = no_tap | undecided | tap(Size)
 // same way, but never taps.
 data Attempt { since: Duration, most_fingers: Size, is_catch: Bool }
 
-pub type Taps { attempt: Attempt? = none }
+pub type Taps {
+  attempt: Attempt? = none,
+
+  // When a touch caught a coasting page, if there has been a finger down ever since.
+  pub readonly caught_at: Duration? = none,
+}
 
 pub fn Taps.new() -> Taps { Taps {} }
 
@@ -30,7 +35,14 @@ pub fn Taps.is_catching(self) -> Bool { @attempt is some(attempt) and attempt.is
 // Whether the fingers that are down would click if they lifted now.
 pub spec fn Taps.may_click(self) -> Bool { @is_undecided() and not @is_catching() }
 
-pub fn Taps.cancel(edit self) { @attempt = none }
+// Whether fingers that replace the ones that are down are part of a catch. That happens when two on
+// the strip turn into thumbs because a third lands above it.
+fn Taps.is_catch_open(self, now: Duration, settings: Settings) -> Bool {
+  (@caught_at is some(caught_at) and now - caught_at <= settings.tap_time)
+    or (@is_catching() and not @is_overdue(now, settings))
+}
+
+pub fn Taps.cancel(edit self) { self = Taps() }
 
 pub fn Taps.follow(
   edit self,
@@ -53,6 +65,15 @@ pub fn Taps.follow(
     if fingers.are_new { not is_coasting } else { (old self).may_click() }
   }
 
+  // Nor does one that replaces it within `tap_time`.
+  claim if @may_click() and fingers.are_new and old @caught_at is some(caught_at) {
+    now - caught_at > settings.tap_time
+  }
+
+  claim if fingers.ids.size > 0 {
+    @caught_at == if fingers.are_new and is_coasting { now } else { old @caught_at }
+  }
+
   // Only new fingers start the time again.
   claim if @is_undecided() and not fingers.are_new { @since() == (old self).since() }
 
@@ -64,10 +85,10 @@ pub fn Taps.follow(
         and not (fingers.ids.size == 0 and (old self).is_catching()))
   }
 
+  if fingers.ids.size == 0 { @caught_at = none }
   if fingers.ids.size > 0 and fingers.are_new {
-    // The contacts of one catch can replace each other, as when two on the strip turn into thumbs
-    // because a third lands above it.
-    is_catch = is_coasting or (@is_catching() and not @is_overdue(now, settings))
+    if is_coasting { @caught_at = now }
+    is_catch = @is_catch_open(now, settings)
     if settings.is_tap_enabled or is_catch {
       @attempt = Attempt { since: now, most_fingers: 0, is_catch }
     }

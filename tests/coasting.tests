@@ -338,6 +338,28 @@ test "a finger that replaces a catch within the tap time doesn't click, even if 
   expect rig.pad.deadline() == if clicks { time + 260ms } else { none }
 }
 
+test "replacing a catch that has moved doesn't start its time again, but a still one does" {
+  has_moved = each(false, true)
+  var rig = halfway_through_a_coast()
+  for id in [3, 4, 5] {
+    rig.contacts.clear()
+    rig.land(id, 20 * mm, 20 * mm)
+    if has_moved and id < 5 { rig.slide([id], 2 * mm, 0) }
+    rig.wait(130ms)
+  }
+
+  rig.lift(5)
+  expect rig.new_events().has(:press(:left)) == has_moved
+}
+
+test "a key ends a catch, so the next finger can tap" {
+  var rig = flicked(Settings { ..coasting, typing_pause: 0s })
+  rig.land(3, 20 * mm, 20 * mm)
+  rig.type_key()
+  rig.tap(1)
+  expect rig.new_events() == [:press(:left)]
+}
+
 test "fingers whose time has gone back to before a key are palms, and don't flick" {
   var rig = Rig(Settings { ..coasting, typing_pause: 0s })
   expect rig.pad.key_typed(1s) == []
