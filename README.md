@@ -100,7 +100,8 @@ The input can't always say what the hand meant. The buttons named here are befor
   round, a key ends a real drag whose finger hasn't yet gone over 4 mm since it last landed.
 - **A scroll just after a tap or a drag can drag.** Until its second finger lands, the first one's
   motion is sent with the button down. If that's over 80 ms, and the first has gone over 1.5 mm, it
-  stays a drag. The other way round, a second finger within 80 ms always ends a tap's drag.
+  stays a drag. The other way round, a second finger within 80 ms ends a drag that was meant,
+  unless the pad is pressed.
 - **A finger that's reported over 80 ms after the press** isn't held, so its wobble drags. One that
   comes sooner loses the first 1.5 mm of a drag that it meant, and isn't counted in choosing the
   button.
@@ -113,6 +114,8 @@ The input can't always say what the hand meant. The buttons named here are befor
 - **A finger that replaces a catch over `tap_time` after it began can tap.** So if you stop the page
   with two contacts on the strip, and a third lands above it that late, lifting them may click. The
   other way round, a real tap that comes sooner doesn't click unless the catch has lifted first.
+- **In a coast, a thumb's frame acts as a tick.** So a coast that's stopped between two ticks may
+  have gone up to 10 ms farther beside a thumb.
 - **One finger can't tap on the strip,** or catch a coast by resting there, since it's taken for a
   thumb.
 - **Wobble before the press is reported isn't suppressed.** A finger that rolls 1 mm by then clicks
@@ -185,8 +188,8 @@ Coasting
 - **A coast only starts as the last finger lifts,** after two fingers have been down and moving with
   no key, button or landing since. With a `coast_time` of 0, none does.
 - **The fingers that catch a coast don't click,** even as they lift, unless the pad is pressed. Nor
-  do any that replace them, with no frame in between and within `tap_time` of the catch's beginning,
-  however they've moved.
+  do any that replace them, with no frame or key in between and within `tap_time` of the catch's
+  beginning, however they've moved.
 - **A flick follows the rules in NOTES.md about its slant and its length.** Adding up the fingers'
   travel is only tested, and so is giving the coast the flick's speed and direction.
 
@@ -212,7 +215,8 @@ nothing else in the pad. `reset` leaves the pad just like a new one with the set
 then. A touch is held back as a possible tap for `tap_time` at most. No call panics.
 
 ## What's only tested
-- Which touches are taps, which button a tap chooses, and which landings start or resume a drag.
+- Which touches are taps, which button a tap chooses, and which landings start, resume or end a
+  drag.
 - Which of several fingers a drag follows, that it's just one while they keep moving, and that the
   others' trembling changes nothing.
 - How fast a finger is measured to go above 20 mm/s, and so which gain between the two it gets.
