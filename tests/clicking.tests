@@ -1,5 +1,5 @@
 import touchpad { Button, Settings }
-import ./rig { Rig, flat, mm }
+import ./rig { Rig, flat, mm, past_report_lag }
 
 fn with_fingers(count: Int) -> Rig {
   var rig = Rig()
@@ -27,7 +27,7 @@ test "a click is released as the same button after fingers land or lift" {
 test "while one finger holds the click, another drags, lifts and drags again" {
   var rig = with_fingers(1)
   rig.press()
-  rig.wait(80ms)
+  rig.wait(past_report_lag)
   for id in [2, 3] {
     rig.land(id, 60 * mm, 20 * mm)
     rig.slide([id], mm, 0)
@@ -80,7 +80,7 @@ test "fine movement comes back soon after a click" {
   var rig = with_fingers(1)
   rig.press()
   rig.release()
-  rig.slide([1], 0, 0, frames: 18)
+  rig.rest(180ms)
   rig.slide([1], 250, 0, frames: 2)
   expect rig.new_events() == [:press(:left), :release(:left), :move(1, 0)]
 }
@@ -90,7 +90,7 @@ test "a finger that the pad reports up to 80 ms after the press doesn't slip" {
   var rig = Rig()
   rig.press()
   expect rig.new_events() == [:press(:left)]
-  rig.wait(delay - rig.frame_time)
+  rig.wait(delay)
   rig.land(1, 20 * mm, 20 * mm)
   rig.slide([1], 0, mm)
   rig.release()

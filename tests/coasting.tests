@@ -7,7 +7,7 @@ const coasting = Settings { button_top: 50 * mm, coast_time: 800ms }
 fn stroke(edit rig: Rig, x: Int = 0, y: Int = 2 * mm) {
   rig.contacts.push(Contact { id: 1, x: 30 * mm, y: 10 * mm })
   rig.land(2, 50 * mm, 10 * mm)
-  rig.slide([], 0, 0, frames: 30)
+  rig.rest(300ms)
   rig.slide([1, 2], x, y, frames: 10)
 }
 
@@ -33,9 +33,11 @@ fn scrolled_in(edit rig: Rig, time: Duration) -> (Int, Int) {
   total_scroll(events)
 }
 
+// The next tick is due, so whatever stops the coast now has something to drop.
 fn halfway_through_a_coast() -> Rig {
   var rig = flicked()
   expect scrolled_in(edit rig, 400ms) == (0, 480)
+  rig.wait_without_ticks(10ms)
   rig
 }
 
@@ -87,10 +89,10 @@ test "a coast carries on from the fraction that the fingers left" {
 }
 
 test "fingers that rest before they lift coast less, or not at all" {
-  (frames, distance) = each((4, 320), (8, 0))
+  (time, distance) = each((40ms, 320), (80ms, 0))
   var rig = Rig(coasting)
   stroke(edit rig)
-  rig.slide([], 0, 0, frames)
+  rig.rest(time)
   lift_both(edit rig)
   expect (rig.pad.deadline() is none) == (distance == 0)
   expect scrolled_in(edit rig, 1s) == (0, distance)
@@ -109,7 +111,7 @@ test "the last finger has to lift less than 100 ms after the first" {
   _ = rig.new_events()
   rig.lift(1)
   expect rig.pad.deadline() is none
-  rig.frame_time = time
+  rig.wait(time)
   rig.lift(2)
   expect scrolled_in(edit rig, 1s) == (0, distance)
 }
@@ -149,7 +151,7 @@ test "pointing, dragging and three fingers never coast" {
 
 test "a key or a reset stops a coast" {
   var rig = halfway_through_a_coast()
-  events = if each(false, true) { rig.pad.key_typed(rig.now + 5ms) } else { rig.pad.reset() }
+  events = if each(false, true) { rig.pad.key_typed(rig.now) } else { rig.pad.reset() }
   expect events == [] and rig.pad.deadline() is none
   expect rig.pad.tick(rig.now + 400ms) == []
 }
@@ -164,17 +166,17 @@ test "a press stops a coast, and clicks as ever" {
 
 test "a finger stops a coast, and what's unsent is dropped, even past the end time" {
   var rig = halfway_through_a_coast()
-  rig.frame_time = each(10ms, 5s)
+  rig.wait_without_ticks(each(0s, 5s))
   rig.land(3, 20 * mm, 20 * mm)
   expect rig.pad.deadline() is none
-  rig.slide([], 0, 0, frames: 100)
+  rig.rest()
   expect rig.new_events() == []
 }
 
 test "a thumb that rests throughout doesn't stop a coast" {
   var rig = Rig(coasting)
   rig.land(9, 50 * mm, 55 * mm)
-  rig.wait(290ms)
+  rig.wait(300ms)
   stroke(edit rig)
   lift_both(edit rig)
   rig.rest()
@@ -183,9 +185,9 @@ test "a thumb that rests throughout doesn't stop a coast" {
 
 test "nor does one that comes and goes" {
   var rig = flicked()
-  rig.slide([], 0, 0, frames: 20)
+  rig.rest(200ms)
   rig.land(9, 50 * mm, 55 * mm)
-  rig.slide([], 0, 0, frames: 20)
+  rig.rest(200ms)
   rig.lift(9)
   rig.rest()
   expect total_scroll(rig.new_events()) == (0, 640)
@@ -208,49 +210,51 @@ test "a thumb or a palm stops a coast once it has slid over 4 mm" {
 test "a frame that's refused leaves a coast as it was" {
   var rig = halfway_through_a_coast()
   finger = Contact { id: 3, x: 20 * mm, y: 20 * mm }
-  expect rig.pad.update(rig.now + 10ms, [finger, finger], true) fails _
+  expect rig.pad.update(rig.now, [finger, finger], true) fails _
   expect scrolled_in(edit rig, 1s) == (0, 160)
 }
 
 test "a coast ends even if the clock runs out first" {
   var rig = Rig(coasting)
-  rig.now = Duration.from_seconds(Int.max_value()) - 1s
+  rig.wait_until(Duration.from_seconds(Int.max_value()) - 1s)
   stroke(edit rig)
   lift_both(edit rig)
   expect scrolled_in(edit rig, 1s) == (0, 640) and rig.pad.deadline() is none
 }
 
-// Lands some fingers in one frame at this time from now, and lifts them 60 ms later.
-fn touch_after(edit rig: Rig, time: Duration, count: Int = 1) {
-  rig.wait(time - rig.frame_time)
+// Lands some fingers in one frame, and lifts them 60 ms later.
+fn touch_briefly(edit rig: Rig, count: Int = 1) {
   for id in 1..=count {
     rig.contacts.push(Contact { id: 2 + id, x: id * 20 * mm, y: 20 * mm })
   }
 
-  rig.slide([], 0, 0, frames: 6)
+  rig.send_frame()
+  rig.rest(50ms)
   rig.contacts.clear()
   rig.send_frame()
 }
 
 test "the touch that catches the page doesn't click, but the next one does" {
   var rig = halfway_through_a_coast()
-  touch_after(edit rig, 10ms, count: each(1..=4))
+  touch_briefly(edit rig, count: each(1..=4))
   expect rig.new_events() == [] and rig.pad.deadline() is none
-  touch_after(edit rig, 100ms)
+  rig.wait(100ms)
+  touch_briefly(edit rig)
   expect rig.new_events() == [:press(:left)]
 }
 
 test "a tap after a coast has ended clicks" {
   var rig = flicked()
   expect scrolled_in(edit rig, 800ms) == (0, 640)
-  touch_after(edit rig, 10ms)
+  rig.wait(10ms)
+  touch_briefly(edit rig)
   expect rig.new_events() == [:press(:left)]
 }
 
 test "a touch is a catch until the end time, whether or not the ticks came" {
   (time, clicks) = each((799_999us, false), (800ms, true), (5s, true))
   var rig = flicked()
-  rig.now += time - 10ms
+  rig.wait_without_ticks(time)
   rig.land(3, 20 * mm, 20 * mm)
   rig.lift(3)
   expect rig.new_events() == if clicks { [:press(:left)] } else { [] }
@@ -263,7 +267,7 @@ test "a catch is held still like a possible tap, even with taps off, and may go 
   expect rig.new_events() == []
 
   // It either goes too far for a tap, or stays too long.
-  (time, x) = each((0ms, 500), (200ms, -500))
+  (time, x) = each((10ms, 500), (210ms, -500))
   rig.wait(time)
   rig.slide([3], x, 0)
   expect rig.new_events() == [:move(x / 250, 0)]
@@ -271,7 +275,7 @@ test "a catch is held still like a possible tap, even with taps off, and may go 
 
 test "a finger that lands soon after a catch points, and doesn't drag" {
   var rig = halfway_through_a_coast()
-  touch_after(edit rig, 10ms)
+  touch_briefly(edit rig)
   rig.land(3, 20 * mm, 20 * mm)
   rig.slide([3], 2 * mm, 0)
   expect rig.new_events() is [:move(_, 0)] and rig.pad.held_button() is none
@@ -309,7 +313,7 @@ test "a finger that replaces a catch is only part of it while that's held still"
   (time, clicks) = each((200ms, false), (200_001us, true))
   var rig = halfway_through_a_coast()
   rig.land(3, 20 * mm, 20 * mm)
-  rig.wait(time - 10ms)
+  rig.wait(time)
   rig.contacts.clear()
   rig.land(4, 40 * mm, 20 * mm)
   rig.lift(4)
@@ -319,7 +323,6 @@ test "a finger that replaces a catch is only part of it while that's held still"
 test "a finger that replaces a catch within the tap time doesn't click, even if the catch moved" {
   (time, clicks) = each((640ms, false), (800ms, false), (800_001us, true), (810ms, true))
   var rig = flicked()
-  rig.frame_time = 0s
   rig.wait_until(600ms)
   _ = rig.new_events()
   rig.contacts.push(Contact { id: 3, x: 30 * mm, y: 55 * mm })
@@ -345,7 +348,7 @@ test "replacing a catch that has moved doesn't start its time again, but a still
     rig.contacts.clear()
     rig.land(id, 20 * mm, 20 * mm)
     if has_moved and id < 5 { rig.slide([id], 2 * mm, 0) }
-    rig.wait(130ms)
+    rig.wait(140ms)
   }
 
   rig.lift(5)

@@ -1,5 +1,7 @@
 import touchpad { Event }
-import ./rig { Rig, mm, total_move }
+import ./rig {
+  Rig, frame_time, mm, past_keep_time, past_report_lag, past_together_time, total_move,
+}
 
 // Taps, lands again and drags by eight pixels. It's then too late for a second finger to scroll.
 fn dragging() -> Rig {
@@ -7,7 +9,7 @@ fn dragging() -> Rig {
   rig.tap(1)
   rig.land(1, 20 * mm, 20 * mm)
   rig.slide([1], 2 * mm, 0)
-  rig.wait(80ms)
+  rig.wait(past_together_time)
   expect rig.new_events() == [:press(:left), :move(8, 0)]
   rig
 }
@@ -37,7 +39,7 @@ test "two or three quick taps are as many clicks" {
 test "a drag goes on while the finger is repositioned, and ends when it stays away" {
   var rig = dragging()
   rig.lift(1)
-  rig.wait(480ms)
+  rig.wait(490ms)
   rig.land(2, 80 * mm, 40 * mm)
   expect rig.pad.deadline() is none
   rig.slide([2], 0, -2 * mm)
@@ -52,7 +54,7 @@ test "a drag goes on while the finger is repositioned, and ends when it stays aw
 test "a finger that comes back too late only points, even if the deadline was missed" {
   var rig = dragging()
   rig.lift(1)
-  rig.now += 490ms
+  rig.wait_without_ticks(500ms)
   rig.land(2, 80 * mm, 40 * mm)
   rig.slide([2], 2 * mm, 0)
   expect rig.new_events() == [:release(:left), :move(8, 0)]
@@ -116,7 +118,7 @@ test "a resting finger's creep is forgotten as the drag goes on, or as another f
   rig.land(2, 80 * mm, 40 * mm)
   rig.slide([2], 0, 400)
   if each(false, true) { rig.slide([1], mm, 0) } else { rig.land(3, 60 * mm, 40 * mm) }
-  rig.wait(100ms)
+  rig.wait(past_keep_time)
   _ = rig.new_events()
   rig.slide([2], 0, 400)
   expect rig.new_events() == []
@@ -133,7 +135,7 @@ test "the smallest step drags at once if no other finger that's down has moved i
     rig.press()
     rig.release()
     rig.press()
-    rig.wait(80ms)
+    rig.wait(past_report_lag)
     rig.land(2, 80 * mm, 40 * mm)
   }
 
@@ -177,7 +179,7 @@ test "when two fingers drag equally far, their order doesn't matter" {
 test "a finger that's still moving keeps the lead, however slowly the frames come" {
   var rig = dragging()
   rig.land(2, 80 * mm, 40 * mm)
-  rig.frame_time = 200ms
+  rig.wait(200ms)
   rig.shift([1], mm, 0)
   rig.slide([2], 0, 2 * mm)
   expect rig.new_events() == [:move(4, 0)]
@@ -241,7 +243,7 @@ fn scroll_with_a_late_finger(
   delay: Duration,
 ) -> (List<Event>, List<Event>, List<Event>) {
   rig.land(1, 30 * mm, 10 * mm)
-  frames = delay / rig.frame_time
+  frames = delay / frame_time
   rig.slide([1], 0, mm, frames: frames - 1)
   before = rig.new_events()
   rig.shift([1], 0, mm)
@@ -257,7 +259,7 @@ test "a second finger within 80 ms turns a drag into a scroll, even if the first
   (has_dragged, pause) = each((false, 90ms), (true, 340ms))
   (delay, moved, scrolled) = each((20ms, 0, 144), (80ms, 24, 96))
   var rig = waiting_for_a_finger(has_dragged)
-  rig.wait(pause - rig.frame_time)
+  rig.wait(pause)
   (before, landing, after) = scroll_with_a_late_finger(edit rig, delay)
   expect before == List.filled(moved / 4, :move(0, 4))
   expect landing == [:release(:left)]
@@ -267,7 +269,7 @@ test "a second finger within 80 ms turns a drag into a scroll, even if the first
 
 test "a later second finger joins the drag" {
   var rig = waiting_for_a_finger(each(false, true))
-  rig.wait(80ms)
+  rig.wait(90ms)  // The button is still waiting for the first finger.
   (before, landing, after) = scroll_with_a_late_finger(edit rig, 90ms)
   expect landing == [] and before + after == List.filled(72 / 4, :move(0, 4))
   expect rig.pad.deadline() == rig.now + 500ms
@@ -289,7 +291,7 @@ test "a frame that's out of order doesn't make a later second finger an early on
   rig.land(1, 20 * mm, 20 * mm)
   rig.slide([1], mm, 0, frames: 8)
   rig.land(2, 80 * mm, 40 * mm)
-  rig.frame_time = -20ms
+  rig.wait(-20ms)
   rig.send_frame()
   expect rig.pad.held_button() == :left
 }
@@ -323,7 +325,6 @@ test "a click keeps a drag whose finger is so still that the pad sends no frame,
   var rig = waiting_for_a_finger(each(false, true))
   rig.land(1, 20 * mm, 20 * mm)
   rig.wait(time)
-  rig.frame_time = 0s
   is_click = each(false, true)
   if is_click { rig.press() } else { rig.type_key() }
   expect rig.new_events().has(:release(:left)) == not (is_click and is_kept)

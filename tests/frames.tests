@@ -10,7 +10,8 @@ const thumb = 9
 // thumb, it trembles in a frame of its own this long before each step. Returns the pointer's
 // travel.
 fn stroke(landing: Duration, steps: [Int], thumb_lead: Duration?) -> (Int, Int) {
-  var rig = Rig.timed(accelerated)
+  var rig = Rig(accelerated)
+  rig.wait_until(0ms)
   if thumb_lead is not none { rig.land(thumb, 50 * mm, 55 * mm) }
   rig.wait_until(landing)
   rig.land(1, 10 * mm, 20 * mm)
@@ -40,18 +41,17 @@ test "nor do they spoil a slow aim" {
 
 test "nor does repeating the latest frame" {
   var rig = Rig(accelerated)
-  rig.frame_time = 1ms
   rig.land(1, 10 * mm, 20 * mm)
-  for _ in 0..30 {
-    rig.slide([], 0, 0, frames: 15)
-    rig.slide([1], 1_600, 0)
+  for frame in 1..=30 * 16 {
+    rig.wait(1ms)
+    if frame % 16 == 0 { rig.slide([1], 1_600, 0) } else { rig.send_frame() }
   }
 
   expect total_move(rig.new_events()) == (399, 0)
 }
 
 test "nor do the frames of a still finger in a drag" {
-  var rig = Rig.timed(accelerated)
+  var rig = Rig(accelerated)
   rig.land(2, 50 * mm, 20 * mm)
   rig.press()
   rig.wait_until(300ms)
@@ -59,15 +59,16 @@ test "nor do the frames of a still finger in a drag" {
   for at in 0..30 {
     rig.wait(16ms)
     rig.slide([2], if at % 2 == 0 { 10 } else { -10 }, 0)
+    rig.wait(0s)
     rig.slide([1], 1_600, 0)
   }
 
   expect total_move(rig.new_events()) == (399, 0)
 }
 
-// Two fingers land at 0, and press the pad at 300 ms.
+// Two fingers land, and press the pad at 300 ms.
 fn pressed_by_two(settings: Settings = flat) -> Rig {
-  var rig = Rig.timed(settings)
+  var rig = Rig(settings)
   rig.land(1, 20 * mm, 20 * mm)
   rig.land(2, 40 * mm, 20 * mm)
   rig.wait_until(300ms)
@@ -104,7 +105,6 @@ test "a drag doesn't take the longer of two fingers' uneven steps each time" {
 
 test "another finger takes a drag over 100 ms after the first has stopped" {
   var rig = pressed_by_two()
-  rig.frame_time = 10ms
   rig.slide([1], mm, 0, frames: 10)
   expect total_move(rig.new_events()) == (36, 0)
   rig.slide([2], 0, mm, frames: 9)
@@ -120,20 +120,22 @@ test "a fast stroke isn't taken for a leap beside a thumb" {
 test "an id that turns up far away after a long rest is still a leap" {
   var rig = Rig(accelerated)
   rig.land(1, 10 * mm, 20 * mm)
-  rig.slide([], 0, 0, frames: 30)
+  rig.rest(300ms)
   rig.slide([1], 30 * mm, 0)
   expect rig.new_events() == []
 }
 
 test "a hard flick goes as far when its fingers are reported in turn as together" {
   is_in_turn = each(false, true)
-  var rig = Rig.timed(Settings { button_top: none, coast_time: 800ms })
+  var rig = Rig(Settings { button_top: none, coast_time: 800ms })
   rig.wait_until(300ms)
   rig.land(1, 30 * mm, 5 * mm)
+  rig.wait(0s)
   rig.land(2, 50 * mm, 5 * mm)
   for _ in 0..4 {
     rig.wait(16ms)
     if is_in_turn { rig.slide([1], 0, 21 * mm) } else { rig.shift([1], 0, 21 * mm) }
+    rig.wait(0s)
     rig.slide([2], 0, 21 * mm)
   }
 

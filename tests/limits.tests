@@ -1,7 +1,7 @@
 // Tries each distance and time of NOTES.md at its limit, and just past it.
 
 import touchpad { Event, Settings }
-import ./rig { Rig, flat, mm }
+import ./rig { Rig, flat, mm, past_keep_time, past_report_lag }
 
 // A step of this length, in each direction along an axis, and on a 3-4-5 diagonal. The length has
 // to be a multiple of 5. If `is_past` is true, it goes just far enough to be a micrometer longer.
@@ -45,7 +45,7 @@ test "a release holds a finger still for 200 ms" {
   var rig = with_one_finger()
   rig.press()
   rig.release()
-  rig.frame_time = time
+  rig.wait(time)
   rig.slide([1], mm, 0)
   expect has_move(rig.new_events()) == moves
 }
@@ -66,7 +66,7 @@ test "a step of up to 20 mm is never a leap" {
   is_past = each(false, true)
   (x, y) = each_step(20 * mm, is_past)
   var rig = with_one_finger()
-  rig.frame_time = each(0ms, 1ms, 10ms)
+  rig.wait(each(0ms, 1ms, 10ms))
   rig.slide([1], x, y)
   expect has_move(rig.new_events()) == not is_past
 }
@@ -75,7 +75,7 @@ test "a longer step is a leap if it's faster than 2 m/s" {
   is_past = each(false, true)
   (x, y) = each_step(60 * mm, is_past)
   var rig = with_one_finger()
-  rig.frame_time = 30ms
+  rig.wait(30ms)
   rig.slide([1], x, y)
   expect has_move(rig.new_events()) == not is_past
 }
@@ -86,8 +86,8 @@ test "a long step is timed from the frame before if its contact has rested for o
   rig.land(1, 30 * mm, 20 * mm)
   if each(false, true) { rig.slide([1], 2 * mm, 0) }
   _ = rig.new_events()
-  rig.slide([], 0, 0, frames: 9)
-  rig.frame_time = rest - 90ms
+  rig.rest(90ms)
+  rig.wait(rest - 90ms)
   rig.slide([1], 30 * mm, 0)
   expect has_move(rig.new_events()) == moves
 }
@@ -166,11 +166,11 @@ test "a second finger takes a drag over once it has gone 0.5 mm along an axis, h
   (x, y) = each((1, 0), (-1, 0), (0, 1), (0, -1), (1, 1))
   var rig = Rig(Settings { ..flat, slow_gain: 1_000_000, fast_gain: 1_000_000 })
   rig.press()
-  rig.wait(80ms)
+  rig.wait(past_report_lag)
   rig.land(1, 30 * mm, 20 * mm)
   rig.slide([1], mm, 0)
   rig.land(2, 50 * mm, 20 * mm)
-  rig.wait(100ms)
+  rig.wait(past_keep_time)
   _ = rig.new_events()
   rig.slide([2], x, y, frames: 500)
   expect rig.new_events() == []
@@ -183,14 +183,14 @@ test "a finger keeps the lead for 100 ms each time that it has gone over 0.5 mm 
   (length, time, is_kept) = each((501, 99_999us, true), (501, 100ms, false), (500, 0ms, false))
   var rig = with_one_finger()
   rig.press()
-  rig.wait(80ms)
+  rig.wait(past_report_lag)
   rig.land(2, 50 * mm, 20 * mm)
   rig.slide([1], 2 * mm, 0)
   rig.rest()
   rig.slide([1], x * 250, y * 250)
   rig.slide([1], x * (length - 250), y * (length - 250))
   _ = rig.new_events()
-  rig.frame_time = time
+  rig.wait(time)
   rig.slide([2], mm, 0)
   expect has_move(rig.new_events()) == not is_kept
 }
@@ -200,7 +200,7 @@ test "the finger that's left does nothing for 100 ms after another lifts" {
   var rig = with_one_finger()
   rig.land(2, 50 * mm, 20 * mm)
   rig.lift(2)
-  rig.frame_time = time
+  rig.wait(time)
   rig.slide([1], mm, 0)
   expect has_move(rig.new_events()) == moves
 }

@@ -1,5 +1,5 @@
 import touchpad { Contact, DuplicateContact, Settings }
-import ./rig { Rig, flat, mm, total_move }
+import ./rig { Rig, flat, mm, past_report_lag, total_move }
 
 fn with_one_finger(settings: Settings = flat) -> Rig {
   var rig = Rig(settings)
@@ -57,7 +57,7 @@ test "the pointer stays put when the pad gives a new finger the old one's id" {
 
 test "a long step counts if a finger could have made it in the time" {
   var rig = with_one_finger()
-  rig.frame_time = 50ms
+  rig.wait(50ms)
   rig.slide([1], 40 * mm, 0)
   expect rig.new_events() == [:move(160, 0)]
 }
@@ -73,10 +73,14 @@ test "a frame with the same id twice is refused, and changes nothing" {
 // The pixels that one second of steady movement is worth, once the finger is up to speed.
 fn pixels_in_a_second(mm_per_second: Int, frame_time: Duration) -> Int {
   var rig = with_one_finger(Settings { button_top: none })
-  rig.frame_time = frame_time
-  rig.slide([1], mm_per_second * frame_time.ms(), 0, frames: 1s / frame_time)
-  _ = rig.new_events()
-  rig.slide([1], mm_per_second * frame_time.ms(), 0, frames: 1s / frame_time)
+  for _ in 0..2 {
+    _ = rig.new_events()
+    for _ in 0..1s / frame_time {
+      rig.wait(frame_time)
+      rig.slide([1], mm_per_second * frame_time.ms(), 0)
+    }
+  }
+
   total_move(rig.new_events()).0
 }
 
@@ -91,8 +95,12 @@ test "the gain rises with speed, and doesn't depend on the frame rate" {
 
 test "frames that arrive together or out of order still move the pointer" {
   var rig = with_one_finger()
-  rig.frame_time = each(0ms, -1ms)
-  rig.slide([1], 250, 0, frames: 3)
+  gap = each(0ms, -1ms)
+  for _ in 0..3 {
+    rig.wait(gap)
+    rig.slide([1], 250, 0)
+  }
+
   expect total_move(rig.new_events()) == (3, 0)
 }
 
@@ -100,12 +108,12 @@ test "a stroke's speed doesn't depend on the stroke before it" {
   var rig = with_one_finger(Settings { button_top: none })
   rig.slide([1], each(0, 5 * mm), 0, frames: 10)
   rig.lift(1)
-  rig.wait(each(0s, 2s))
+  rig.wait(each(10ms, 2s))
   rig.land(2, 20 * mm, 20 * mm)
   _ = rig.new_events()
 
   // From rest, that averages out at 160 mm/s, where a millimeter is worth 12 pixels.
-  rig.frame_time = 80ms
+  rig.wait(80ms)
   rig.slide([2], 0, 16 * mm)
   expect rig.new_events() == [:move(0, 192)]
 }
@@ -114,7 +122,7 @@ test "a stroke's speed doesn't depend on the stroke before it" {
 fn in_a_fast_drag() -> Rig {
   var rig = Rig(Settings { button_top: none })
   rig.press()
-  rig.wait(80ms)
+  rig.wait(past_report_lag)
   rig.land(1, 10 * mm, 20 * mm)
   rig.land(2, 10 * mm, 40 * mm)
   rig.slide([1], 5 * mm, 0, frames: 10)
@@ -129,21 +137,21 @@ test "a finger keeps its speed as another lands or lifts, unless its own step is
   var rig = in_a_fast_drag()
   rig.shift([1], shift, 0)
   if each(false, true) { rig.land(3, 80 * mm, 40 * mm) } else { rig.lift(2) }
-  rig.frame_time = time
+  rig.wait(time)
   rig.slide([1], 4 * mm, 0)
   expect rig.new_events() == [:move(pixels, 0)]
 }
 
 test "a slow finger that takes a drag over doesn't get the speed of a fast one that has stopped" {
   var rig = in_a_fast_drag()
-  rig.slide([], 0, 0, frames: 10)
+  rig.rest(100ms)
   rig.slide([2], 0, 100, frames: 15)
   expect total_move(rig.new_events()) == (0, 4)
 }
 
 test "the first step after a rest is measured as slower, whether or not frames came" {
   var rig = in_a_fast_drag()
-  if each(false, true) { rig.slide([], 0, 0, frames: 49) } else { rig.wait(490ms) }
+  if each(false, true) { rig.rest(490ms) } else { rig.wait(500ms) }
   rig.slide([1], 4 * mm, 0)
   expect rig.new_events() == [:move(16, 0)]
 }

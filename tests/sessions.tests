@@ -2,7 +2,9 @@
 
 import random
 import touchpad { Button, Contact, Coordinate, Event, Settings, Touchpad }
-import ./rig { Rig, flat, mm, total_move, total_scroll }
+import ./rig {
+  Rig, flat, frame_time, mm, past_keep_time, past_together_time, total_move, total_scroll,
+}
 
 type Id = Int where 1 <= it <= 3
 type Nudge = Int where -750 <= it <= 750
@@ -27,7 +29,7 @@ fn session(seed: u64) -> List<Action> {
       13..=14 => :tap(id)
       15 => :press_or_release
       16 if rng.below(3) == 0 => :type_key
-      else => :wait(rng.below(60) * 10ms)
+      else => :wait((1 + rng.below(60)) * 10ms)
     })
   }
 
@@ -129,32 +131,34 @@ test "a thumb that comes, trembles and goes changes no event" (seed: u64) {
   }
 }
 
-// Sends a few frames in which only the thumb stirs, within this time from now. The rig's clock
-// stays as it was, so that the next action comes when it would have.
-fn send_thumb_frames(edit rig: Rig, edit rng: random.Rng, time: Duration) {
-  (start, frame_time) = (rig.now, rig.frame_time)
+// Sends a few frames in which only the thumb stirs, at any moments from now until this one.
+fn send_thumb_frames(edit rig: Rig, edit rng: random.Rng, until: Duration) {
   for _ in 0..rng.below(4) {
     stir_thumb(edit rig, edit rng)
-    rig.frame_time = (start + time - rig.now) * rng.below(5) / 4
+    rig.wait_without_ticks((until - rig.now) * rng.below(5) / 4)
     rig.send_frame()
   }
-
-  rig.now = start
-  rig.frame_time = frame_time
 }
 
 test "nor does one that has frames of its own, at any gains" (seed: u64) {
   settings = Settings { ..unusual_settings(seed), button_top: 50 * mm }
   var bare = Rig(settings), with_thumb = Rig(settings), rng = random.new(seed)
   for action in session_above_the_strip(seed) {
-    send_thumb_frames(edit with_thumb, edit rng, match action {
+    // Both pads wait for the same moment, however many frames the thumb sends first.
+    until = bare.now + match action {
       :wait(time) => time
       :type_key => 0s
-      else => bare.frame_time
-    })
+      else => frame_time
+    }
 
-    act(edit bare, action)
-    act(edit with_thumb, action)
+    send_thumb_frames(edit with_thumb, edit rng, until)
+    bare.wait_until(until)
+    with_thumb.wait_until(until)
+    if action is not :wait(_) {
+      act(edit bare, action)
+      act(edit with_thumb, action)
+    }
+
     expect with_thumb.new_events() == bare.new_events()
   }
 }
@@ -170,11 +174,11 @@ test "a step counts unless it's over 20 mm at over 2 m/s, whatever frames come b
   for _ in 0..100 {
     time = if rng.below(10) == 0 { 100ms } else { rng.below(30_000) * 1us }
     (step, way) = ((2 + rng.below(40)) * mm, 2 * rng.below(2) - 1)
-    send_thumb_frames(edit rig, edit rng, time)
-    rig.frame_time = time
+    until = rig.now + time
+    send_thumb_frames(edit rig, edit rng, until)
     for id in ids {
+      rig.wait_until(until)
       rig.slide([id], way * step, 0)
-      rig.frame_time = 0s
     }
 
     pixels = way * step / 250
@@ -192,7 +196,7 @@ test "a thumb that landed with a finger is as good as lifted once that one has s
   finger = Contact { id: 1, x: 20 * mm, y: 50 * mm + rng.below(10 * mm) }
   var thumb = Contact { id: 9, x: 50 * mm, y: 50 * mm + rng.below(10 * mm) }
   for contact in if rng.below(2) == 0 { [finger, thumb] } else { [thumb, finger] } {
-    resting.wait(rng.below(8) * rng.below(2) * 10ms)
+    resting.wait((1 + rng.below(8) * rng.below(2)) * 10ms)
     resting.land(contact.id, contact.x, contact.y)
   }
 
@@ -309,7 +313,11 @@ test "missed ticks and the order of contacts change no event" (seed: u64) {
   for action in session(seed) + [:press_or_release] {
     act(edit careful, action)
     careless.contacts.reverse()
-    if action is :wait(time) { careless.now += time } else { act(edit careless, action) }
+    if action is :wait(time) {
+      careless.wait_without_ticks(time)
+    } else {
+      act(edit careless, action)
+    }
   }
 
   expect careless.new_events() == careful.new_events()
@@ -339,8 +347,8 @@ test "frames that only repeat the one before change no event" (seed: u64) {
   for action in session(seed) {
     act(edit silent, action)
     if action is :wait(time) {
-      repeating.slide([], 0, 0, frames: time / repeating.frame_time)
-      repeating.wait(0s)  // It has to tick too, if the wait was too short for a frame.
+      repeating.rest(time)
+      repeating.wait_until(silent.now)
     } else {
       act(edit repeating, action)
     }
@@ -437,10 +445,10 @@ test "sessions flip the switch while a button is down, and in a coast" {
 
 test "the pointer stays within a pixel of a slow finger" (nudges: List<(Nudge, Nudge)>, gain: u16) {
   var rig = Rig(Settings { ..flat, slow_gain: gain }), moved = List<Event>()
-  rig.frame_time = 100ms
   rig.land(1, 0, 0)
   rig.rest()
   for (x, y) in nudges {
+    rig.wait(100ms)
     rig.slide([1], x, y)
     moved.append(rig.new_events())
     (right, down) = total_move(moved)
@@ -457,7 +465,7 @@ test "in a drag, fingers that only tremble change nothing that the pointer does"
   for id in ids {
     still.land(id, id * 20 * mm, 20 * mm)
     still.slide([id], 2 * mm, 0)
-    still.wait(100ms)
+    still.wait(past_keep_time)
   }
 
   mover = 1 + rng.below(ids.size)
@@ -484,12 +492,12 @@ test "while several fingers keep moving in a drag, the pointer follows just one 
   seed: u64,
 ) {
   var rng = random.new(seed)
-  var rig = Rig.timed(Settings { ..flat, slow_gain: 1_000_000, fast_gain: 1_000_000 })
+  var rig = Rig(Settings { ..flat, slow_gain: 1_000_000, fast_gain: 1_000_000 })
   ways = [(1, 0), (0, 1), (-1, -1)]
   var ids: List<Int> = if rng.below(2) == 0 { [0, 1] } else { [0, 1, 2] }
   if rng.below(2) == 0 { rig.tap(1) } else { rig.press() }
   for id in ids {
-    rig.wait(90ms)
+    rig.wait(past_together_time)
     rig.land(id, id * 20 * mm, 20 * mm)
     rig.slide([id], 2 * mm, 0)
   }
@@ -508,6 +516,7 @@ test "while several fingers keep moving in a drag, the pointer follows just one 
         if rng.below(2) == 0 { rig.send_frame() }
       }
 
+      rig.wait(0s)
       rig.send_frame()
     }
 
@@ -536,8 +545,8 @@ test "two fingers that land within 80 ms do the same after a tap or a drag as wi
     held.lift(1)
   }
 
-  held.wait(rng.below(190) * 1ms)
-  fresh.now = held.now
+  held.wait(rng.below(200) * 1ms)
+  fresh.wait_until(held.now)
   delay = if rng.below(4) == 0 { 80ms } else { rng.below(80_000) * 1us }
   (frames, pace) = (1 + rng.below(8), 1 << rng.below(14))
   (x, y) = (rng.below(2 * pace + 1) - pace, rng.below(2 * pace + 1) - pace)
@@ -545,14 +554,15 @@ test "two fingers that land within 80 ms do the same after a tap or a drag as wi
   for edit rig in rigs {
     rig.land(1, 20 * mm, 20 * mm)
     landed_at = rig.now
-    rig.frame_time = delay / frames
-    rig.slide([1], x, y, frames: frames - 1)
-    _ = rig.new_events()
+    for _ in 1..frames {
+      rig.wait(delay / frames)
+      rig.slide([1], x, y)
+    }
 
-    rig.frame_time = landed_at + delay - rig.now
+    _ = rig.new_events()
+    rig.wait_until(landed_at + delay)
     rig.shift([1], x, y)
     rig.land(2, 40 * mm, 20 * mm)
-    rig.frame_time = 10ms
     rig.slide([1, 2], x, y, frames: 10)
     rig.lift(1)
     rig.lift(2)
@@ -572,14 +582,13 @@ test "fingers that are reported up to 80 ms after a press move just as if they w
   late.press()
   count = 1 + rng.below(3)
   for id in 1..=count {
-    late.frame_time = rng.below(80_000 / count + 1) * 1us
+    late.wait(rng.below(80_000 / count + 1) * 1us)
     late.land(id, id * 20 * mm, rng.below(60 * mm))
   }
 
   prompt.contacts = copy late.contacts
   prompt.press()
   prompt.rest()
-  late.frame_time = prompt.frame_time
   late.rest()
   _ = prompt.new_events()
   expect late.new_events() == [:press(:left)]

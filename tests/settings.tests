@@ -13,7 +13,7 @@ test "a tap may last for tap_time, and no longer" {
   (excess, clicks) = each((0us, 1), (1us, 0))
   var rig = Rig(Settings { ..flat, tap_time })
   rig.land(1, 30 * mm, 20 * mm)
-  rig.frame_time = tap_time + excess
+  rig.wait(tap_time + excess)
   rig.lift(1)
   expect presses(rig.new_events()) == clicks
 }
@@ -22,9 +22,9 @@ test "small movements are held back for tap_time, and no longer" {
   tap_time = each_delay()
   var rig = Rig(Settings { ..flat, tap_time })
   rig.land(1, 30 * mm, 20 * mm)
-  rig.frame_time = tap_time
+  rig.wait(tap_time)
   rig.slide([1], 500, 0)
-  rig.frame_time = 1us
+  rig.wait(1us)
   rig.slide([1], 250, 0)
   expect rig.new_events() == [:move(1, 0)]
 }
@@ -34,7 +34,7 @@ test "contacts are ignored for typing_pause, and no longer" {
   (shortfall, clicks) = each((1us, 0), (0us, 1))
   var rig = Rig(Settings { ..flat, typing_pause })
   rig.type_key()
-  rig.wait(typing_pause - shortfall - rig.frame_time)
+  rig.wait(typing_pause - shortfall)
   rig.tap(1)
   expect presses(rig.new_events()) == clicks
 }
@@ -44,7 +44,7 @@ fn expect_to_wait_for_a_finger(edit rig: Rig, time: Delay) {
   expect rig.pad.deadline() == rig.now + time
   _ = rig.new_events()
   is_in_time = each(true, false)
-  rig.wait(time - rig.frame_time - if is_in_time { 1us } else { 0us })
+  rig.wait_without_ticks(if is_in_time { time - 1us } else { time })
   rig.land(2, 60 * mm, 20 * mm)
   rig.slide([2], 2 * mm, 0)
   expect rig.new_events() == if is_in_time { [:move(8, 0)] } else { [:release(:left), :move(8, 0)] }

@@ -4,35 +4,39 @@ import ./rig { Rig, mm, total_move, total_scroll }
 const plain = Settings { button_top: 50 * mm }
 const swapped = Settings { ..plain, are_buttons_swapped: true }
 
-// Ticks at each deadline on the way, and then sends a frame with this many fingers.
-fn frame_at(edit rig: Rig, time: Duration, fingers: Int, is_pressed: Bool = false) {
-  rig.wait(time - rig.now)
-  rig.contacts.clear()
-  for id in 1..=fingers {
+// Lands this many fingers in one frame.
+fn land_fingers(edit rig: Rig, count: Int) {
+  for id in 1..=count {
     rig.contacts.push(Contact { id, x: (10 + id * 20) * mm, y: 20 * mm })
   }
 
-  rig.is_pressed = is_pressed
-  rig.now = time - rig.frame_time
   rig.send_frame()
 }
 
-fn tap_at(edit rig: Rig, time: Duration, fingers: Int = 1) {
-  frame_at(edit rig, time, fingers)
-  frame_at(edit rig, time + 60ms, 0)
+fn lift_all(edit rig: Rig) {
+  rig.contacts.clear()
+  rig.send_frame()
+}
+
+fn tap_for_60_ms(edit rig: Rig, fingers: Int = 1) {
+  land_fingers(edit rig, fingers)
+  rig.wait(60ms)
+  lift_all(edit rig)
 }
 
 fn expect_release_at(edit rig: Rig, time: Duration, button: Button) {
   expect rig.pad.held_button() == button and rig.pad.deadline() == time
-  rig.wait(time - rig.now)
+  rig.wait_until(time)
   expect rig.new_events() == [:release(button)]
   expect rig.pad.held_button() is none and rig.pad.deadline() is none
 }
 
 // A finger lands at 150 ms, rests until 400 ms, and has gone 5 mm by 900 ms.
 fn drag_after_a_tap(edit rig: Rig) {
-  frame_at(edit rig, 150ms, 1)
-  frame_at(edit rig, 400ms, 1)
+  rig.wait_until(150ms)
+  land_fingers(edit rig, 1)
+  rig.wait_until(400ms)
+  rig.send_frame()
   rig.slide([1], 100, 0, frames: 50)
   events = rig.new_events()
   expect events.all(event => event is :move(_, _)) and total_move(events) == (20, 0)
@@ -40,7 +44,8 @@ fn drag_after_a_tap(edit rig: Rig) {
 
 test "swapped, a one-finger tap presses the right button, and waits for a drag" {
   var rig = Rig(swapped)
-  tap_at(edit rig, 0ms)
+  rig.wait_until(0ms)
+  tap_for_60_ms(edit rig)
   expect rig.new_events() == [:press(:right)]
   expect_release_at(edit rig, 260ms, :right)
 }
@@ -48,17 +53,21 @@ test "swapped, a one-finger tap presses the right button, and waits for a drag" 
 test "swapped, two fingers tap the left button and three the middle one, with no wait" {
   (fingers, button) = each((2, Button.left), (3, :middle))
   var rig = Rig(swapped)
-  tap_at(edit rig, 0ms, fingers)
+  rig.wait_until(0ms)
+  tap_for_60_ms(edit rig, fingers)
   expect rig.new_events() == [:press(button), :release(button)] and rig.pad.deadline() is none
 }
 
 test "swapped, the physical click trades left for right" {
   (fingers, button) = each((0, Button.right), (1, :right), (2, :left), (3, :middle), (4, :middle))
   var rig = Rig(swapped)
-  frame_at(edit rig, 0ms, fingers)
-  frame_at(edit rig, 300ms, fingers, is_pressed: true)
+  rig.wait_until(0ms)
+  land_fingers(edit rig, fingers)
+  rig.wait_until(300ms)
+  rig.press()
   expect rig.new_events() == [:press(button)]
-  frame_at(edit rig, 350ms, fingers)
+  rig.wait_until(350ms)
+  rig.release()
   expect rig.new_events() == [:release(button)]
 }
 
@@ -74,7 +83,8 @@ test "swapped, a thumb still doesn't count in a click" {
 
 test "swapped, a tap drags with the right button" {
   var rig = Rig(swapped)
-  tap_at(edit rig, 0ms)
+  rig.wait_until(0ms)
+  tap_for_60_ms(edit rig)
   expect rig.new_events() == [:press(:right)]
   drag_after_a_tap(edit rig)
   rig.lift(1)
@@ -84,11 +94,12 @@ test "swapped, a tap drags with the right button" {
 
 test "swapped, a physical click keeps a drag's right button, and ends the drag" {
   var rig = Rig(swapped)
-  tap_at(edit rig, 0ms)
+  rig.wait_until(0ms)
+  tap_for_60_ms(edit rig)
   expect rig.new_events() == [:press(:right)]
   drag_after_a_tap(edit rig)
   rig.press()
-  rig.wait(40ms)
+  rig.wait(50ms)
   expect rig.new_events() == []
   rig.release()
   expect rig.now == 960ms and rig.new_events() == [:release(:right)]
@@ -98,28 +109,33 @@ test "swapped, a physical click keeps a drag's right button, and ends the drag" 
 test "the swap can be turned on and off between taps" {
   var rig = Rig(plain)
   expect not rig.pad.are_buttons_swapped()
-  tap_at(edit rig, 0ms)
+  rig.wait_until(0ms)
+  tap_for_60_ms(edit rig)
   rig.wait(240ms)
   expect rig.new_events() == [:press(:left), :release(:left)]
 
   for _ in 0..2 { rig.pad.set_buttons_swapped(true) }
   expect rig.pad.are_buttons_swapped()
-  tap_at(edit rig, 400ms)
+  rig.wait_until(400ms)
+  tap_for_60_ms(edit rig)
   expect rig.new_events() == [:press(:right)]
   expect_release_at(edit rig, 660ms, :right)
 
   rig.wait(40ms)
   rig.pad.set_buttons_swapped(false)
-  tap_at(edit rig, 800ms)
+  rig.wait_until(800ms)
+  tap_for_60_ms(edit rig)
   expect rig.new_events() == [:press(:left)]
   expect_release_at(edit rig, 1_060ms, :left)
 }
 
 test "the switch doesn't wait for the fingers to lift" {
   var rig = Rig(plain)
-  frame_at(edit rig, 0ms, 1)
+  rig.wait_until(0ms)
+  land_fingers(edit rig, 1)
   rig.pad.set_buttons_swapped(true)
-  frame_at(edit rig, 60ms, 0)
+  rig.wait_until(60ms)
+  lift_all(edit rig)
   expect rig.new_events() == [:press(:right)]
   expect_release_at(edit rig, 260ms, :right)
 }
@@ -129,7 +145,8 @@ test "a reset keeps the latest choice" {
   var rig = Rig(settings)
   rig.pad.set_buttons_swapped(choice)
   expect rig.pad.reset() == [] and rig.pad.are_buttons_swapped() == choice
-  tap_at(edit rig, 0ms)
+  rig.wait_until(0ms)
+  tap_for_60_ms(edit rig)
   expect rig.new_events() == [:press(button)]
 }
 
@@ -139,8 +156,10 @@ fn flip(edit rig: Rig) {
 
 test "flipping the switch loses no fraction of a pixel" {
   var rig = Rig(plain)
-  frame_at(edit rig, 0ms, 1)
-  frame_at(edit rig, 300ms, 1)
+  rig.wait_until(0ms)
+  land_fingers(edit rig, 1)
+  rig.wait_until(300ms)
+  rig.send_frame()
   for _ in 0..50 {
     rig.slide([1], 100, 0)
     flip(edit rig)
@@ -153,18 +172,22 @@ test "the switch doesn't end the typing pause" {
   var rig = Rig(plain)
   rig.type_key()
   rig.pad.set_buttons_swapped(true)
-  tap_at(edit rig, 200ms)
+  rig.wait_until(200ms)
+  tap_for_60_ms(edit rig)
   rig.rest()
   expect rig.new_events() == []
 }
 
 test "the switch doesn't disturb a coast" {
   var rig = Rig(Settings { ..plain, coast_time: 800ms })
-  frame_at(edit rig, 0ms, 2)
-  frame_at(edit rig, 300ms, 2)
+  rig.wait_until(0ms)
+  land_fingers(edit rig, 2)
+  rig.wait_until(300ms)
+  rig.send_frame()
   rig.slide([1, 2], 0, 2 * mm, frames: 10)
   _ = rig.new_events()
-  frame_at(edit rig, 410ms, 0)
+  rig.wait_until(410ms)
+  lift_all(edit rig)
   rig.wait(400ms)
   rig.pad.set_buttons_swapped(true)
   expect rig.pad.deadline() == 820ms
@@ -178,7 +201,8 @@ test "the switch doesn't disturb a coast" {
 fn each_flip_after_a_tap() -> (Rig, Button, Button) {
   (down, other) = each((Button.left, Button.right), (:right, :left))
   var rig = Rig(if down == :left { plain } else { swapped })
-  tap_at(edit rig, 0ms)
+  rig.wait_until(0ms)
+  tap_for_60_ms(edit rig)
   expect rig.new_events() == [:press(down)]
   flip(edit rig)
   expect rig.pad.held_button() == down
@@ -204,8 +228,10 @@ test "a drag keeps its tap's button past the switch, when it's repositioned and 
   drag_after_a_tap(edit rig)
   rig.lift(1)
   expect rig.pad.deadline() == 1_410ms
-  frame_at(edit rig, 1s, 1)
-  frame_at(edit rig, 1_300ms, 1, is_pressed: true)
+  rig.wait_until(1s)
+  land_fingers(edit rig, 1)
+  rig.wait_until(1_300ms)
+  rig.press()
   expect rig.new_events() == [] and rig.pad.held_button() == down
   rig.release()
   expect rig.new_events() == [:release(down)]
@@ -214,7 +240,8 @@ test "a drag keeps its tap's button past the switch, when it's repositioned and 
 test "a second tap releases the old button, and presses the new one" {
   (flipped, down, other) = each_flip_after_a_tap()
   var rig = copy flipped
-  tap_at(edit rig, 150ms)
+  rig.wait_until(150ms)
+  tap_for_60_ms(edit rig)
   expect rig.new_events() == [:release(down), :press(other)]
   expect_release_at(edit rig, 410ms, other)
 }
@@ -222,7 +249,8 @@ test "a second tap releases the old button, and presses the new one" {
 test "a physical click keeps its button past the switch, and the next one changes" {
   (fingers, first, next) = each((1, Button.left, Button.right), (2, :right, :left))
   var rig = Rig(plain)
-  frame_at(edit rig, 0ms, fingers, is_pressed: true)
+  rig.is_pressed = true
+  land_fingers(edit rig, fingers)
   flip(edit rig)
   rig.rest()
   expect rig.new_events() == [:press(first)] and rig.pad.held_button() == first

@@ -38,7 +38,7 @@ test "a tap lasts 200 ms at most, even if no frame comes in between" {
   (length, clicks) = each((200ms, 1), (200_001us, 0))
   var rig = Rig()
   rig.land(1, 30 * mm, 20 * mm)
-  rig.frame_time = length
+  rig.wait(length)
   rig.lift(1)
   expect rig.new_events().count(event => event is :press(_)) == clicks
 }

@@ -70,8 +70,11 @@ test "a thumb may drift from the very frame in which another contact becomes a f
   rig.shift([thumb], each(3 * mm, 5 * mm), 0)
   rig.slide([1], 0, -6 * mm)
   rig.lift(1)
-  rig.frame_time = 200ms
-  rig.slide([thumb], mm, 0, frames: 4)
+  for _ in 0..4 {
+    rig.wait(200ms)
+    rig.slide([thumb], mm, 0)
+  }
+
   expect rig.new_events() == []
 }
 
@@ -88,8 +91,9 @@ test "two contacts that land on the button together are fingers" {
   (gap, button) = each((80ms, Button.right), (81ms, Button.left))
   var rig = Rig()
   rig.land(1, 20 * mm, 55 * mm)
-  rig.frame_time = gap
+  rig.wait(gap)
   rig.land(2, 40 * mm, 55 * mm)
+  rig.wait(gap)
   rig.press()
   expect rig.new_events() == [:press(button)]
 }
@@ -122,7 +126,7 @@ fn with_hand_on_button() -> Rig {
   var rig = Rig()
   rig.contacts.push(Contact { id: thumb, x: 50 * mm, y: 55 * mm })
   rig.land(1, 20 * mm, 52 * mm)
-  rig.slide([], 0, 0, frames: 30)
+  rig.rest(300ms)
   rig
 }
 
@@ -174,7 +178,7 @@ test "two resting contacts are thumbs from the very frame in which a third becom
   rig.land(1, 20 * mm, 55 * mm)
   rig.land(2, 80 * mm, 55 * mm)
   rig.slide([thumb], 0, each(5 * mm, -10 * mm))
-  rig.frame_time = 100ms
+  rig.wait(100ms)
   rig.slide([thumb], mm, 0)
   expect rig.new_events() == [:move(4, 0)]
 }

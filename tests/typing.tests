@@ -1,5 +1,5 @@
 import touchpad { Event, Settings }
-import ./rig { Rig, flat, mm }
+import ./rig { Rig, flat, mm, past_report_lag }
 
 test "brushing the pad while typing does nothing" {
   var rig = Rig()
@@ -17,7 +17,7 @@ test "taps work again 400 ms after the last key" {
   rig.type_key()
   rig.wait(300ms)
   rig.type_key()
-  rig.wait(gap - rig.frame_time)
+  rig.wait(gap)
   rig.tap(1)
   expect rig.new_events().count(event => event is :press(_)) == clicks
 }
@@ -73,7 +73,7 @@ test "a key ends the wait after one of two fingers has lifted" {
 test "a palm on the strip isn't the partner of a thumb that lands just after the pause" {
   var rig = Rig()
   rig.type_key()
-  rig.wait(380ms)
+  rig.wait(390ms)
   rig.land(8, 20 * mm, 55 * mm)
   rig.land(9, 50 * mm, 55 * mm)
   rig.lift(9)
@@ -116,7 +116,7 @@ test "the physical click works while typing, and ends the pause" {
   var rig = Rig()
   rig.type_key()
   rig.press()
-  rig.wait(80ms)
+  rig.wait(past_report_lag)
   rig.land(1, 20 * mm, 20 * mm)
   rig.slide([1], mm, 0)
   rig.release()
@@ -134,7 +134,7 @@ test "a key doesn't interrupt a physical drag, but ends a tap's drag whose finge
   (is_tap, last) = each((true, Event.release(:left)), (false, Event.move(4, 0)))
   var rig = Rig()
   if is_tap { rig.tap(1) } else { rig.press() }
-  rig.wait(80ms)
+  rig.wait(past_report_lag)
   rig.land(1, 20 * mm, 20 * mm)
   rig.rest()
   rig.type_key()
@@ -146,9 +146,9 @@ test "a key doesn't interrupt a physical drag, but ends a tap's drag whose finge
 fn landed_after_a_tap(x: Int, y: Int) -> Rig {
   var rig = Rig()
   rig.land(1, 20 * mm, 20 * mm)
-  rig.wait(50ms)
+  rig.wait(60ms)
   rig.lift(1)
-  rig.wait(90ms)
+  rig.wait(100ms)
   rig.land(2, x, y)
   expect rig.new_events() == [:press(:left)]
   rig
@@ -156,11 +156,11 @@ fn landed_after_a_tap(x: Int, y: Int) -> Rig {
 
 test "a palm that lands just after a tap doesn't drag while I type" {
   var rig = landed_after_a_tap(90 * mm, 10 * mm)
-  rig.slide([], 0, 0, frames: 25)
+  rig.rest(250ms)
   expect rig.pad.key_typed(rig.now) == [:release(:left)]
   for _ in 0..20 {
     rig.slide([2], 500, 0)
-    rig.slide([], 0, 0, frames: 14)
+    rig.rest(140ms)
     rig.type_key()
   }
 
@@ -173,9 +173,9 @@ test "a key ends a drag that a palm has resumed" {
   var rig = landed_after_a_tap(20 * mm, 20 * mm)
   rig.slide([2], 2 * mm, 0, frames: 15)
   rig.lift(2)
-  rig.wait(190ms)
+  rig.wait(200ms)
   rig.land(9, 90 * mm, 10 * mm)
-  rig.slide([], 0, 0, frames: 25)
+  rig.rest(250ms)
   expect rig.new_events() == List.filled(15, :move(8, 0))
   expect rig.pad.key_typed(rig.now) == [:release(:left)]
 }
@@ -212,7 +212,7 @@ test "a click keeps a drag whose finger hasn't slid, and keys are then ignored" 
 test "a key is ignored beside a palm while the finger that slid is down, and no longer" {
   var rig = landed_after_a_tap(20 * mm, 20 * mm)
   rig.slide([2], 5 * mm, 0)
-  rig.wait(100ms)
+  rig.wait(110ms)  // The palm joins the drag, and the finger has rested for long enough to leap.
   rig.land(9, 90 * mm, 10 * mm)
   expect rig.pad.key_typed(rig.now) == []
 
@@ -242,7 +242,7 @@ test "a finger that led a drag until a key has no lead in a click that follows" 
   rig.type_key()
   rig.shift([2], 5 * mm, 0)
   rig.press()
-  rig.wait(100ms)
+  rig.wait(past_report_lag)
   rig.land(3, 60 * mm, 20 * mm)
   rig.slide([3], 250, 0)
   expect rig.new_events() == [:move(8, 0), :release(:left), :press(:left), :move(1, 0)]
