@@ -1,11 +1,5 @@
 import touchpad { Button, Settings }
-import ./rig { Rig, flat, mm, past_report_lag }
-
-fn with_fingers(count: Int) -> Rig {
-  var rig = Rig()
-  for id in 1..=count { rig.land(id, id * 20 * mm, 20 * mm) }
-  rig
-}
+import ./rig { Rig, flat, mm, past_report_lag, with_fingers }
 
 test "the number of fingers chooses the button" {
   (count, button) = each((0, Button.left), (1, :left), (2, :right), (3, :middle), (4, :middle))

@@ -1,12 +1,11 @@
-import touchpad { Button, Contact, Event, Settings }
-import ./rig { Rig, flat, mm, total_scroll }
+import touchpad { Button, Settings }
+import ./rig { Rig, contact, defaults, fingers, flat, mm, thumb, total_scroll }
 
-const coasting = Settings { button_top: 50 * mm, coast_time: 800ms }
+const coasting = Settings { ..defaults, coast_time: 800ms }
 
 // Lands two fingers, rests them for 300 ms, and moves them by x and y in each of 10 frames.
-fn stroke(edit rig: Rig, x: Int = 0, y: Int = 2 * mm) {
-  rig.contacts.push(Contact { id: 1, x: 30 * mm, y: 10 * mm })
-  rig.land(2, 50 * mm, 10 * mm)
+fn scroll_two_fingers(edit rig: Rig, x: Int = 0, y: Int = 2 * mm) {
+  rig.land_together(fingers(2))
   rig.rest(300ms)
   rig.slide([1, 2], x, y, frames: 10)
 }
@@ -14,13 +13,12 @@ fn stroke(edit rig: Rig, x: Int = 0, y: Int = 2 * mm) {
 // Lifts both fingers in one frame, and forgets the events before it.
 fn lift_both(edit rig: Rig) {
   _ = rig.new_events()
-  rig.contacts.retain(contact => contact.id != 1)
-  rig.lift(2)
+  rig.lift_together([1, 2])
 }
 
 fn flicked(settings: Settings = coasting, x: Int = 0, y: Int = 2 * mm) -> Rig {
   var rig = Rig(settings)
-  stroke(edit rig, x, y)
+  scroll_two_fingers(edit rig, x, y)
   lift_both(edit rig)
   rig
 }
@@ -82,7 +80,7 @@ test "a slow stroke doesn't coast, and a very fast one counts as 80 mm" {
 
 test "a coast carries on from the fraction that the fingers left" {
   var rig = Rig(coasting)
-  stroke(edit rig, y: 511)
+  scroll_two_fingers(edit rig, y: 511)
   expect total_scroll(rig.new_events()) == (0, 40)
   lift_both(edit rig)
   expect scrolled_in(edit rig, 1s) == (0, 164)
@@ -91,7 +89,7 @@ test "a coast carries on from the fraction that the fingers left" {
 test "fingers that rest before they lift coast less, or not at all" {
   (time, distance) = each((40ms, 320), (80ms, 0))
   var rig = Rig(coasting)
-  stroke(edit rig)
+  scroll_two_fingers(edit rig)
   rig.rest(time)
   lift_both(edit rig)
   expect (rig.pad.deadline() is none) == (distance == 0)
@@ -107,7 +105,7 @@ test "a slightly slanted flick goes straight" {
 test "the last finger has to lift less than 100 ms after the first" {
   (time, distance) = each((99ms, 640), (99_999us, 640), (100ms, 0))
   var rig = Rig(coasting)
-  stroke(edit rig)
+  scroll_two_fingers(edit rig)
   _ = rig.new_events()
   rig.lift(1)
   expect rig.pad.deadline() is none
@@ -118,7 +116,7 @@ test "the last finger has to lift less than 100 ms after the first" {
 
 test "a key, a press or a landing before the last lift spoils a flick" {
   var rig = Rig(coasting)
-  stroke(edit rig)
+  scroll_two_fingers(edit rig)
   if each(false, true) { rig.lift(1) }
   match each("key", "press", "landing", "leap") {
     "key" => rig.type_key()
@@ -141,11 +139,11 @@ test "pointing, dragging and three fingers never coast" {
   (count, is_pressed) = each((1, false), (1, true), (2, true), (3, false))
   var rig = Rig(coasting)
   rig.is_pressed = is_pressed
-  for id in 1..=count { rig.land(id, id * 20 * mm, 10 * mm) }
+  rig.land_in_turn(fingers(count))
   rig.rest()
   rig.slide([1, 2, 3], 0, 2 * mm, frames: 10)
-  rig.contacts.clear()
-  rig.release()
+  rig.is_pressed = false
+  rig.lift_all()
   expect rig.pad.deadline() is none
 }
 
@@ -175,9 +173,9 @@ test "a finger stops a coast, and what's unsent is dropped, even past the end ti
 
 test "a thumb that rests throughout doesn't stop a coast" {
   var rig = Rig(coasting)
-  rig.land(9, 50 * mm, 55 * mm)
+  rig.land(thumb, 50 * mm, 55 * mm)
   rig.wait(300ms)
-  stroke(edit rig)
+  scroll_two_fingers(edit rig)
   lift_both(edit rig)
   rig.rest()
   expect total_scroll(rig.new_events()) == (0, 640)
@@ -186,9 +184,9 @@ test "a thumb that rests throughout doesn't stop a coast" {
 test "nor does one that comes and goes" {
   var rig = flicked()
   rig.rest(200ms)
-  rig.land(9, 50 * mm, 55 * mm)
+  rig.land(thumb, 50 * mm, 55 * mm)
   rig.rest(200ms)
-  rig.lift(9)
+  rig.lift(thumb)
   rig.rest()
   expect total_scroll(rig.new_events()) == (0, 640)
 }
@@ -199,7 +197,7 @@ test "a thumb or a palm stops a coast once it has slid over 4 mm" {
   rig.land(9, 80 * mm, if is_palm { 20 * mm } else { 55 * mm })
   if is_palm { rig.type_key() }
   rig.rest()
-  stroke(edit rig)
+  scroll_two_fingers(edit rig)
   lift_both(edit rig)
   rig.slide([9], 4 * mm, 0)
   expect rig.new_events() == [:scroll(0, 15)]
@@ -209,7 +207,7 @@ test "a thumb or a palm stops a coast once it has slid over 4 mm" {
 
 test "a frame that's refused leaves a coast as it was" {
   var rig = halfway_through_a_coast()
-  finger = Contact { id: 3, x: 20 * mm, y: 20 * mm }
+  finger = contact(3, 20 * mm, 20 * mm)
   expect rig.pad.update(rig.now, [finger, finger], true) fails _
   expect scrolled_in(edit rig, 1s) == (0, 160)
 }
@@ -217,21 +215,16 @@ test "a frame that's refused leaves a coast as it was" {
 test "a coast ends even if the clock runs out first" {
   var rig = Rig(coasting)
   rig.wait_until(Duration.from_seconds(Int.max_value()) - 1s)
-  stroke(edit rig)
+  scroll_two_fingers(edit rig)
   lift_both(edit rig)
   expect scrolled_in(edit rig, 1s) == (0, 640) and rig.pad.deadline() is none
 }
 
-// Lands some fingers in one frame, and lifts them 60 ms later.
+// Lands some fingers in one frame, and lifts them 60 ms later, with frames in between.
 fn touch_briefly(edit rig: Rig, count: Int = 1) {
-  for id in 1..=count {
-    rig.contacts.push(Contact { id: 2 + id, x: id * 20 * mm, y: 20 * mm })
-  }
-
-  rig.send_frame()
+  rig.land_together(fingers(count))
   rig.rest(50ms)
-  rig.contacts.clear()
-  rig.send_frame()
+  rig.lift_all()
 }
 
 test "the touch that catches the page doesn't click, but the next one does" {
@@ -284,7 +277,7 @@ test "a finger that lands soon after a catch points, and doesn't drag" {
 test "a catch can press the pad" {
   (count, button) = each((1, Button.left), (2, :right), (3, :middle))
   var rig = halfway_through_a_coast()
-  for id in 1..=count { rig.land(id, id * 20 * mm, 20 * mm) }
+  rig.land_in_turn(fingers(count))
   rig.press()
   rig.release()
   for id in 1..=count { rig.lift(id) }
@@ -294,17 +287,16 @@ test "a catch can press the pad" {
 test "a catch can flick again, which doesn't add to the old speed" {
   var rig = flicked()
   sign = each(1, -1)
-  stroke(edit rig, y: sign * mm)
+  scroll_two_fingers(edit rig, y: sign * mm)
   lift_both(edit rig)
   expect scrolled_in(edit rig, 1s) == (0, sign * 320)
 }
 
 test "a catch doesn't click if its fingers land on the strip and then above it" {
   var rig = halfway_through_a_coast()
-  rig.contacts.push(Contact { id: 3, x: 20 * mm, y: 52 * mm })
-  rig.land(4, 60 * mm, 52 * mm)
+  rig.land_together([contact(3, 20 * mm, 52 * mm), contact(4, 60 * mm, 52 * mm)])
   rig.land(5, 40 * mm, 45 * mm)
-  rig.contacts.clear()
+  rig.lift_all()
   rig.rest()
   expect rig.new_events() == []
 }
@@ -314,8 +306,7 @@ test "a finger that replaces a catch is only part of it while that's held still"
   var rig = halfway_through_a_coast()
   rig.land(3, 20 * mm, 20 * mm)
   rig.wait(time)
-  rig.contacts.clear()
-  rig.land(4, 40 * mm, 20 * mm)
+  rig.replace_all([contact(4, 40 * mm, 20 * mm)])
   rig.lift(4)
   expect rig.new_events() == if clicks { [:press(:left)] } else { [] }
 }
@@ -325,8 +316,7 @@ test "a finger that replaces a catch within the tap time doesn't click, even if 
   var rig = flicked()
   rig.wait_until(600ms)
   _ = rig.new_events()
-  rig.contacts.push(Contact { id: 3, x: 30 * mm, y: 55 * mm })
-  rig.land(4, 50 * mm, 55 * mm)
+  rig.land_together([contact(3, 30 * mm, 55 * mm), contact(4, 50 * mm, 55 * mm)])
   expect rig.pad.deadline() is none
   rig.wait_until(620ms)
   rig.slide([3], 0, -2 * mm)
@@ -335,8 +325,7 @@ test "a finger that replaces a catch within the tap time doesn't click, even if 
   rig.wait_until(time)
   rig.land(5, 70 * mm, 20 * mm)
   rig.wait(60ms)
-  rig.contacts.clear()
-  rig.send_frame()
+  rig.lift_all()
   expect rig.new_events() == if clicks { [:press(:left)] } else { [] }
   expect rig.pad.deadline() == if clicks { time + 260ms } else { none }
 }
@@ -345,8 +334,7 @@ test "replacing a catch that has moved doesn't start its time again, but a still
   has_moved = each(false, true)
   var rig = halfway_through_a_coast()
   for id in [3, 4, 5] {
-    rig.contacts.clear()
-    rig.land(id, 20 * mm, 20 * mm)
+    rig.replace_all([contact(id, 20 * mm, 20 * mm)])
     if has_moved and id < 5 { rig.slide([id], 2 * mm, 0) }
     rig.wait(140ms)
   }
@@ -366,7 +354,7 @@ test "a key ends a catch, so the next finger can tap" {
 test "fingers whose time has gone back to before a key are palms, and don't flick" {
   var rig = Rig(Settings { ..coasting, typing_pause: 0s })
   expect rig.pad.key_typed(1s) == []
-  stroke(edit rig)
+  scroll_two_fingers(edit rig)
   lift_both(edit rig)
   expect rig.new_events() == [] and rig.pad.deadline() is none
 }

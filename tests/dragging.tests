@@ -147,7 +147,7 @@ test "the smallest step drags at once if no other finger that's down has moved i
 test "a drag moves the pointer once in a frame, however many fingers move" {
   var rig = dragging()
   for id in 2..=each(2..=10) { rig.land(id, id * 10 * mm, 40 * mm) }
-  rig.slide(rig.contacts.map(contact => contact.id), mm, 0)
+  rig.slide(rig.contacts.map(down => down.id), mm, 0)
   expect rig.new_events() == [:move(4, 0)]
 }
 
@@ -250,8 +250,7 @@ fn scroll_with_a_late_finger(
   rig.land(2, 50 * mm, 12 * mm)
   landing = rig.new_events()
   rig.slide([1, 2], 0, mm, frames: 20 - frames)
-  rig.contacts.clear()
-  rig.send_frame()
+  rig.lift_all()
   (before, landing, rig.new_events())
 }
 

@@ -1,16 +1,13 @@
 // Some apps send a frame for each contact's event, so a finger stays put in the others' frames.
 
 import touchpad { Settings }
-import ./rig { Rig, flat, mm, total_move, total_scroll }
-
-const accelerated = Settings { button_top: 50 * mm }
-const thumb = 9
+import ./rig { Rig, defaults, flat, mm, thumb, total_move, total_scroll, with_fingers }
 
 // A finger lands, and makes these steps to the right, 16 ms apart from 316 ms on. If there's a
 // thumb, it trembles in a frame of its own this long before each step. Returns the pointer's
 // travel.
-fn stroke(landing: Duration, steps: [Int], thumb_lead: Duration?) -> (Int, Int) {
-  var rig = Rig(accelerated)
+fn travel_beside_a_thumb(landing: Duration, steps: [Int], thumb_lead: Duration?) -> (Int, Int) {
+  var rig = Rig(defaults)
   rig.wait_until(0ms)
   if thumb_lead is not none { rig.land(thumb, 50 * mm, 55 * mm) }
   rig.wait_until(landing)
@@ -32,15 +29,15 @@ fn stroke(landing: Duration, steps: [Int], thumb_lead: Duration?) -> (Int, Int) 
 fn each_thumb_lead() -> Duration? { each(none, 0ms, 1ms, 8ms) }
 
 test "a thumb's own frames don't speed the pointer up" {
-  expect stroke(300ms, List.filled(30, 1_600), each_thumb_lead()) == (399, 0)
+  expect travel_beside_a_thumb(300ms, List.filled(30, 1_600), each_thumb_lead()) == (399, 0)
 }
 
 test "nor do they spoil a slow aim" {
-  expect stroke(0ms, List.filled(150, 320), each_thumb_lead()) == (192, 0)
+  expect travel_beside_a_thumb(0ms, List.filled(150, 320), each_thumb_lead()) == (192, 0)
 }
 
 test "nor does repeating the latest frame" {
-  var rig = Rig(accelerated)
+  var rig = Rig(defaults)
   rig.land(1, 10 * mm, 20 * mm)
   for frame in 1..=30 * 16 {
     rig.wait(1ms)
@@ -51,7 +48,7 @@ test "nor does repeating the latest frame" {
 }
 
 test "nor do the frames of a still finger in a drag" {
-  var rig = Rig(accelerated)
+  var rig = Rig(defaults)
   rig.land(2, 50 * mm, 20 * mm)
   rig.press()
   rig.wait_until(300ms)
@@ -68,9 +65,7 @@ test "nor do the frames of a still finger in a drag" {
 
 // Two fingers land, and press the pad at 300 ms.
 fn pressed_by_two(settings: Settings = flat) -> Rig {
-  var rig = Rig(settings)
-  rig.land(1, 20 * mm, 20 * mm)
-  rig.land(2, 40 * mm, 20 * mm)
+  var rig = with_fingers(2, settings)
   rig.wait_until(300ms)
   rig.press()
   expect rig.new_events() == [:press(:right)]
@@ -78,7 +73,7 @@ fn pressed_by_two(settings: Settings = flat) -> Rig {
 }
 
 test "two fingers drag as far when they're reported in turn as together" {
-  (settings, pixels) = each((flat, 116), (accelerated, 237))
+  (settings, pixels) = each((flat, 116), (defaults, 237))
   is_in_turn = each(false, true)
   var rig = pressed_by_two(settings)
   for _ in 0..30 {
@@ -114,11 +109,12 @@ test "another finger takes a drag over 100 ms after the first has stopped" {
 }
 
 test "a fast stroke isn't taken for a leap beside a thumb" {
-  expect stroke(300ms, [5 * mm, 21 * mm, 21 * mm, 21 * mm], each_thumb_lead()) == (1_313, 0)
+  expect travel_beside_a_thumb(300ms, [5 * mm, 21 * mm, 21 * mm, 21 * mm], each_thumb_lead())
+    == (1_313, 0)
 }
 
 test "an id that turns up far away after a long rest is still a leap" {
-  var rig = Rig(accelerated)
+  var rig = Rig(defaults)
   rig.land(1, 10 * mm, 20 * mm)
   rig.rest(300ms)
   rig.slide([1], 30 * mm, 0)
@@ -140,8 +136,7 @@ test "a hard flick goes as far when its fingers are reported in turn as together
   }
 
   rig.wait_until(380ms)
-  rig.contacts.clear()
-  rig.send_frame()
+  rig.lift_all()
   rig.wait(1s)
   expect total_scroll(rig.new_events()) == (0, 3_872)
 }

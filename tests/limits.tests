@@ -1,7 +1,10 @@
 // Tries each distance and time of NOTES.md at its limit, and just past it.
 
 import touchpad { Event, Settings }
-import ./rig { Rig, flat, mm, past_keep_time, past_report_lag }
+import ./rig { Rig, flat, mm, past_keep_time, past_report_lag, with_resting_fingers }
+
+// A long step toward the user would otherwise end on the strip.
+const no_strip = Settings { ..flat, button_top: none }
 
 // A step of this length, in each direction along an axis, and on a 3-4-5 diagonal. The length has
 // to be a multiple of 5. If `is_past` is true, it goes just far enough to be a micrometer longer.
@@ -13,17 +16,10 @@ fn each_step(length: Int, is_past: Bool) -> (Int, Int) {
 
 fn has_move(events: [Event]) -> Bool { events.any(event => event is :move(_, _)) }
 
-fn with_one_finger() -> Rig {
-  var rig = Rig(Settings { ..flat, button_top: none })
-  rig.land(1, 30 * mm, 20 * mm)
-  rig.rest()
-  rig
-}
-
 test "a press or a release holds a finger still for 1.5 mm" {
   is_past = each(false, true)
   (x, y) = each_step(1_500, is_past)
-  var rig = with_one_finger()
+  var rig = with_resting_fingers(1, no_strip)
   rig.press()
   if each(false, true) { rig.release() }
   rig.slide([1], x, y)
@@ -42,7 +38,7 @@ test "a press holds a finger that's reported late for 1.5 mm too" {
 
 test "a release holds a finger still for 200 ms" {
   (time, moves) = each((199_999us, false), (200ms, true))
-  var rig = with_one_finger()
+  var rig = with_resting_fingers(1, no_strip)
   rig.press()
   rig.release()
   rig.wait(time)
@@ -65,7 +61,7 @@ test "a tap may slip by 1.5 mm" {
 test "a step of up to 20 mm is never a leap" {
   is_past = each(false, true)
   (x, y) = each_step(20 * mm, is_past)
-  var rig = with_one_finger()
+  var rig = with_resting_fingers(1, no_strip)
   rig.wait(each(0ms, 1ms, 10ms))
   rig.slide([1], x, y)
   expect has_move(rig.new_events()) == not is_past
@@ -74,7 +70,7 @@ test "a step of up to 20 mm is never a leap" {
 test "a longer step is a leap if it's faster than 2 m/s" {
   is_past = each(false, true)
   (x, y) = each_step(60 * mm, is_past)
-  var rig = with_one_finger()
+  var rig = with_resting_fingers(1, no_strip)
   rig.wait(30ms)
   rig.slide([1], x, y)
   expect has_move(rig.new_events()) == not is_past
@@ -181,7 +177,7 @@ test "a second finger takes a drag over once it has gone 0.5 mm along an axis, h
 test "a finger keeps the lead for 100 ms each time that it has gone over 0.5 mm along an axis" {
   (x, y) = each((1, 0), (-1, 0), (0, 1), (0, -1), (1, 1))
   (length, time, is_kept) = each((501, 99_999us, true), (501, 100ms, false), (500, 0ms, false))
-  var rig = with_one_finger()
+  var rig = with_resting_fingers(1, no_strip)
   rig.press()
   rig.wait(past_report_lag)
   rig.land(2, 50 * mm, 20 * mm)
@@ -197,7 +193,7 @@ test "a finger keeps the lead for 100 ms each time that it has gone over 0.5 mm 
 
 test "the finger that's left does nothing for 100 ms after another lifts" {
   (time, moves) = each((99_999us, false), (100ms, true))
-  var rig = with_one_finger()
+  var rig = with_resting_fingers(1, no_strip)
   rig.land(2, 50 * mm, 20 * mm)
   rig.lift(2)
   rig.wait(time)

@@ -1,27 +1,20 @@
-import touchpad { Contact, DuplicateContact, Settings }
-import ./rig { Rig, flat, mm, past_report_lag, total_move }
-
-fn with_one_finger(settings: Settings = flat) -> Rig {
-  var rig = Rig(settings)
-  rig.land(1, 30 * mm, 20 * mm)
-  rig.rest()
-  rig
-}
+import touchpad { DuplicateContact, Settings }
+import ./rig { Rig, contact, mm, past_report_lag, total_move, with_resting_fingers }
 
 test "one finger moves the pointer" {
-  var rig = with_one_finger()
+  var rig = with_resting_fingers(1)
   rig.slide([1], 500, -250, frames: 2)
   expect rig.new_events() == [:move(2, -1), :move(2, -1)]
 }
 
 test "steps far smaller than a pixel add up" {
-  var rig = with_one_finger()
+  var rig = with_resting_fingers(1)
   rig.slide([1], 7, -1, frames: 1_000)
   expect total_move(rig.new_events()) == (28, -4)
 }
 
 test "a fraction of a pixel is kept while the finger is off the pad" {
-  var rig = with_one_finger()
+  var rig = with_resting_fingers(1)
   rig.slide([1], 150, 0)
   rig.lift(1)
   rig.land(2, 10 * mm, 10 * mm)
@@ -32,7 +25,7 @@ test "a fraction of a pixel is kept while the finger is off the pad" {
 }
 
 test "the pointer stays put when a finger lands or lifts, even if the other one shifts" {
-  var rig = with_one_finger()
+  var rig = with_resting_fingers(1)
   rig.shift([1], 3 * mm, 0)
   rig.land(2, 70 * mm, 10 * mm)
   rig.shift([1, 2], -3 * mm, 0)
@@ -41,14 +34,13 @@ test "the pointer stays put when a finger lands or lifts, even if the other one 
 }
 
 test "the pointer stays put when one finger replaces another in a single frame" {
-  var rig = with_one_finger()
-  rig.contacts.clear()
-  rig.land(2, 35 * mm, 25 * mm)
+  var rig = with_resting_fingers(1)
+  rig.replace_all([contact(2, 35 * mm, 25 * mm)])
   expect rig.new_events() == []
 }
 
 test "the pointer stays put when the pad gives a new finger the old one's id" {
-  var rig = with_one_finger()
+  var rig = with_resting_fingers(1)
   rig.slide([1], 40 * mm, 0)
   expect rig.new_events() == []
   rig.slide([1], 250, 0)
@@ -56,28 +48,28 @@ test "the pointer stays put when the pad gives a new finger the old one's id" {
 }
 
 test "a long step counts if a finger could have made it in the time" {
-  var rig = with_one_finger()
+  var rig = with_resting_fingers(1)
   rig.wait(50ms)
   rig.slide([1], 40 * mm, 0)
   expect rig.new_events() == [:move(160, 0)]
 }
 
 test "a frame with the same id twice is refused, and changes nothing" {
-  var rig = with_one_finger()
-  twins = [Contact { id: 1, x: 0, y: 0 }, Contact { id: 1, x: mm, y: 0 }]
+  var rig = with_resting_fingers(1)
+  twins = [contact(1, 0, 0), contact(1, mm, 0)]
   expect rig.pad.update(rig.now, twins, false) fails DuplicateContact { id: 1 }
   rig.slide([1], 250, 0)
   expect rig.new_events() == [:move(1, 0)]
 }
 
 // The pixels that one second of steady movement is worth, once the finger is up to speed.
-fn pixels_in_a_second(mm_per_second: Int, frame_time: Duration) -> Int {
-  var rig = with_one_finger(Settings { button_top: none })
+fn pixels_in_a_second(mm_per_second: Int, gap: Duration) -> Int {
+  var rig = with_resting_fingers(1, Settings { button_top: none })
   for _ in 0..2 {
     _ = rig.new_events()
-    for _ in 0..1s / frame_time {
-      rig.wait(frame_time)
-      rig.slide([1], mm_per_second * frame_time.ms(), 0)
+    for _ in 0..1s / gap {
+      rig.wait(gap)
+      rig.slide([1], mm_per_second * gap.ms(), 0)
     }
   }
 
@@ -85,16 +77,16 @@ fn pixels_in_a_second(mm_per_second: Int, frame_time: Duration) -> Int {
 }
 
 test "the gain rises with speed, and doesn't depend on the frame rate" {
-  frame_time = each(4ms, 10ms, 25ms)
-  expect pixels_in_a_second(10, frame_time) == 10 * 4
-  expect pixels_in_a_second(500, frame_time) == 500 * 20
+  gap = each(4ms, 10ms, 25ms)
+  expect pixels_in_a_second(10, gap) == 10 * 4
+  expect pixels_in_a_second(500, gap) == 500 * 20
 
   // Halfway between, the measured speed is rounded down, which may cost one pixel.
-  expect pixels_in_a_second(160, frame_time) is 1_919 | 1_920
+  expect pixels_in_a_second(160, gap) is 1_919 | 1_920
 }
 
 test "frames that arrive together or out of order still move the pointer" {
-  var rig = with_one_finger()
+  var rig = with_resting_fingers(1)
   gap = each(0ms, -1ms)
   for _ in 0..3 {
     rig.wait(gap)
@@ -105,7 +97,7 @@ test "frames that arrive together or out of order still move the pointer" {
 }
 
 test "a stroke's speed doesn't depend on the stroke before it" {
-  var rig = with_one_finger(Settings { button_top: none })
+  var rig = with_resting_fingers(1, Settings { button_top: none })
   rig.slide([1], each(0, 5 * mm), 0, frames: 10)
   rig.lift(1)
   rig.wait(each(10ms, 2s))

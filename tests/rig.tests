@@ -17,19 +17,49 @@ pub const past_together_time = 90ms
 // This long after the finger that leads a drag has stopped, another can take over.
 pub const past_keep_time = 110ms
 
+// The id that tests give to a thumb.
+pub const thumb = 9
+
+// The strip begins 50 mm down the pad, and the pointer goes farther when the finger is fast.
+pub const defaults = Settings { button_top: 50 * mm }
+
 // Four pixels for each millimeter, at any speed.
-pub const flat = Settings { button_top: 50 * mm, slow_gain: 4_000, fast_gain: 4_000 }
+pub const flat = Settings { ..defaults, slow_gain: 4_000, fast_gain: 4_000 }
 
 pub type Rig {
   pub pad: Touchpad,
   pub readonly now: Duration = 0s,
   has_waited: Bool = false,
+
+  // A change to these goes out in the next frame, together with that frame's own action.
   pub contacts: List<Contact> = [],
   pub is_pressed: Bool = false,
+
   events: List<Event> = [],
 }
 
 pub fn Rig.new(settings: Settings = flat) -> Rig { Rig { pad: Touchpad(settings) } }
+
+// Returns a rig on which this many fingers have just landed, one by one, so they may still tap.
+pub fn with_fingers(count: Int, settings: Settings = flat) -> Rig {
+  var rig = Rig(settings)
+  rig.land_in_turn(fingers(count))
+  rig
+}
+
+// The same, once they've rested for long enough that their smallest step counts.
+pub fn with_resting_fingers(count: Int, settings: Settings = flat) -> Rig {
+  var rig = with_fingers(count, settings)
+  rig.rest()
+  rig
+}
+
+pub fn contact(id: Int, x: Int, y: Int) -> Contact { Contact { id, x, y } }
+
+// Fingers in a row above the strip, at (30, 20), (50, 20) and so on. Their ids start at 1.
+pub fn fingers(count: Int) -> List<Contact> {
+  List.filled_by(count, at => contact(at + 1, (30 + at * 20) * mm, 20 * mm))
+}
 
 pub fn Rig.send_frame(edit self) {
   if not @has_waited { @now += frame_time }
@@ -37,13 +67,29 @@ pub fn Rig.send_frame(edit self) {
   @events.append(@pad.update(@now, @contacts, @is_pressed))
 }
 
-pub fn Rig.land(edit self, id: Int, x: Int, y: Int) {
-  @contacts.push(Contact { id, x, y })
+pub fn Rig.land(edit self, id: Int, x: Int, y: Int) { @land_together([contact(id, x, y)]) }
+
+pub fn Rig.land_in_turn(edit self, contacts: [Contact]) {
+  for next in contacts { @land_together([next]) }
+}
+
+pub fn Rig.land_together(edit self, contacts: [Contact]) {
+  @contacts.extend(contacts)
   @send_frame()
 }
 
-pub fn Rig.lift(edit self, id: Int) {
-  @contacts.retain(contact => contact.id != id)
+pub fn Rig.lift(edit self, id: Int) { @lift_together([id]) }
+
+pub fn Rig.lift_together(edit self, ids: [Int]) {
+  @contacts.retain(down => not ids.has(down.id))
+  @send_frame()
+}
+
+pub fn Rig.lift_all(edit self) { @replace_all([]) }
+
+// Sends a frame with just these contacts, so any others lift in it.
+pub fn Rig.replace_all(edit self, contacts: [Contact]) {
+  @contacts = contacts
   @send_frame()
 }
 
@@ -64,10 +110,10 @@ pub fn Rig.type_key(edit self) {
 
 // Moves some contacts without sending a frame, so that it happens together with the next action.
 pub fn Rig.shift(edit self, ids: [Int], x: Int, y: Int) {
-  for edit contact in @contacts {
-    if ids.has(contact.id) {
-      contact.x += x
-      contact.y += y
+  for edit down in @contacts {
+    if ids.has(down.id) {
+      down.x += x
+      down.y += y
     }
   }
 }
@@ -82,8 +128,15 @@ pub fn Rig.slide(edit self, ids: [Int], x: Int, y: Int, frames: Int = 1) {
 
 // Lands some fingers one by one, and then lifts them in the same order. Their ids start at 1.
 pub fn Rig.tap(edit self, count: Int) {
-  for id in 1..=count { @land(id, id * 20 * mm, 20 * mm) }
+  @land_in_turn(fingers(count))
   for id in 1..=count { @lift(id) }
+}
+
+// Lands some fingers in one frame, and lifts them in another 60 ms later.
+pub fn Rig.tap_together(edit self, count: Int) {
+  @land_together(fingers(count))
+  @wait(60ms)
+  @lift_all()
 }
 
 // Keeps everything as it is for this long, with a frame every 10 ms.

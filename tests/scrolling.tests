@@ -1,29 +1,21 @@
 import touchpad { Settings }
-import ./rig { Rig, flat, mm }
-
-fn with_two_fingers(settings: Settings = flat) -> Rig {
-  var rig = Rig(settings)
-  rig.land(1, 30 * mm, 20 * mm)
-  rig.land(2, 50 * mm, 20 * mm)
-  rig.rest()
-  rig
-}
+import ./rig { flat, mm, with_resting_fingers }
 
 test "two fingers scroll, by their average" {
-  var rig = with_two_fingers()
+  var rig = with_resting_fingers(2)
   rig.slide([1, 2], -500, mm)
   rig.slide([2], 0, mm)
   expect rig.new_events() == [:scroll(-4, 8), :scroll(0, 4)]
 }
 
 test "natural scrolling goes the other way" {
-  var rig = with_two_fingers(Settings { ..flat, is_scroll_natural: true })
+  var rig = with_resting_fingers(2, Settings { ..flat, is_scroll_natural: true })
   rig.slide([1, 2], -500, mm)
   expect rig.new_events() == [:scroll(4, -8)]
 }
 
 test "slow scrolling adds up, even with an odd gain" {
-  var rig = with_two_fingers(Settings { ..flat, scroll_gain: 1_001 })
+  var rig = with_resting_fingers(2, Settings { ..flat, scroll_gain: 1_001 })
   rig.slide([1], 0, 1, frames: 1_998)
   expect rig.new_events() == []
   rig.slide([1], 0, 1)
@@ -31,7 +23,7 @@ test "slow scrolling adds up, even with an odd gain" {
 }
 
 test "a fraction of a pixel of scrolling is kept while fingers land and lift" {
-  var rig = with_two_fingers()
+  var rig = with_resting_fingers(2)
   rig.slide([1, 2], -100, 100)
   rig.land(3, 70 * mm, 20 * mm)
   for id in 1..=3 { rig.lift(id) }
@@ -44,14 +36,14 @@ test "a fraction of a pixel of scrolling is kept while fingers land and lift" {
 }
 
 test "three fingers neither scroll nor point" {
-  var rig = with_two_fingers()
+  var rig = with_resting_fingers(2)
   rig.land(3, 70 * mm, 20 * mm)
   rig.slide([1, 2, 3], 0, mm, frames: 20)
   expect rig.new_events() == []
 }
 
 test "the finger that lifts last doesn't throw the pointer, but can stay and point" {
-  var rig = with_two_fingers()
+  var rig = with_resting_fingers(2)
   rig.lift(1)
   rig.slide([2], 0, 2 * mm, frames: 9)
   expect rig.new_events() == []

@@ -3,7 +3,7 @@
 import random
 import touchpad { Button, Contact, Coordinate, Event, Settings, Touchpad }
 import ./rig {
-  Rig, flat, frame_time, mm, past_keep_time, past_together_time, total_move, total_scroll,
+  Rig, flat, frame_time, mm, past_keep_time, past_together_time, thumb, total_move, total_scroll,
 }
 
 type Id = Int where 1 <= it <= 3
@@ -81,8 +81,8 @@ test "buttons pair up, and none is down half a second after the hand has gone" (
     events.append(rig.new_events())
 
     var abandoned = copy rig
-    abandoned.contacts.clear()
-    abandoned.release()
+    abandoned.is_pressed = false
+    abandoned.lift_all()
     abandoned.wait(500ms)
     expect button_left_down(events + abandoned.new_events()) is none
   }
@@ -114,10 +114,10 @@ fn session_above_the_strip(seed: u64) -> List<Action> {
 
 // The thumb lands, trembles or lifts, without a frame being sent.
 fn stir_thumb(edit rig: Rig, edit rng: random.Rng) {
-  rig.contacts.retain(contact => contact.id != 9)
+  rig.contacts.retain(contact => contact.id != thumb)
   if rng.below(10) > 0 {
-    thumb = Contact { id: 9, x: 50 * mm + rng.below(2_800), y: 50 * mm + rng.below(2_800) }
-    rig.contacts.insert(0, thumb)
+    (x, y) = (50 * mm + rng.below(2_800), 50 * mm + rng.below(2_800))
+    rig.contacts.insert(0, Contact { id: thumb, x, y })
   }
 }
 
@@ -169,8 +169,7 @@ test "a step counts unless it's over 20 mm at over 2 m/s, whatever frames come b
 ) {
   var rng = random.new(seed), rig = Rig()
   ids: List<Int> = if rng.below(2) == 0 { [1] } else { [1, 2] }
-  for id in ids { rig.contacts.push(Contact { id, x: 0, y: id * 20 * mm }) }
-  rig.send_frame()
+  rig.land_together(ids.map(id => Contact { id, x: 0, y: id * 20 * mm }))
   for _ in 0..100 {
     time = if rng.below(10) == 0 { 100ms } else { rng.below(30_000) * 1us }
     (step, way) = ((2 + rng.below(40)) * mm, 2 * rng.below(2) - 1)
@@ -194,37 +193,33 @@ test "a thumb that landed with a finger is as good as lifted once that one has s
   var rng = random.new(seed)
   var resting = Rig(Settings { ..flat, slow_gain: 1_000_000, fast_gain: 1_000_000 })
   finger = Contact { id: 1, x: 20 * mm, y: 50 * mm + rng.below(10 * mm) }
-  var thumb = Contact { id: 9, x: 50 * mm, y: 50 * mm + rng.below(10 * mm) }
-  for contact in if rng.below(2) == 0 { [finger, thumb] } else { [thumb, finger] } {
+  var rest = Contact { id: thumb, x: 50 * mm, y: 50 * mm + rng.below(10 * mm) }
+  for next in if rng.below(2) == 0 { [finger, rest] } else { [rest, finger] } {
     resting.wait((1 + rng.below(8) * rng.below(2)) * 10ms)
-    resting.land(contact.id, contact.x, contact.y)
+    resting.land(next.id, next.x, next.y)
   }
 
   if rng.below(2) == 0 { resting.rest() }
   pace = 1 + rng.below(3 * mm)
   (x, y) = [(pace, 0), (-pace, 0), (0, pace), (0, -pace), (pace, -pace)][rng.below(5)]
   var lifted = copy resting, has_slid = false
-  for _ in 0..100 {
+  for frame in 1..=100 {
     // It stays within 1.5 mm of where it landed, and then within 4 mm of where it was left.
     sway = if has_slid { 2_800 } else { mm }
-    resting.contacts.retain(contact => contact.id == finger.id)
-    resting.shift([finger.id], x, y)
-    latest = Contact {
-      ..thumb,
-      x: thumb.x + rng.below(2 * sway) - sway,
-      y: thumb.y + rng.below(2 * sway) - sway,
+    slid = Contact { ..finger, x: finger.x + frame * x, y: finger.y + frame * y }
+    swayed = Contact {
+      ..rest,
+      x: rest.x + rng.below(2 * sway) - sway,
+      y: rest.y + rng.below(2 * sway) - sway,
     }
 
-    if not has_slid and is_over_4_mm(finger, resting.contacts[0]) {
+    if not has_slid and is_over_4_mm(finger, slid) {
       has_slid = true
-      thumb = latest
+      rest = swayed
     }
 
-    lifted.contacts = copy resting.contacts
-    if not has_slid { lifted.contacts.push(latest) }
-    resting.contacts.push(latest)
-    resting.send_frame()
-    lifted.send_frame()
+    resting.replace_all([slid, swayed])
+    if has_slid { lifted.replace_all([slid]) } else { lifted.replace_all([slid, swayed]) }
     expect resting.new_events() == lifted.new_events()
   }
 
@@ -586,8 +581,8 @@ test "fingers that are reported up to 80 ms after a press move just as if they w
     late.land(id, id * 20 * mm, rng.below(60 * mm))
   }
 
-  prompt.contacts = copy late.contacts
-  prompt.press()
+  prompt.is_pressed = true
+  prompt.land_together(late.contacts)
   prompt.rest()
   late.rest()
   _ = prompt.new_events()
@@ -597,8 +592,7 @@ test "fingers that are reported up to 80 ms after a press move just as if they w
   for _ in 0..100 {
     id = 1 + rng.below(count)
     prompt.slide([id], rng.below(2 * pace + 1) - pace, rng.below(2 * pace + 1) - pace)
-    late.contacts = copy prompt.contacts
-    late.send_frame()
+    late.replace_all(prompt.contacts)
     expect late.new_events() == prompt.new_events()
   }
 }

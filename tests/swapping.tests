@@ -1,28 +1,7 @@
-import touchpad { Button, Contact, Settings }
-import ./rig { Rig, mm, total_move, total_scroll }
+import touchpad { Button, Settings }
+import ./rig { Rig, defaults, fingers, mm, thumb, total_move, total_scroll }
 
-const plain = Settings { button_top: 50 * mm }
-const swapped = Settings { ..plain, are_buttons_swapped: true }
-
-// Lands this many fingers in one frame.
-fn land_fingers(edit rig: Rig, count: Int) {
-  for id in 1..=count {
-    rig.contacts.push(Contact { id, x: (10 + id * 20) * mm, y: 20 * mm })
-  }
-
-  rig.send_frame()
-}
-
-fn lift_all(edit rig: Rig) {
-  rig.contacts.clear()
-  rig.send_frame()
-}
-
-fn tap_for_60_ms(edit rig: Rig, fingers: Int = 1) {
-  land_fingers(edit rig, fingers)
-  rig.wait(60ms)
-  lift_all(edit rig)
-}
+const swapped = Settings { ..defaults, are_buttons_swapped: true }
 
 fn expect_release_at(edit rig: Rig, time: Duration, button: Button) {
   expect rig.pad.held_button() == button and rig.pad.deadline() == time
@@ -34,7 +13,7 @@ fn expect_release_at(edit rig: Rig, time: Duration, button: Button) {
 // A finger lands at 150 ms, rests until 400 ms, and has gone 5 mm by 900 ms.
 fn drag_after_a_tap(edit rig: Rig) {
   rig.wait_until(150ms)
-  land_fingers(edit rig, 1)
+  rig.land_together(fingers(1))
   rig.wait_until(400ms)
   rig.send_frame()
   rig.slide([1], 100, 0, frames: 50)
@@ -45,24 +24,24 @@ fn drag_after_a_tap(edit rig: Rig) {
 test "swapped, a one-finger tap presses the right button, and waits for a drag" {
   var rig = Rig(swapped)
   rig.wait_until(0ms)
-  tap_for_60_ms(edit rig)
+  rig.tap_together(1)
   expect rig.new_events() == [:press(:right)]
   expect_release_at(edit rig, 260ms, :right)
 }
 
 test "swapped, two fingers tap the left button and three the middle one, with no wait" {
-  (fingers, button) = each((2, Button.left), (3, :middle))
+  (count, button) = each((2, Button.left), (3, :middle))
   var rig = Rig(swapped)
   rig.wait_until(0ms)
-  tap_for_60_ms(edit rig, fingers)
+  rig.tap_together(count)
   expect rig.new_events() == [:press(button), :release(button)] and rig.pad.deadline() is none
 }
 
 test "swapped, the physical click trades left for right" {
-  (fingers, button) = each((0, Button.right), (1, :right), (2, :left), (3, :middle), (4, :middle))
+  (count, button) = each((0, Button.right), (1, :right), (2, :left), (3, :middle), (4, :middle))
   var rig = Rig(swapped)
   rig.wait_until(0ms)
-  land_fingers(edit rig, fingers)
+  rig.land_together(fingers(count))
   rig.wait_until(300ms)
   rig.press()
   expect rig.new_events() == [:press(button)]
@@ -73,18 +52,22 @@ test "swapped, the physical click trades left for right" {
 
 test "swapped, a thumb still doesn't count in a click" {
   var rig = Rig(swapped)
-  thumb = Contact { id: 9, x: 50 * mm, y: 55 * mm }
-  finger = Contact { id: 1, x: 30 * mm, y: 20 * mm }
-  expect rig.pad.update(0ms, [thumb], false) == []
-  expect rig.pad.update(100ms, [thumb, finger], false) == []
-  expect rig.pad.update(300ms, [thumb, finger], true) == [:press(:right)]
-  expect rig.pad.update(350ms, [thumb, finger], false) == [:release(:right)]
+  rig.land(thumb, 50 * mm, 55 * mm)
+  rig.wait(100ms)
+  rig.land(1, 30 * mm, 20 * mm)
+  rig.wait(200ms)
+  expect rig.new_events() == []
+  rig.press()
+  expect rig.new_events() == [:press(:right)]
+  rig.wait(50ms)
+  rig.release()
+  expect rig.new_events() == [:release(:right)]
 }
 
 test "swapped, a tap drags with the right button" {
   var rig = Rig(swapped)
   rig.wait_until(0ms)
-  tap_for_60_ms(edit rig)
+  rig.tap_together(1)
   expect rig.new_events() == [:press(:right)]
   drag_after_a_tap(edit rig)
   rig.lift(1)
@@ -95,7 +78,7 @@ test "swapped, a tap drags with the right button" {
 test "swapped, a physical click keeps a drag's right button, and ends the drag" {
   var rig = Rig(swapped)
   rig.wait_until(0ms)
-  tap_for_60_ms(edit rig)
+  rig.tap_together(1)
   expect rig.new_events() == [:press(:right)]
   drag_after_a_tap(edit rig)
   rig.press()
@@ -107,46 +90,46 @@ test "swapped, a physical click keeps a drag's right button, and ends the drag" 
 }
 
 test "the swap can be turned on and off between taps" {
-  var rig = Rig(plain)
+  var rig = Rig(defaults)
   expect not rig.pad.are_buttons_swapped()
   rig.wait_until(0ms)
-  tap_for_60_ms(edit rig)
+  rig.tap_together(1)
   rig.wait(240ms)
   expect rig.new_events() == [:press(:left), :release(:left)]
 
   for _ in 0..2 { rig.pad.set_buttons_swapped(true) }
   expect rig.pad.are_buttons_swapped()
   rig.wait_until(400ms)
-  tap_for_60_ms(edit rig)
+  rig.tap_together(1)
   expect rig.new_events() == [:press(:right)]
   expect_release_at(edit rig, 660ms, :right)
 
   rig.wait(40ms)
   rig.pad.set_buttons_swapped(false)
   rig.wait_until(800ms)
-  tap_for_60_ms(edit rig)
+  rig.tap_together(1)
   expect rig.new_events() == [:press(:left)]
   expect_release_at(edit rig, 1_060ms, :left)
 }
 
 test "the switch doesn't wait for the fingers to lift" {
-  var rig = Rig(plain)
+  var rig = Rig(defaults)
   rig.wait_until(0ms)
-  land_fingers(edit rig, 1)
+  rig.land_together(fingers(1))
   rig.pad.set_buttons_swapped(true)
   rig.wait_until(60ms)
-  lift_all(edit rig)
+  rig.lift_all()
   expect rig.new_events() == [:press(:right)]
   expect_release_at(edit rig, 260ms, :right)
 }
 
 test "a reset keeps the latest choice" {
-  (settings, choice, button) = each((plain, true, Button.right), (swapped, false, Button.left))
+  (settings, choice, button) = each((defaults, true, Button.right), (swapped, false, Button.left))
   var rig = Rig(settings)
   rig.pad.set_buttons_swapped(choice)
   expect rig.pad.reset() == [] and rig.pad.are_buttons_swapped() == choice
   rig.wait_until(0ms)
-  tap_for_60_ms(edit rig)
+  rig.tap_together(1)
   expect rig.new_events() == [:press(button)]
 }
 
@@ -155,9 +138,9 @@ fn flip(edit rig: Rig) {
 }
 
 test "flipping the switch loses no fraction of a pixel" {
-  var rig = Rig(plain)
+  var rig = Rig(defaults)
   rig.wait_until(0ms)
-  land_fingers(edit rig, 1)
+  rig.land_together(fingers(1))
   rig.wait_until(300ms)
   rig.send_frame()
   for _ in 0..50 {
@@ -169,25 +152,25 @@ test "flipping the switch loses no fraction of a pixel" {
 }
 
 test "the switch doesn't end the typing pause" {
-  var rig = Rig(plain)
+  var rig = Rig(defaults)
   rig.type_key()
   rig.pad.set_buttons_swapped(true)
   rig.wait_until(200ms)
-  tap_for_60_ms(edit rig)
+  rig.tap_together(1)
   rig.rest()
   expect rig.new_events() == []
 }
 
 test "the switch doesn't disturb a coast" {
-  var rig = Rig(Settings { ..plain, coast_time: 800ms })
+  var rig = Rig(Settings { ..defaults, coast_time: 800ms })
   rig.wait_until(0ms)
-  land_fingers(edit rig, 2)
+  rig.land_together(fingers(2))
   rig.wait_until(300ms)
   rig.send_frame()
   rig.slide([1, 2], 0, 2 * mm, frames: 10)
   _ = rig.new_events()
   rig.wait_until(410ms)
-  lift_all(edit rig)
+  rig.lift_all()
   rig.wait(400ms)
   rig.pad.set_buttons_swapped(true)
   expect rig.pad.deadline() == 820ms
@@ -200,9 +183,9 @@ test "the switch doesn't disturb a coast" {
 // Returns a pad that was flipped just after a tap at 0, the tap's button, and the opposite one.
 fn each_flip_after_a_tap() -> (Rig, Button, Button) {
   (down, other) = each((Button.left, Button.right), (:right, :left))
-  var rig = Rig(if down == :left { plain } else { swapped })
+  var rig = Rig(if down == :left { defaults } else { swapped })
   rig.wait_until(0ms)
-  tap_for_60_ms(edit rig)
+  rig.tap_together(1)
   expect rig.new_events() == [:press(down)]
   flip(edit rig)
   expect rig.pad.held_button() == down
@@ -229,7 +212,7 @@ test "a drag keeps its tap's button past the switch, when it's repositioned and 
   rig.lift(1)
   expect rig.pad.deadline() == 1_410ms
   rig.wait_until(1s)
-  land_fingers(edit rig, 1)
+  rig.land_together(fingers(1))
   rig.wait_until(1_300ms)
   rig.press()
   expect rig.new_events() == [] and rig.pad.held_button() == down
@@ -241,16 +224,16 @@ test "a second tap releases the old button, and presses the new one" {
   (flipped, down, other) = each_flip_after_a_tap()
   var rig = copy flipped
   rig.wait_until(150ms)
-  tap_for_60_ms(edit rig)
+  rig.tap_together(1)
   expect rig.new_events() == [:release(down), :press(other)]
   expect_release_at(edit rig, 410ms, other)
 }
 
 test "a physical click keeps its button past the switch, and the next one changes" {
-  (fingers, first, next) = each((1, Button.left, Button.right), (2, :right, :left))
-  var rig = Rig(plain)
+  (count, first, next) = each((1, Button.left, Button.right), (2, :right, :left))
+  var rig = Rig(defaults)
   rig.is_pressed = true
-  land_fingers(edit rig, fingers)
+  rig.land_together(fingers(count))
   flip(edit rig)
   rig.rest()
   expect rig.new_events() == [:press(first)] and rig.pad.held_button() == first

@@ -1,9 +1,6 @@
-import touchpad { Button, Contact, Settings }
-import ./rig { Rig, flat, mm }
+import touchpad { Button, Settings }
+import ./rig { Rig, contact, fingers, flat, mm, thumb }
 
-const thumb = 9
-
-// The button begins 50 mm down the pad.
 fn with_thumb() -> Rig {
   var rig = Rig()
   rig.land(thumb, 50 * mm, 55 * mm)
@@ -33,7 +30,7 @@ test "a thumb isn't counted in a tap or a click" {
   var rig = with_thumb()
   rig.tap(count)
   rig.wait(1s)
-  for id in 1..=count { rig.land(id, id * 20 * mm, 20 * mm) }
+  rig.land_in_turn(fingers(count))
   rig.press()
   expect rig.new_events() == [:press(button), :release(button), :press(button)]
 }
@@ -124,8 +121,7 @@ test "a pad with no button has no thumbs" {
 // A thumb and a finger land on the button in one frame, and rest for 300 ms.
 fn with_hand_on_button() -> Rig {
   var rig = Rig()
-  rig.contacts.push(Contact { id: thumb, x: 50 * mm, y: 55 * mm })
-  rig.land(1, 20 * mm, 52 * mm)
+  rig.land_together([contact(thumb, 50 * mm, 55 * mm), contact(1, 20 * mm, 52 * mm)])
   rig.rest(300ms)
   rig
 }
