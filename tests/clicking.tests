@@ -1,3 +1,4 @@
+import random
 import touchpad { Button, Settings }
 import ./rig { Rig, flat, mm, past_report_lag, with_fingers }
 
@@ -116,4 +117,34 @@ test "a finger that lands after a quick click has been let up isn't held" {
   rig.land(1, 20 * mm, 20 * mm)
   rig.slide([1], mm, 0)
   expect rig.new_events() == [:press(:left), :release(:left), :move(4, 0)]
+}
+
+// The fingers wander at any pace, so some only wobble and others go on to drag.
+test "fingers that are reported up to 80 ms after a press move just as if they weren't late" (
+  seed: u64,
+) {
+  var rng = random.new(seed), prompt = Rig()
+  prompt.wait(rng.below(1_000) * 1ms)
+  var late = copy prompt
+  late.press()
+  count = 1 + rng.below(3)
+  for id in 1..=count {
+    late.wait(rng.below(80_000 / count + 1) * 1us)
+    late.land(id, id * 20 * mm, rng.below(60 * mm))
+  }
+
+  prompt.is_pressed = true
+  prompt.land_together(late.contacts)
+  prompt.rest()
+  late.rest()
+  _ = prompt.new_events()
+  expect late.new_events() == [:press(:left)]
+
+  pace = 1 << rng.below(11)
+  for _ in 0..100 {
+    id = 1 + rng.below(count)
+    prompt.slide([id], rng.below(2 * pace + 1) - pace, rng.below(2 * pace + 1) - pace)
+    late.replace_all(prompt.contacts)
+    expect late.new_events() == prompt.new_events()
+  }
 }

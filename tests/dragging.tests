@@ -1,6 +1,7 @@
-import touchpad { Event }
+import random
+import touchpad { Event, Settings }
 import ./rig {
-  Rig, frame_time, mm, past_keep_time, past_report_lag, past_together_time, total_move,
+  Rig, flat, frame_time, mm, past_keep_time, past_report_lag, past_together_time, total_move,
 }
 
 // Taps, lands again and drags by eight pixels. It's then too late for a second finger to scroll.
@@ -332,4 +333,45 @@ test "a click keeps a drag whose finger is so still that the pad sends no frame,
 test "reset ends a drag" {
   var rig = dragging()
   expect rig.pad.reset() == [:release(:left)]
+}
+
+// The first finger goes at any pace, and a short tap time may run out before the second lands.
+test "two fingers that land within 80 ms do the same after a tap or a drag as without one" (
+  seed: u64,
+) {
+  var rng = random.new(seed)
+  settings = Settings { ..flat, tap_time: (1 + rng.below(20)) * 10ms, coast_time: 800ms }
+  var held = Rig(settings), fresh = Rig(settings)
+  held.tap(1)
+  if rng.below(2) == 0 {
+    held.land(1, 20 * mm, 20 * mm)
+    held.slide([1], 2 * mm, 0)
+    held.lift(1)
+  }
+
+  held.wait(rng.below(200) * 1ms)
+  fresh.wait_until(held.now)
+  delay = if rng.below(4) == 0 { 80ms } else { rng.below(80_000) * 1us }
+  (frames, pace) = (1 + rng.below(8), 1 << rng.below(14))
+  (x, y) = (rng.below(2 * pace + 1) - pace, rng.below(2 * pace + 1) - pace)
+  var rigs = [held, fresh]
+  for edit rig in rigs {
+    rig.land(1, 20 * mm, 20 * mm)
+    landed_at = rig.now
+    for _ in 1..frames {
+      rig.wait(delay / frames)
+      rig.slide([1], x, y)
+    }
+
+    _ = rig.new_events()
+    rig.wait_until(landed_at + delay)
+    rig.shift([1], x, y)
+    rig.land(2, 40 * mm, 20 * mm)
+    rig.slide([1, 2], x, y, frames: 10)
+    rig.lift(1)
+    rig.lift(2)
+    rig.wait(1s)
+  }
+
+  expect rigs[0].new_events() == [Event.release(:left)] + rigs[1].new_events()
 }

@@ -1,5 +1,5 @@
-import touchpad { DuplicateContact, Settings }
-import ./rig { Rig, contact, mm, past_report_lag, total_move, with_resting_fingers }
+import touchpad { DuplicateContact, Event, Settings }
+import ./rig { Rig, contact, flat, mm, past_report_lag, total_move, with_resting_fingers }
 
 test "one finger moves the pointer" {
   var rig = with_resting_fingers(1)
@@ -146,4 +146,20 @@ test "the first step after a rest is measured as slower, whether or not frames c
   if each(false, true) { rig.rest(490ms) } else { rig.wait(500ms) }
   rig.slide([1], 4 * mm, 0)
   expect rig.new_events() == [:move(16, 0)]
+}
+
+type Nudge = Int where -750 <= it <= 750
+
+test "the pointer stays within a pixel of a slow finger" (nudges: List<(Nudge, Nudge)>, gain: u16) {
+  var rig = Rig(Settings { ..flat, slow_gain: gain }), moved = List<Event>()
+  rig.land(1, 0, 0)
+  rig.rest()
+  for (x, y) in nudges {
+    rig.wait(100ms)
+    rig.slide([1], x, y)
+    moved.append(rig.new_events())
+    (right, down) = total_move(moved)
+    expect (right * 1_000_000 - rig.contacts[0].x * gain).abs() < 1_000_000
+    expect (down * 1_000_000 - rig.contacts[0].y * gain).abs() < 1_000_000
+  }
 }

@@ -3,7 +3,7 @@
 // A frame is sent at the moment that the test has waited for. If the test hasn't waited since its
 // last frame or key, the frame comes 10 ms later, as it would from a real pad.
 
-import touchpad { Contact, Event, Settings, Touchpad }
+import touchpad { Button, Contact, Event, Settings, Touchpad }
 
 pub const mm = 1_000
 pub const frame_time = 10ms
@@ -174,4 +174,22 @@ pub fn total_move(events: [Event]) -> (Int, Int) {
 pub fn total_scroll(events: [Event]) -> (Int, Int) {
   scrolls = events.filter_map(event => if event is :scroll(x, y) { (x, y) } else { none })
   (scrolls.sum(scroll => scroll.0), scrolls.sum(scroll => scroll.1))
+}
+
+// Returns the button that these events leave down, and expects them to make sense to a mouse.
+pub fn button_left_down(events: [Event]) -> Button? {
+  var down: Button? = none
+  for event in events {
+    match event {
+      :press(button) => expect replace(edit down, button) is none
+      :release(button) => expect down.take() == button
+      :move(x, y) | :scroll(x, y) => expect x != 0 or y != 0
+    }
+  }
+
+  down
+}
+
+pub fn is_over_4_mm(from: Contact, to: Contact) -> Bool {
+  (to.x - from.x).pow(2) + (to.y - from.y).pow(2) >= 4_001 * 4_001
 }

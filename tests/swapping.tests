@@ -1,5 +1,7 @@
+import random
 import touchpad { Button, Settings }
-import ./rig { Rig, defaults, fingers, mm, thumb, total_move, total_scroll }
+import ./generator { act, session_with_flicks, unusual_settings }
+import ./rig { Rig, defaults, fingers, flat, mm, thumb, total_move, total_scroll }
 
 const swapped = Settings { ..defaults, are_buttons_swapped: true }
 
@@ -240,4 +242,62 @@ test "a physical click keeps its button past the switch, and the next one change
   rig.release()
   rig.press()
   expect rig.new_events() == [:release(first), :press(next)]
+}
+
+table opposite(button: Button) -> Button {
+  :left   => :right
+  :right  => :left
+  :middle => :middle
+}
+
+// How often the switch was flipped at the moments when it could do harm.
+data Flips { with_button_down: Int = 0, in_coast: Int = 0 }
+
+// Plays a session on a pad whose switch is set at random, and on one that's never swapped. The
+// first has to give the second's events, with each button named as the switch was at its press.
+fn play_with_flips(settings: Settings, seed: u64) -> Flips {
+  var rng = random.new(seed ^ 1), is_swapped = rng.below(2) == 0
+  var plain = Rig(settings), flipped = Rig(Settings { ..settings, are_buttons_swapped: is_swapped })
+  var down: Button? = none, flips = Flips {}
+  for action in session_with_flicks(seed) {
+    if rng.below(3) == 0 {
+      is_swapped = not is_swapped
+      for _ in 0..=rng.below(2) { flipped.pad.set_buttons_swapped(is_swapped) }
+      if down is not none { flips.with_button_down += 1 }
+      if down is none and plain.pad.deadline() is not none { flips.in_coast += 1 }
+    }
+
+    act(edit plain, action)
+    act(edit flipped, action)
+    var events = flipped.new_events(), expected = plain.new_events()
+    if rng.below(100) == 0 {
+      events.append(flipped.pad.reset())
+      expected.append(plain.pad.reset())
+    }
+
+    for edit event in expected {
+      if event is :press(button) {
+        named = if is_swapped { opposite(button) } else { button }
+        down = named
+        event = :press(named)
+      } else if event is :release(_) {
+        event = :release(down.take() else panic("a button is down"))
+      }
+    }
+
+    expect events == expected and flipped.pad.deadline() == plain.pad.deadline()
+    expect flipped.pad.held_button() == down and flipped.pad.are_buttons_swapped() == is_swapped
+  }
+
+  flips
+}
+
+test "swapping at any moment changes only which button an event names" (seed: u64) {
+  settings = each(flat, unusual_settings(seed))
+  _ = play_with_flips(Settings { ..settings, coast_time: each(0s, 2s) }, seed)
+}
+
+test "sessions flip the switch while a button is down, and in a coast" {
+  all = [1, 2, 3, 4, 5].map(seed => play_with_flips(Settings { ..flat, coast_time: 2s }, u64(seed)))
+  expect all.sum(flips => flips.with_button_down) > 100 and all.sum(flips => flips.in_coast) > 10
 }

@@ -1,5 +1,7 @@
-import touchpad { Button, Settings }
-import ./rig { Rig, contact, fingers, flat, mm, thumb }
+import random
+import touchpad { Button, Contact, Settings }
+import ./generator { act, send_thumb_frames, session_above_the_strip, stir_thumb, unusual_settings }
+import ./rig { Rig, contact, fingers, flat, frame_time, is_over_4_mm, mm, thumb }
 
 fn with_thumb() -> Rig {
   var rig = Rig()
@@ -209,4 +211,77 @@ test "a palm that has slid leaves no contact behind" {
   rig.land(2, 40 * mm, 55 * mm)
   rig.press()
   expect rig.new_events() == [:press(:right)]
+}
+
+test "a thumb that comes, trembles and goes changes no event" (seed: u64) {
+  var bare = Rig(), with_thumb = Rig(), rng = random.new(seed)
+  for action in session_above_the_strip(seed) {
+    stir_thumb(edit with_thumb, edit rng)
+    act(edit bare, action)
+    act(edit with_thumb, action)
+    expect with_thumb.new_events() == bare.new_events()
+  }
+}
+
+test "nor does one that has frames of its own, at any gains" (seed: u64) {
+  settings = Settings { ..unusual_settings(seed), button_top: 50 * mm }
+  var bare = Rig(settings), with_thumb = Rig(settings), rng = random.new(seed)
+  for action in session_above_the_strip(seed) {
+    // Both pads wait for the same moment, however many frames the thumb sends first.
+    until = bare.now + match action {
+      :wait(time) => time
+      :type_key => 0s
+      else => frame_time
+    }
+
+    send_thumb_frames(edit with_thumb, edit rng, until)
+    bare.wait_until(until)
+    with_thumb.wait_until(until)
+    if action is not :wait(_) {
+      act(edit bare, action)
+      act(edit with_thumb, action)
+    }
+
+    expect with_thumb.new_events() == bare.new_events()
+  }
+}
+
+// The finger may go in any direction and at any pace, and so may stay on the button or pass 4 mm
+// while the two are still new there. At this gain, a micrometer is a pixel.
+test "a thumb that landed with a finger is as good as lifted once that one has slid" (seed: u64) {
+  var rng = random.new(seed)
+  var resting = Rig(Settings { ..flat, slow_gain: 1_000_000, fast_gain: 1_000_000 })
+  finger = Contact { id: 1, x: 20 * mm, y: 50 * mm + rng.below(10 * mm) }
+  var rest = Contact { id: thumb, x: 50 * mm, y: 50 * mm + rng.below(10 * mm) }
+  for next in if rng.below(2) == 0 { [finger, rest] } else { [rest, finger] } {
+    resting.wait((1 + rng.below(8) * rng.below(2)) * 10ms)
+    resting.land(next.id, next.x, next.y)
+  }
+
+  if rng.below(2) == 0 { resting.rest() }
+  pace = 1 + rng.below(3 * mm)
+  (x, y) = [(pace, 0), (-pace, 0), (0, pace), (0, -pace), (pace, -pace)][rng.below(5)]
+  var lifted = copy resting, has_slid = false
+  for frame in 1..=100 {
+    // It stays within 1.5 mm of where it landed, and then within 4 mm of where it was left.
+    sway = if has_slid { 2_800 } else { mm }
+    slid = Contact { ..finger, x: finger.x + frame * x, y: finger.y + frame * y }
+    swayed = Contact {
+      ..rest,
+      x: rest.x + rng.below(2 * sway) - sway,
+      y: rest.y + rng.below(2 * sway) - sway,
+    }
+
+    if not has_slid and is_over_4_mm(finger, slid) {
+      has_slid = true
+      rest = swayed
+    }
+
+    resting.replace_all([slid, swayed])
+    if has_slid { lifted.replace_all([slid]) } else { lifted.replace_all([slid, swayed]) }
+    expect resting.new_events() == lifted.new_events()
+  }
+
+  resting.press()
+  expect resting.new_events() == [:press(if has_slid { :left } else { :right })]
 }

@@ -1,5 +1,6 @@
-import touchpad { Event, Settings }
-import ./rig { Rig, flat, mm, past_report_lag }
+import touchpad { Contact, Event, Settings }
+import ./generator { act, session }
+import ./rig { Rig, button_left_down, flat, is_over_4_mm, mm, past_report_lag }
 
 test "brushing the pad while typing does nothing" {
   var rig = Rig()
@@ -246,4 +247,76 @@ test "a finger that led a drag until a key has no lead in a click that follows" 
   rig.land(3, 60 * mm, 20 * mm)
   rig.slide([3], 250, 0)
   expect rig.new_events() == [:move(8, 0), :release(:left), :press(:left), :move(1, 0)]
+}
+
+test "after a key, nothing happens until the pause is over or the pad is pressed" (seed: u64) {
+  var rig = Rig(), events = List<Event>(), quiet_until = 0s
+  for action in session(seed) {
+    act(edit rig, action)
+    latest = rig.new_events()
+    if rig.is_pressed { quiet_until = 0s }
+    if rig.now < quiet_until { expect latest == [] }
+    events.extend(latest)
+    if action is :type_key and button_left_down(events) is none { quiet_until = rig.now + 400ms }
+  }
+}
+
+// What a contact has done since it landed. It's plainly a finger if it landed above the strip, and
+// hasn't been down during typing.
+data Trail { landing: Contact, is_plain_finger: Bool, has_slid: Bool = false }
+
+test "a tap's button only stays down past a key if a finger has slid over 4 mm" (seed: u64) {
+  var rig = Rig(), trails = Map<Int, Trail>(), quiet_until = 0s
+  for action in session(seed) {
+    act(edit rig, action)
+    if action is :type_key and rig.pad.held_button() is none { quiet_until = rig.now + 400ms }
+    if rig.is_pressed { quiet_until = 0s }
+    trails.retain((id, _) => rig.contacts.any(contact => contact.id == id))
+    for contact in rig.contacts {
+      first = Trail { landing: contact, is_plain_finger: contact.y < 50 * mm }
+      edit trail = trails.get_or_insert(contact.id, first)
+      if is_over_4_mm(trail.landing, contact) { trail.has_slid = true }
+      if rig.now < quiet_until { trail.is_plain_finger = false }
+    }
+
+    var typed = copy rig.pad
+    events = typed.key_typed(rig.now)
+    if rig.is_pressed or trails.any((_, trail) => trail.has_slid and trail.is_plain_finger) {
+      expect events == []
+    } else if trails.all((_, trail) => not trail.has_slid) {
+      expect typed.held_button() is none
+    }
+  }
+}
+
+type NearStrip = Int where 42 * mm <= it <= 58 * mm
+
+// Where a contact lands, where it is during the typing pause, and where it slides to afterward.
+data Stray { landing: NearStrip, rest: NearStrip, end: NearStrip, lands_in_pause: Bool }
+
+// Returns the events of a click by one finger and these contacts, once they've all slid 5 mm.
+fn click_after_sliding(strays: [Stray], is_typing: Bool) -> List<Event> {
+  var rig = Rig()
+  rig.land(0, 0, 20 * mm)
+  for id, stray in strays {
+    if stray.lands_in_pause { continue }
+    rig.land(id + 1, (id + 1) * 20 * mm, stray.landing)
+    rig.slide([id + 1], 0, stray.rest - stray.landing)
+  }
+
+  if is_typing { rig.type_key() }
+  for id, stray in strays {
+    if stray.lands_in_pause { rig.land(id + 1, (id + 1) * 20 * mm, stray.rest) }
+  }
+
+  rig.rest()
+  for id, stray in strays { rig.shift([id + 1], 5 * mm, stray.end - stray.rest) }
+  rig.slide([0], 5 * mm, 0)
+  _ = rig.new_events()
+  rig.press()
+  rig.new_events()
+}
+
+test "typing doesn't change which contacts are thumbs" (first: Stray, second: Stray) {
+  expect click_after_sliding([first, second], true) == click_after_sliding([first, second], false)
 }
