@@ -1,3 +1,5 @@
+// The physical click: which button it presses, and the wobble that it holds back.
+
 import random
 import touchpad { Button, Settings }
 import ./rig { Rig, flat, mm, past_report_lag, with_fingers }

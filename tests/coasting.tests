@@ -1,3 +1,5 @@
+// How a flick starts a coast, what stops one, and the touch that catches the page.
+
 import touchpad { Button, Settings }
 import ./rig { Rig, contact, defaults, fingers, flat, mm, thumb, total_scroll }
 

@@ -1,19 +1,9 @@
+// Tap-and-drag: what starts a drag, keeps it going and ends it. lead.tests has drags by several
+// fingers.
+
 import random
 import touchpad { Event, Settings }
-import ./rig {
-  Rig, flat, frame_time, mm, past_keep_time, past_report_lag, past_together_time, total_move,
-}
-
-// Taps, lands again and drags by eight pixels. It's then too late for a second finger to scroll.
-fn dragging() -> Rig {
-  var rig = Rig()
-  rig.tap(1)
-  rig.land(1, 20 * mm, 20 * mm)
-  rig.slide([1], 2 * mm, 0)
-  rig.wait(past_together_time)
-  expect rig.new_events() == [:press(:left), :move(8, 0)]
-  rig
-}
+import ./rig { Rig, dragging, flat, frame_time, mm, total_move }
 
 test "a tap presses at once, and releases at its deadline" {
   var rig = Rig()
@@ -69,15 +59,6 @@ test "a tap ends a drag at once, without another click" {
   expect rig.pad.deadline() is none
 }
 
-test "a second finger can take a drag over" {
-  var rig = dragging()
-  rig.land(2, 80 * mm, 40 * mm)
-  rig.slide([2], mm, 0)
-  rig.lift(1)
-  rig.slide([2], mm, 0)
-  expect rig.new_events() == [:move(4, 0), :move(4, 0)]
-}
-
 test "a drag stays put when a finger lands or lifts, even if the other one shifts" {
   var rig = dragging()
   rig.shift([1], 3 * mm, 0)
@@ -98,127 +79,6 @@ test "a slow drag adds up, by a tap or by a click, and beside a finger that's st
   if each(false, true) { rig.land(2, 80 * mm, 40 * mm) }
   rig.slide([1], 7, -1, frames: 1_000)
   expect total_move(rig.new_events()) == (28, -4)
-}
-
-test "a slow drag adds up beside a finger that trembles by more than it moves" {
-  (slow, trembling) = each((1, 2), (2, 1))
-  var rig = dragging()
-  rig.land(2, 80 * mm, 40 * mm)
-  rig.slide([slow], mm, 0)
-  _ = rig.new_events()
-  for frame in 0..500 {
-    rig.shift([trembling], 0, if frame % 2 == 0 { 30 } else { -30 })
-    rig.slide([slow], 20, 0)
-  }
-
-  expect total_move(rig.new_events()) == (40, 0)
-}
-
-test "a resting finger's creep is forgotten as the drag goes on, or as another finger lands" {
-  var rig = dragging()
-  rig.land(2, 80 * mm, 40 * mm)
-  rig.slide([2], 0, 400)
-  if each(false, true) { rig.slide([1], mm, 0) } else { rig.land(3, 60 * mm, 40 * mm) }
-  rig.wait(past_keep_time)
-  _ = rig.new_events()
-  rig.slide([2], 0, 400)
-  expect rig.new_events() == []
-}
-
-test "the smallest step drags at once if no other finger that's down has moved in this drag" {
-  var rig = dragging()
-  rig.land(2, 80 * mm, 40 * mm)
-  if each(false, true) {
-    rig.lift(1)
-    rig.land(1, 20 * mm, 20 * mm)
-  } else {
-    rig.lift(2)
-    rig.press()
-    rig.release()
-    rig.press()
-    rig.wait(past_report_lag)
-    rig.land(2, 80 * mm, 40 * mm)
-  }
-
-  _ = rig.new_events()
-  rig.slide([2], 250, 0)
-  expect rig.new_events() == [:move(1, 0)]
-}
-
-test "a drag moves the pointer once in a frame, however many fingers move" {
-  var rig = dragging()
-  for id in 2..=each(2..=10) { rig.land(id, id * 10 * mm, 40 * mm) }
-  rig.slide(rig.contacts.map(down => down.id), mm, 0)
-  expect rig.new_events() == [:move(4, 0)]
-}
-
-// A drag goes on with two fingers, of which neither has moved yet.
-fn dragging_with_no_lead() -> Rig {
-  var rig = dragging()
-  rig.land(2, 80 * mm, 40 * mm)
-  rig.lift(1)
-  rig.land(1, 20 * mm, 20 * mm)
-  rig
-}
-
-test "when two fingers drag the same way, their order doesn't choose the one that's followed" {
-  var rig = dragging_with_no_lead()
-  if each(true, false) { rig.contacts.reverse() }
-  rig.slide([1, 2], mm, 0)
-  rig.slide([2], 250, 0)
-  expect rig.new_events() == [:move(4, 0), :move(1, 0)]
-}
-
-test "when two fingers drag equally far, their order doesn't matter" {
-  var rig = dragging_with_no_lead()
-  if each(true, false) { rig.contacts.reverse() }
-  rig.shift([1], 0, mm)
-  rig.slide([2], mm, 0)
-  expect rig.new_events() == [:move(4, 0)]
-}
-
-test "a finger that's still moving keeps the lead, however slowly the frames come" {
-  var rig = dragging()
-  rig.land(2, 80 * mm, 40 * mm)
-  rig.wait(200ms)
-  rig.shift([1], mm, 0)
-  rig.slide([2], 0, 2 * mm)
-  expect rig.new_events() == [:move(4, 0)]
-}
-
-test "the first small step of the finger in the lead counts toward keeping it" {
-  var rig = dragging_with_no_lead()
-  for _ in 0..10 {
-    rig.slide([1], 300, 0)
-    rig.slide([2], 0, 300)
-  }
-
-  expect total_move(rig.new_events()) == (12, 0)
-}
-
-test "what another finger travels while the lead is kept doesn't count toward taking over" {
-  var rig = dragging_with_no_lead()
-  rig.slide([1], mm, 0)
-  rig.slide([2], 0, 50, frames: 9)
-  rig.slide([2], 0, 500)
-  expect rig.new_events() == [:move(4, 0)]
-  rig.slide([2], 0, 250)
-  expect rig.new_events() == [:move(0, 1)]
-}
-
-test "the lead stops being kept when its finger lifts or leaps, but not when a third lands" {
-  var rig = dragging_with_no_lead()
-  rig.slide([1], mm, 0)
-  _ = rig.new_events()
-  action = each("lift", "leap", "landing")
-  match action {
-    "lift" => rig.lift(1)
-    "leap" => rig.slide([1], 30 * mm, 0)
-    else => rig.land(3, 60 * mm, 40 * mm)
-  }
-
-  rig.slide([2], 0, mm)
-  expect rig.new_events() == if action == "landing" { [] } else { [:move(0, 4)] }
 }
 
 // Leaves the left button down, and no finger on the pad.

@@ -1,9 +1,52 @@
 // A contact that goes too far too fast is taken for a new one, since the pad has reused its id.
 
 import random
-import touchpad { Contact, Event }
+import touchpad { Contact, Event, Settings }
 import ./generator { send_thumb_frames }
-import ./rig { Rig, mm }
+import ./rig { Rig, defaults, mm, total_scroll, with_resting_fingers }
+
+test "the pointer stays put when the pad gives a new finger the old one's id" {
+  var rig = with_resting_fingers(1)
+  rig.slide([1], 40 * mm, 0)
+  expect rig.new_events() == []
+  rig.slide([1], 250, 0)
+  expect rig.new_events() == [:move(1, 0)]
+}
+
+test "a long step counts if a finger could have made it in the time" {
+  var rig = with_resting_fingers(1)
+  rig.wait(50ms)
+  rig.slide([1], 40 * mm, 0)
+  expect rig.new_events() == [:move(160, 0)]
+}
+
+test "an id that turns up far away after a long rest is still a leap" {
+  var rig = Rig(defaults)
+  rig.land(1, 10 * mm, 20 * mm)
+  rig.rest(300ms)
+  rig.slide([1], 30 * mm, 0)
+  expect rig.new_events() == []
+}
+
+test "a hard flick goes as far when its fingers are reported in turn as together" {
+  is_in_turn = each(false, true)
+  var rig = Rig(Settings { button_top: none, coast_time: 800ms })
+  rig.wait_until(300ms)
+  rig.land(1, 30 * mm, 5 * mm)
+  rig.wait(0s)
+  rig.land(2, 50 * mm, 5 * mm)
+  for _ in 0..4 {
+    rig.wait(16ms)
+    if is_in_turn { rig.slide([1], 0, 21 * mm) } else { rig.shift([1], 0, 21 * mm) }
+    rig.wait(0s)
+    rig.slide([2], 0, 21 * mm)
+  }
+
+  rig.wait_until(380ms)
+  rig.lift_all()
+  rig.wait(1s)
+  expect total_scroll(rig.new_events()) == (0, 3_872)
+}
 
 // The steps are at most 100 ms apart, and over 1.5 mm so that none is held back.
 test "a step counts unless it's over 20 mm at over 2 m/s, whatever frames come before it" (

@@ -1,4 +1,4 @@
-// Tries each distance and time of NOTES.md at its limit, and just past it.
+// Tries each of the pad's own distances and times at its limit, and just past it.
 
 import touchpad { Event, Settings }
 import ./rig { Rig, flat, mm, past_keep_time, past_report_lag, with_resting_fingers }

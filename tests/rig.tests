@@ -54,6 +54,17 @@ pub fn with_resting_fingers(count: Int, settings: Settings = flat) -> Rig {
   rig
 }
 
+// Taps, lands again and drags by eight pixels. It's then too late for a second finger to scroll.
+pub fn dragging() -> Rig {
+  var rig = Rig()
+  rig.tap(1)
+  rig.land(1, 20 * mm, 20 * mm)
+  rig.slide([1], 2 * mm, 0)
+  rig.wait(past_together_time)
+  expect rig.new_events() == [:press(:left), :move(8, 0)]
+  rig
+}
+
 pub fn contact(id: Int, x: Int, y: Int) -> Contact { Contact { id, x, y } }
 
 // Fingers in a row above the strip, at (30, 20), (50, 20) and so on. Their ids start at 1.

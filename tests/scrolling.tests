@@ -1,3 +1,5 @@
+// Scrolling with two fingers, and the pause after one of them lifts.
+
 import touchpad { Settings }
 import ./rig { flat, mm, with_resting_fingers }
 

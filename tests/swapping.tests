@@ -1,3 +1,5 @@
+// Swapping the left and right buttons, from the start or on a pad that's in use.
+
 import random
 import touchpad { Button, Settings }
 import ./generator { act, session_with_flicks, unusual_settings }

@@ -1,3 +1,5 @@
+// Which touches are taps, and which button each one clicks.
+
 import touchpad { Button, Settings }
 import ./rig { Rig, flat, mm }
 

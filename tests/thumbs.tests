@@ -1,7 +1,11 @@
+// Which contacts on the button's strip are thumbs, and that a thumb changes nothing.
+
 import random
 import touchpad { Button, Contact, Settings }
 import ./generator { act, send_thumb_frames, session_above_the_strip, stir_thumb, unusual_settings }
-import ./rig { Rig, contact, fingers, flat, frame_time, is_over_4_mm, mm, thumb }
+import ./rig {
+  Rig, contact, defaults, fingers, flat, frame_time, is_over_4_mm, mm, thumb, total_move,
+}
 
 fn with_thumb() -> Rig {
   var rig = Rig()
@@ -211,6 +215,44 @@ test "a palm that has slid leaves no contact behind" {
   rig.land(2, 40 * mm, 55 * mm)
   rig.press()
   expect rig.new_events() == [:press(:right)]
+}
+
+// Some apps send a frame for each contact's event. A finger lands, and makes these steps to the
+// right, 16 ms apart from 316 ms on. If there's a thumb, it trembles in a frame of its own this
+// long before each step. Returns the pointer's travel.
+fn travel_beside_a_thumb(landing: Duration, steps: [Int], thumb_lead: Duration?) -> (Int, Int) {
+  var rig = Rig(defaults)
+  rig.wait_until(0ms)
+  if thumb_lead is not none { rig.land(thumb, 50 * mm, 55 * mm) }
+  rig.wait_until(landing)
+  rig.land(1, 10 * mm, 20 * mm)
+  for at, step in steps {
+    time = 316ms + at * 16ms
+    if thumb_lead is some(lead) {
+      rig.wait_until(time - lead)
+      rig.slide([thumb], if at % 2 == 0 { 10 } else { -10 }, 0)
+    }
+
+    rig.wait_until(time)
+    rig.slide([1], step, 0)
+  }
+
+  total_move(rig.new_events())
+}
+
+fn each_thumb_lead() -> Duration? { each(none, 0ms, 1ms, 8ms) }
+
+test "a thumb's own frames don't speed the pointer up" {
+  expect travel_beside_a_thumb(300ms, List.filled(30, 1_600), each_thumb_lead()) == (399, 0)
+}
+
+test "nor do they spoil a slow aim" {
+  expect travel_beside_a_thumb(0ms, List.filled(150, 320), each_thumb_lead()) == (192, 0)
+}
+
+test "a fast stroke isn't taken for a leap beside a thumb" {
+  expect travel_beside_a_thumb(300ms, [5 * mm, 21 * mm, 21 * mm, 21 * mm], each_thumb_lead())
+    == (1_313, 0)
 }
 
 test "a thumb that comes, trembles and goes changes no event" (seed: u64) {

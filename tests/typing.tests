@@ -1,3 +1,5 @@
+// The pause after a key, the palms that it ignores, and keys in a click or a drag.
+
 import touchpad { Contact, Event, Settings }
 import ./generator { act, session }
 import ./rig { Rig, button_left_down, flat, is_over_4_mm, mm, past_report_lag }
