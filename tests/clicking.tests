@@ -2,7 +2,7 @@
 
 import random
 import touchpad { Button, Settings }
-import ./rig { Rig, flat, mm, past_report_lag, with_fingers }
+import ./rig { Rig, fingers, flat, mm, past_report_lag, with_fingers }
 
 test "the number of fingers chooses the button" {
   (count, button) = each((0, Button.left), (1, :left), (2, :right), (3, :middle), (4, :middle))
@@ -47,6 +47,22 @@ test "reset releases a click" {
   rig.press()
   expect rig.pad.reset() == [:release(:right)]
   expect rig.pad.reset() == []
+}
+
+test "after a reset, a pad that's still pressed clicks again, by the fingers that it has then" {
+  var rig = Rig()
+  rig.wait_until(0ms)
+  rig.land_together(fingers(2))
+  rig.wait_until(300ms)
+  rig.press()
+  rig.lift(2)
+  expect rig.new_events() == [:press(:right)]
+  expect rig.pad.reset() == [:release(:right)]
+  rig.send_frame()
+  expect rig.now == 320ms and rig.new_events() == [:press(:left)]
+  rig.wait_until(400ms)
+  rig.release()
+  expect rig.new_events() == [:release(:left)]
 }
 
 test "wobble during and after a click moves nothing, however long the click lasts" {

@@ -332,6 +332,28 @@ test "a finger that replaces a catch within the tap time doesn't click, even if 
   expect rig.pad.deadline() == if clicks { time + 260ms } else { none }
 }
 
+test "the time for replacing a catch is the caller's tap time" {
+  (tap_time, time, clicks) =
+    each((100ms, 700ms, false), (100ms, 710ms, true), (300ms, 900ms, false), (300ms, 910ms, true))
+
+  var rig = Rig(Settings { ..flat, tap_time, coast_time: 800ms })
+  rig.wait_until(0ms)
+  scroll_two_fingers(edit rig)
+  lift_both(edit rig)
+  expect rig.now == 410ms
+  rig.wait_until(600ms)
+  rig.land_together([contact(3, 30 * mm, 55 * mm), contact(4, 50 * mm, 55 * mm)])
+  expect rig.pad.deadline() is none
+  rig.wait_until(620ms)
+  rig.slide([3], 0, -2 * mm)
+  rig.wait_until(time)
+  rig.land(5, 70 * mm, 20 * mm)
+  rig.wait(60ms)
+  expect rig.new_events().all(event => event is :scroll(_, _))
+  rig.lift_all()
+  expect rig.new_events() == if clicks { [:press(:left)] } else { [] }
+}
+
 test "replacing a catch that has moved doesn't start its time again, but a still one does" {
   has_moved = each(false, true)
   var rig = halfway_through_a_coast()

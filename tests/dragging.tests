@@ -51,6 +51,43 @@ test "a finger that comes back too late only points, even if the deadline was mi
   expect rig.new_events() == [:release(:left), :move(8, 0)]
 }
 
+// Drags until 260 ms. At 660 ms a contact lands at this y, and goes 0.3 mm up in each of the next
+// nine frames, until 750 ms.
+fn back_for_a_drag_at(y: Int) -> Rig {
+  var rig = Rig()
+  rig.wait_until(0ms)
+  rig.tap_together(1)
+  rig.wait_until(150ms)
+  rig.land(1, 30 * mm, 20 * mm)
+  rig.wait_until(250ms)
+  rig.slide([1], 10 * mm, 0)
+  rig.lift(1)
+  expect rig.new_events() == [:press(:left), :move(40, 0)]
+  rig.wait_until(660ms)
+  rig.land(1, 30 * mm, y)
+  rig.slide([1], 0, -300, frames: 9)
+  rig
+}
+
+test "a finger that comes back on the strip is taken for a thumb, so its drag runs out" {
+  var rig = back_for_a_drag_at(52 * mm)
+  rig.expect_release_at(760ms, :left)
+  rig.slide([1], 0, -300, frames: 5)
+  expect rig.now == 800ms and rig.new_events() == []
+  rig.slide([1], 0, -300)
+  expect rig.new_events() == [:move(0, -1)]
+  rig.slide([1], 0, -300, frames: 9)
+  expect total_move(rig.new_events()) == (0, 1 - 12)
+}
+
+test "one that comes back just above the strip goes on dragging" {
+  var rig = back_for_a_drag_at(49 * mm)
+  rig.slide([1], 0, -300, frames: 15)
+  events = rig.new_events()
+  expect events.all(event => event is :move(_, _)) and total_move(events) == (0, -22)
+  expect rig.now == 900ms and rig.pad.held_button() == :left
+}
+
 test "a tap ends a drag at once, without another click" {
   var rig = dragging()
   rig.lift(1)

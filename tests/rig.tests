@@ -174,6 +174,14 @@ pub fn Rig.wait_without_ticks(edit self, time: Duration) {
   @has_waited = true
 }
 
+// Waits for a deadline at just this time, which releases this button and does nothing else.
+pub fn Rig.expect_release_at(edit self, time: Duration, button: Button) {
+  expect @pad.held_button() == button and @pad.deadline() == time
+  @wait_until(time)
+  expect @new_events() == [:release(button)]
+  expect @pad.held_button() is none and @pad.deadline() is none
+}
+
 // Returns the events since the last time that this was called.
 pub fn Rig.new_events(edit self) -> List<Event> { replace(edit @events, []) }
 

@@ -1,7 +1,7 @@
 // Scrolling with two fingers, and the pause after one of them lifts.
 
 import touchpad { Settings }
-import ./rig { flat, mm, with_resting_fingers }
+import ./rig { Rig, contact, fingers, flat, mm, with_resting_fingers }
 
 test "two fingers scroll, by their average" {
   var rig = with_resting_fingers(2)
@@ -51,4 +51,20 @@ test "the finger that lifts last doesn't throw the pointer, but can stay and poi
   expect rig.new_events() == []
   rig.slide([2], mm, 0)
   expect rig.new_events() == [:move(4, 0)]
+}
+
+test "there's no pause if another finger lands in the very frame in which one lifts" {
+  is_same_frame = each(true, false)
+  var rig = Rig()
+  rig.wait_until(0ms)
+  rig.land_together(fingers(2))
+  if not is_same_frame {
+    rig.wait_until(305ms)
+    rig.lift(2)
+  }
+
+  rig.wait_until(310ms)
+  rig.replace_all([contact(1, 30 * mm, 20 * mm), contact(3, 70 * mm, 20 * mm)])
+  rig.slide([1, 3], 0, 3 * mm)
+  expect rig.new_events() == if is_same_frame { [:scroll(0, 24)] } else { [] }
 }

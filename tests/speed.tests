@@ -104,3 +104,16 @@ test "nor do the frames of a still finger in a drag" {
 
   expect total_move(rig.new_events()) == (399, 0)
 }
+
+test "frames that are timed in bunches do speed it up" {
+  (bunch, pixels) = each((1, 399), (3, 601))
+  var rig = Rig(defaults)
+  rig.wait_until(300ms)
+  rig.land(1, 10 * mm, 20 * mm)
+  for frame in 1..=30 {
+    rig.wait_until(300ms + frame.round_up(bunch) * 16ms)
+    rig.slide([1], 1_600, 0)
+  }
+
+  expect total_move(rig.new_events()) == (pixels, 0)
+}

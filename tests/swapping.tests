@@ -7,13 +7,6 @@ import ./rig { Rig, defaults, fingers, flat, mm, thumb, total_move, total_scroll
 
 const swapped = Settings { ..defaults, are_buttons_swapped: true }
 
-fn expect_release_at(edit rig: Rig, time: Duration, button: Button) {
-  expect rig.pad.held_button() == button and rig.pad.deadline() == time
-  rig.wait_until(time)
-  expect rig.new_events() == [:release(button)]
-  expect rig.pad.held_button() is none and rig.pad.deadline() is none
-}
-
 // A finger lands at 150 ms, rests until 400 ms, and has gone 5 mm by 900 ms.
 fn drag_after_a_tap(edit rig: Rig) {
   rig.wait_until(150ms)
@@ -30,7 +23,7 @@ test "swapped, a one-finger tap presses the right button, and waits for a drag" 
   rig.wait_until(0ms)
   rig.tap_together(1)
   expect rig.new_events() == [:press(:right)]
-  expect_release_at(edit rig, 260ms, :right)
+  rig.expect_release_at(260ms, :right)
 }
 
 test "swapped, two fingers tap the left button and three the middle one, with no wait" {
@@ -76,7 +69,7 @@ test "swapped, a tap drags with the right button" {
   drag_after_a_tap(edit rig)
   rig.lift(1)
   expect rig.now == 910ms and rig.new_events() == []
-  expect_release_at(edit rig, 1_410ms, :right)
+  rig.expect_release_at(1_410ms, :right)
 }
 
 test "swapped, a physical click keeps a drag's right button, and ends the drag" {
@@ -106,14 +99,14 @@ test "the swap can be turned on and off between taps" {
   rig.wait_until(400ms)
   rig.tap_together(1)
   expect rig.new_events() == [:press(:right)]
-  expect_release_at(edit rig, 660ms, :right)
+  rig.expect_release_at(660ms, :right)
 
   rig.wait(40ms)
   rig.pad.set_buttons_swapped(false)
   rig.wait_until(800ms)
   rig.tap_together(1)
   expect rig.new_events() == [:press(:left)]
-  expect_release_at(edit rig, 1_060ms, :left)
+  rig.expect_release_at(1_060ms, :left)
 }
 
 test "the switch doesn't wait for the fingers to lift" {
@@ -124,7 +117,7 @@ test "the switch doesn't wait for the fingers to lift" {
   rig.wait_until(60ms)
   rig.lift_all()
   expect rig.new_events() == [:press(:right)]
-  expect_release_at(edit rig, 260ms, :right)
+  rig.expect_release_at(260ms, :right)
 }
 
 test "a reset keeps the latest choice" {
@@ -230,7 +223,7 @@ test "a second tap releases the old button, and presses the new one" {
   rig.wait_until(150ms)
   rig.tap_together(1)
   expect rig.new_events() == [:release(down), :press(other)]
-  expect_release_at(edit rig, 410ms, other)
+  rig.expect_release_at(410ms, other)
 }
 
 test "a physical click keeps its button past the switch, and the next one changes" {

@@ -63,6 +63,34 @@ test "a finger that lands just as a click is let up isn't a tap" {
   expect rig.new_events() == [:press(:left), :release(:left)]
 }
 
+test "a finger that's only reported after a quick click is over taps too" {
+  var rig = Rig()
+  rig.wait_until(0ms)
+  rig.press()
+  expect rig.new_events() == [:press(:left)]
+  rig.wait_until(60ms)
+  rig.release()
+  expect rig.new_events() == [:release(:left)]
+  rig.wait_until(70ms)
+  rig.tap_together(1)
+  expect rig.new_events() == [:press(:left)]
+  rig.expect_release_at(330ms, :left)
+}
+
+test "a tap has no shortest time, so a contact that flickers as it lifts taps" {
+  var rig = Rig()
+  rig.wait_until(0ms)
+  rig.land(1, 10 * mm, 20 * mm)
+  rig.wait_until(300ms)
+  rig.slide([1], 10 * mm, 0)
+  rig.lift(1)
+  rig.land(1, 20 * mm, 20 * mm)
+  expect rig.new_events() == [:move(40, 0)]
+  rig.lift(1)
+  expect rig.new_events() == [:press(:left)]
+  rig.expect_release_at(530ms, :left)
+}
+
 test "a finger that brushes the pad while another is pointing isn't a tap" {
   var rig = Rig()
   rig.land(9, 90 * mm, 20 * mm)

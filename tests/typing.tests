@@ -2,7 +2,7 @@
 
 import touchpad { Contact, Event, Settings }
 import ./generator { act, session }
-import ./rig { Rig, button_left_down, flat, is_over_4_mm, mm, past_report_lag }
+import ./rig { Rig, button_left_down, flat, is_over_4_mm, mm, past_report_lag, total_move }
 
 test "brushing the pad while typing does nothing" {
   var rig = Rig()
@@ -23,6 +23,52 @@ test "taps work again 400 ms after the last key" {
   rig.wait(gap)
   rig.tap(1)
   expect rig.new_events().count(event => event is :press(_)) == clicks
+}
+
+test "the pause goes by the key that was reported last, even if its time is earlier" {
+  (keys, clicks) = each(([500ms, 300ms], true), ([300ms, 500ms], false))
+  var rig = Rig()
+  for time in keys {
+    rig.wait_until(time)
+    rig.type_key()
+  }
+
+  rig.wait_until(720ms)
+  rig.tap_together(1)
+  expect rig.new_events() == if clicks { [:press(:left)] } else { [] }
+}
+
+test "a key just before a click is let up starts no pause, but one just after does" {
+  is_in_click = each(true, false)
+  var rig = Rig()
+  rig.wait_until(300ms)
+  rig.press()
+  rig.wait_until(390ms)
+  if is_in_click { rig.type_key() }
+  rig.wait_until(400ms)
+  rig.release()
+  rig.wait_until(410ms)
+  if not is_in_click { rig.type_key() }
+  expect rig.new_events() == [:press(:left), :release(:left)]
+  rig.wait_until(450ms)
+  rig.tap_together(1)
+  expect rig.new_events() == if is_in_click { [:press(:left)] } else { [] }
+  if is_in_click { rig.expect_release_at(710ms, :left) }
+}
+
+test "even with a typing pause of 0, each key makes a finger slide over 4 mm afresh" {
+  (is_typing, pixels) = each((false, 200), (true, 4))
+  var rig = Rig(Settings { ..flat, typing_pause: 0s })
+  rig.wait_until(0ms)
+  rig.land(1, 10 * mm, 20 * mm)
+  for step in 0..50 {
+    rig.wait_until(310ms + step * 10ms)
+    rig.slide([1], mm, 0)
+    rig.wait(5ms)
+    if is_typing and step % 3 == 0 { rig.type_key() }
+  }
+
+  expect total_move(rig.new_events()) == (pixels, 0)
 }
 
 test "a touch that began just before a key isn't a tap" {
