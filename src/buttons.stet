@@ -10,8 +10,8 @@ type Hold =
   | nothing
   | click
   | waiting(After, Duration)  // For a finger to land, until this deadline.
-  | touched(After)            // By a finger that landed in time, and may either tap or drag.
-  | dragging
+  | touched(After, Duration)  // By a finger that landed at this time, and may either tap or drag.
+  | dragging(Duration?)       // With the time that its finger landed, until a second one joins it.
 
 type After = tap | drag
 
@@ -20,9 +20,6 @@ pub type Buttons {
 
   // The one that went down last. It's chosen then, and stays the same through all of its holds.
   button: Button = :left,
-
-  // When a finger ended the latest wait, until a second one joins it.
-  lone_since: Duration? = none,
 }
 
 pub fn Buttons.new() -> Buttons { Buttons { hold: :nothing } }
@@ -34,17 +31,15 @@ pub fn Buttons.held(self) -> Button? {
 pub fn Buttons.is_clicked(self) -> Bool { @hold is :click }
 
 // Whether a hand is keeping a button down, in a click or a drag.
-pub fn Buttons.is_gripped(self) -> Bool { @hold is :click | :dragging }
+pub fn Buttons.is_gripped(self) -> Bool { @hold is :click | :dragging(_) }
 
 // Whether a finger has landed in time to drag, but may still only tap.
-pub fn Buttons.is_touched(self) -> Bool { @hold is :touched(_) }
+pub fn Buttons.is_touched(self) -> Bool { @hold is :touched(_, _) }
 
-pub spec fn Buttons.has_same_hold(self, other: Buttons) -> Bool {
-  @hold == other.hold and @lone_since == other.lone_since
-}
+pub spec fn Buttons.has_same_hold(self, other: Buttons) -> Bool { @hold == other.hold }
 
 pub fn Buttons.rule_out_tap(edit self) {
-  if @is_touched() { @hold = :dragging }
+  if @hold is :touched(_, landed_at) { @hold = :dragging(landed_at) }
 }
 
 pub fn Buttons.deadline(self) -> Duration? {
@@ -90,7 +85,7 @@ pub fn Buttons.follow_frame(
       or (@held() is none
         and (not (old self).is_gripped()
           or (old self).is_clicked() != is_pressed
-          or count > 1 and old @lone_since is some(since) and now - since <= 80ms))
+          or count > 1 and old @hold is :dragging(some(landed_at)) and now - landed_at <= 80ms))
   }
 
   claim if result.any(event => event is :press(_)) { is_pressed or verdict is :tap(_) }
@@ -128,8 +123,8 @@ fn Buttons.follow_click(
     _ if not is_pressed => []
 
     // Leaning on the pad in the middle of a drag mustn't drop what's being dragged.
-    :dragging => @keep_down_as(:click)
-    :nothing | :waiting(_, _) | :touched(_) => @press(button_for(finger_count, settings), :click)
+    :dragging(_) => @keep_down_as(:click)
+    :nothing | :waiting(_, _) | :touched(_, _) => @press(button_for(finger_count, settings), :click)
   }
 }
 
@@ -142,24 +137,39 @@ fn Buttons.follow_fingers(
 ) -> List<Event> {
   claim leads((old self).held(), result, @held())
 
-  if @hold is :waiting(_, _) and count > 0 { @lone_since = now }
-  came_together = count > 1 and @lone_since.take() is some(since) and now - since <= together_time
+  lone_since = @hold.lone_since(now)
+  came_together = count > 1 and lone_since is some(since) and now - since <= together_time
 
   match (@hold, verdict) {
     (:click, _) => []
-    (:nothing | :touched(:tap), :tap(fingers)) => @tap(now, fingers, settings)
+    (:nothing | :touched(:tap, _), :tap(fingers)) => @tap(now, fingers, settings)
     (:nothing, _) => []
 
     // A tap is how to end a drag without waiting, so it isn't a click as well.
-    (:touched(:drag) | :dragging, :tap(_)) => @release()
+    (:touched(:drag, _) | :dragging(_), :tap(_)) => @release()
     (:waiting(_, _), _) if count == 0 => []
 
     // Several fingers have come to scroll or to tap, and not to drag.
     _ if came_together => @release()
-    (:touched(_), :undecided) if count > 1 => @release()
-    (:waiting(after, _) | :touched(after), :undecided) => @keep_down_as(:touched(after))
-    _ if count > 0 => @keep_down_as(:dragging)
+    (:touched(_, _), :undecided) if count > 1 => @release()
+
+    // One finger may still only tap.
+    (:waiting(after, _), :undecided) => @keep_down_as(:touched(after, now))
+    (:touched(_, _), :undecided) => []
+
+    _ if count > 1 => @keep_down_as(:dragging(none))
+    _ if count == 1 => @keep_down_as(:dragging(lone_since))
     else => @keep_down_as(:waiting(:drag, now + settings.reposition_time))
+  }
+}
+
+// When the first of a frame's fingers landed to drag, if no other had joined it before that frame.
+fn Hold.lone_since(self, now: Duration) -> Duration? {
+  match self {
+    :waiting(_, _) => now
+    :touched(_, landed_at) => landed_at
+    :dragging(landed_at) => landed_at
+    :nothing | :click => none
   }
 }
 
