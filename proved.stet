@@ -373,7 +373,7 @@ pub fn catch_the_page(edit pad: Touchpad, first: Frame, frames: [Frame]) -> Proo
   for frame in frames {
     invariant not has_clicked and not (is_same_touch and pad.taps.may_click())
     invariant if is_same_touch and has_caught {
-      pad.taps.caught_at == first.now and not pad.is_coasting()
+      pad.taps.caught_at() == first.now and not pad.is_coasting()
     }
 
     events = pad.update(frame.now, frame.contacts, frame.is_pressed) catch _ { continue }

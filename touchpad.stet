@@ -197,11 +197,12 @@ pub fn Touchpad.update(
 
   // Nor within `tap_time` of a catch's beginning, which is remembered while any finger is down.
   claim if succeeds and @taps.may_click() and not (old @taps).may_click() {
-    if old @taps.caught_at is some(caught_at) { now - caught_at > @settings.tap_time }
+    if (old @taps).caught_at() is some(caught_at) { now - caught_at > @settings.tap_time }
   }
 
   claim if succeeds and @hand.finger_ids().size > 0 {
-    @taps.caught_at == if (old @motion).is_coasting_at(now) { now } else { old @taps.caught_at }
+    @taps.caught_at()
+      == if (old @motion).is_coasting_at(now) { now } else { (old @taps).caught_at() }
   }
 
   // Motion is held back for `tap_time` at most, in case the touch is a tap. That time only starts
