@@ -246,24 +246,24 @@ pub fn Touchpad.update(
     }
   }
 
-  var fingers = @hand.follow(now, positions_by_id(contacts), is_pressed, @settings)
+  fingers = @hand.follow(now, positions_by_id(contacts), is_pressed, @settings)
   proof if contacts is [contact] { lone_contact(@hand, contact.id) }
 
   // This keeps the proof about typing quick.
-  prove if @hand.is_all_palms() { fingers.ids.size == 0 }
+  prove if @hand.is_all_palms() { fingers.count() == 0 }
 
   // A finger that holds still starts its drag after `tap_time`, even if the pad sent no frame then.
   if @taps.is_overdue(now, @settings) { @buttons.rule_out_tap() }
   verdict = @taps.follow(now, fingers, @motion.is_coasting_at(now), @settings)
-  var events = @buttons.follow_frame(now, is_pressed, fingers.ids.size, verdict, @settings)
+  var events = @buttons.follow_frame(now, is_pressed, fingers.count(), verdict, @settings)
 
   // This keeps the proof about a click's one button quick.
   prove if is_pressed and (old @buttons).is_clicked() { events == [] }
 
   // A tap has to click where the pointer was before the finger landed.
-  if verdict is :undecided { fingers.steps.clear() }
+  is_held_still = verdict is :undecided
   is_dragging = @buttons.held() is not none
-  motion = @motion.follow(now, fingers, is_dragging, @settings)
+  motion = @motion.follow(now, fingers, is_held_still, is_dragging, @settings)
 
   // A move comes from one finger's own travel, which keeps the proof about jumps quick.
   prove if motion is some(:move(x, y)) {
@@ -451,5 +451,7 @@ internal spec fn Touchpad.is_tracking(self, id: Int) -> Bool {
 internal spec fn Touchpad.has_tracked(self, before: Touchpad, id: Int, events: [Event]) -> Bool {
   step = @hand.travel_since(before.hand, id)
   @motion.moved_since(before.motion, events) == @motion.move_for(step, @settings)
-    and @motion.speedometer.stays_slow(before.motion.speedometer, step, @hand.change_of(id))
+    and @hand.change_of(id) is some(change)
+    and change.step() == step
+    and @motion.speedometer.stays_slow(before.motion.speedometer, change)
 }

@@ -79,15 +79,16 @@ data DryRun {
 
 fn dry_run(pad: Touchpad, now: Duration, positions: Map<Int, Point>, is_pressed: Bool) -> DryRun {
   claim result.moved is not some(:press(_))
-  claim pad.motion.coast is none or result.fingers.has_landing == (result.fingers.ids.size > 0)
+  claim pad.motion.coast is none or result.fingers.has_landing == (result.fingers.count() > 0)
 
   var hand = copy pad.hand, taps = copy pad.taps, ready = copy pad.buttons
-  var fingers = hand.follow(now, positions, is_pressed, pad.settings)
+  fingers = hand.follow(now, positions, is_pressed, pad.settings)
   if taps.is_overdue(now, pad.settings) { ready.rule_out_tap() }
   verdict = taps.follow(now, fingers, pad.motion.is_coasting_at(now), pad.settings)
-  (buttons, clicks) = buttons_after(ready, now, is_pressed, fingers.ids.size, verdict, pad.settings)
-  if verdict is :undecided { fingers.steps.clear() }
-  (motion, moved) = motion_after(pad.motion, now, fingers, buttons.held() is not none, pad.settings)
+  (buttons, clicks) = buttons_after(ready, now, is_pressed, fingers.count(), verdict, pad.settings)
+  is_held_still = verdict is :undecided
+  (motion, moved) =
+    motion_after(pad.motion, now, fingers, is_held_still, buttons.held() is not none, pad.settings)
   DryRun { hand, taps, ready, fingers, verdict, buttons, clicks, motion, moved }
 }
 
@@ -109,7 +110,14 @@ proof fn dry_runs_are_alike(
   prove identical(p.fingers, q.fingers) and p.verdict == q.verdict
   prove p.ready.has_same_hold(q.ready)
   buttons_ignore_swap(
-    p.ready, q.ready, now, is_pressed, p.fingers.ids.size, p.verdict, a.settings, b.settings,
+    p.ready,
+    q.ready,
+    now,
+    is_pressed,
+    p.fingers.count(),
+    p.verdict,
+    a.settings,
+    b.settings,
   )
 
   // The motion only asks whether a button is down, and never which.
@@ -117,6 +125,7 @@ proof fn dry_runs_are_alike(
     a.motion,
     now,
     p.fingers,
+    p.verdict is :undecided,
     p.buttons.held() is not none,
     a.settings,
     b.settings,
@@ -144,16 +153,17 @@ proof fn motion_ignores_swap(
   motion: Motion,
   now: Duration,
   fingers: Fingers,
+  is_held_still: Bool,
   is_dragging: Bool,
   a: Settings,
   b: Settings,
 ) {
   require a.is_same_but_for_swap(b)
   require motion.coast is none
-    or (not motion.may_flick() and fingers.has_landing == (fingers.ids.size > 0))
+    or (not motion.may_flick() and fingers.has_landing == (fingers.count() > 0))
   claim identical(
-    motion_after(motion, now, fingers, is_dragging, a),
-    motion_after(motion, now, fingers, is_dragging, b),
+    motion_after(motion, now, fingers, is_held_still, is_dragging, a),
+    motion_after(motion, now, fingers, is_held_still, is_dragging, b),
   )
 }
 
@@ -174,13 +184,14 @@ fn motion_after(
   motion: Motion,
   now: Duration,
   fingers: Fingers,
+  is_held_still: Bool,
   is_dragging: Bool,
   settings: Settings,
 ) -> (Motion, Event?) {
   proved require motion.coast is none
-    or (not motion.may_flick() and fingers.has_landing == (fingers.ids.size > 0))
+    or (not motion.may_flick() and fingers.has_landing == (fingers.count() > 0))
 
   var after = copy motion
-  event = after.follow(now, fingers, is_dragging, settings)
+  event = after.follow(now, fingers, is_held_still, is_dragging, settings)
   (after, event)
 }

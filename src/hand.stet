@@ -50,9 +50,11 @@ pub fn positions_by_id(contacts: [Contact]) -> Map<Int, Point> fails DuplicateCo
   positions
 }
 
+pub data Finger { id: Int, change: Change }
+
 // What the fingers did in one frame. Thumbs and palms are left out.
 pub data Fingers {
-  ids: List<Int>,
+  down: List<Finger>,
 
   // None of them was down in the frame before.
   are_new: Bool,
@@ -60,20 +62,20 @@ pub data Fingers {
   // One of them, at least, wasn't.
   has_landing: Bool,
 
+  // None landed or lifted, and the physical button didn't change. Any of those shifts the other
+  // fingers too, so their steps don't show what the hand meant.
+  are_steady: Bool,
+
   // They're all still where they landed, and the physical button is at rest.
   are_calm: Bool,
+}
 
-  // There's a step for each id, unless a finger landed or lifted, or the physical button changed.
-  // Then there are none, because that shifts the other fingers too.
-  steps: List<Step>,
+pub fn Fingers.count(self) -> Size { @down.size }
 
-  // There's always one of these for each id.
-  changes: List<Change>,
-} where steps.size == 0 or steps.size == ids.size
-
-pub fn Fingers.step_of(self, id: Int) -> Step? { @steps.get(try @ids.find(id)) }
-
-pub fn Fingers.change_of(self, id: Int) -> Change? { @changes.get(try @ids.find(id)) }
+// It's none if this isn't one of the fingers.
+pub fn Fingers.change_of(self, id: Int) -> Change? {
+  @down.first_where(finger => finger.id == id)?.change
+}
 
 // No finger goes this far in one frame at over 2 m/s. When a contact seems to, one finger has
 // lifted as another landed, and the pad has given both the same id.
@@ -231,17 +233,25 @@ pub fn Hand.after_frame(
       }
   }
 
-  // A move is timed from when that same contact last landed or moved, whatever frames came between.
+  // A finger's move is timed from when that same contact last landed or moved, whatever frames came
+  // between.
   claim every id, at in positions {
-    if @moved_at_of(id) is some(since) and not result.has_leaped(self, id) {
-      if @position_of(id) == at {
-        result.change_of(id) == :stayed_put and result.moved_at_of(id) == since
+    result.moved_at_of(id) == if @position_of(id) == at { @moved_at_of(id) } else { now }
+  }
+
+  claim every id, at in positions {
+    result.change_of(id)
+      == if @is_finger(id) and @moved_at_of(id) is some(since) and not result.has_leaped(self, id) {
+        if @position_of(id) == at {
+          Change.stayed_put
+        } else if @stays_pinned(id, now, at) {
+          :wobbled
+        } else {
+          :moved(result.travel_since(self, id), now - since)
+        }
       } else {
-        result.change_of(id) == :moved(now - since) and result.moved_at_of(id) == now
+        :landed
       }
-    } else {
-      result.change_of(id) == :landed and result.moved_at_of(id) == now
-    }
   }
 
   // A palm that stays in its place stays a palm.
@@ -358,33 +368,32 @@ pub spec fn Hand.rests_as_before(self, before: Hand, id: Int) -> Bool {
 
 fn Hand.fingers_since(self, before: Hand) -> Fingers {
   proved require every id: Int { @step_of(id) is none or before.is_finger(id) }
-  claim result.ids == @finger_ids()
-  claim if result.steps.size > 0 { not result.are_new }
+  claim result.count() == @finger_ids().size
+  claim every at, finger in result.down {
+    finger.id == @finger_ids()[at] and finger.change == @change_of(finger.id)
+  }
+
+  claim if result.are_steady and result.count() > 0 { not result.are_new }
   claim if before.finger_ids().size == 0 { result.are_new }
   claim if result.are_new {
     every id: Int { @step_of(id) is none }
   }
 
   claim result.has_landing == any id: Int { @is_finger(id) and @step_of(id) is none }
-  claim result.steps.size == if @is_steady_since(before) { result.ids.size } else { 0 }
-  claim every at, step in result.steps { @step_of(@finger_ids()[at]) == step }
-  claim result.changes.size == result.ids.size
-  claim every at, change in result.changes { @change_of(@finger_ids()[at]) == change }
+  claim result.are_steady == @is_steady_since(before)
 
-  ids = list_fingers(@touches)
-  steps = finger_steps(@touches)
+  down = list_fingers(@touches)
+  has_landing = down.any(finger => finger.change is :landed)
   proof counts_show_same_fingers(before.touches, @touches)
-  proof counts_show_landing(@touches)
-  are_same = steps.size == ids.size and ids.size == finger_count(before.touches)
+  are_same = not has_landing and down.size == finger_count(before.touches)
   has_clicked = @is_pressed != before.is_pressed
   have_stayed = @touches.all((_, touch) => touch.has_stayed() or not touch.acts_as_finger())
   Fingers {
-    ids,
-    are_new: steps.is_empty(),
-    has_landing: steps.size < ids.size,
+    are_new: down.all(finger => finger.change is :landed),
+    has_landing,
+    are_steady: are_same and not has_clicked,
     are_calm: have_stayed and not @is_pressed and not has_clicked,
-    steps: if are_same and not has_clicked { steps } else { [] },
-    changes: finger_changes(@touches),
+    down,
   }
 }
 
@@ -472,22 +481,13 @@ fn finger_count(touches: Map<Int, Touch>) -> Size {
   touches.count((_, touch) => touch.acts_as_finger())
 }
 
-fn list_fingers(touches: Map<Int, Touch>) -> List<Int> {
-  claim result == finger_ids_in(touches)
-
-  touches.filter_map((id, touch) => if touch.acts_as_finger() { id } else { none })
-}
-
-fn finger_steps(touches: Map<Int, Touch>) -> List<Step> {
-  claim result.size == stepping_ids_in(touches).size
-  claim every at, step in result { step_in(touches, stepping_ids_in(touches)[at]) == step }
-
-  touches.filter_map((_, touch) => touch.finger_step())
-}
-
-fn finger_changes(touches: Map<Int, Touch>) -> List<Change> {
+fn list_fingers(touches: Map<Int, Touch>) -> List<Finger> {
   claim result.size == finger_ids_in(touches).size
-  claim every at, change in result { touches.get(finger_ids_in(touches)[at])?.change == change }
+  claim every at, finger in result {
+    finger.id == finger_ids_in(touches)[at] and finger.change == touches.get(finger.id)?.change
+  }
 
-  touches.filter_map((_, touch) => if touch.acts_as_finger() { touch.change } else { none })
+  touches.filter_map((id, touch) => {
+    if touch.acts_as_finger() { Finger { id, change: touch.change } } else { none }
+  })
 }

@@ -28,21 +28,23 @@ pub type Lead {
 
 pub fn Lead.new() -> Lead { Lead {} }
 
-pub fn Lead.follow(edit self, now: Duration, fingers: Fingers) {
+// Takes each frame of a drag. If its steps aren't followed, they don't count toward the lead.
+pub fn Lead.follow(edit self, now: Duration, fingers: Fingers, are_followed: Bool) {
   claim if @finger is some(id) {
-    fingers.ids.has(id)
+    fingers.change_of(id) is not none
   } else {
-    every step in fingers.steps { step == Step {} }
+    not are_followed or every finger in fingers.down { finger.change.step() == Step {} }
   }
 
   // A finger only loses the lead by lifting, or to one that has moved.
-  claim if old @finger is some(id) and fingers.ids.has(id) and @finger != id {
-    any at, step in fingers.steps { @finger == fingers.ids[at] and step != Step {} }
+  claim if old @finger is some(id) and fingers.change_of(id) is not none and @finger != id {
+    are_followed
+      and any finger in fingers.down { @finger == finger.id and finger.change.step() != Step {} }
   }
 
   // It doesn't lose it to another for 100 ms after it has gone farther than a tremble.
-  claim if old @finger is some(id) and fingers.change_of(id) is some(:stayed_put | :moved(_)) {
-    if fingers.step_of(id) is some(step) and (old self).slack_after(id, step) is none {
+  claim if old @finger is some(id) and fingers.change_of(id) is some(change) and change != :landed {
+    if are_followed and (old self).slack_after(id, change.step()) is none {
       @finger == id and @kept_until == now + 100ms
     } else if old @kept_until is some(until) and now < until {
       @finger == id and @kept_until == until
@@ -51,15 +53,23 @@ pub fn Lead.follow(edit self, now: Duration, fingers: Fingers) {
     }
   }
 
-  if @finger is some(id) and not fingers.ids.has(id) { self = Lead() }
-  if fingers.steps.is_empty() { @slack.clear() }
+  if @finger is some(id) {
+    match fingers.change_of(id) {
+      none => self = Lead()
 
-  // After a leap, the finger that was keeping the lead has lifted, though its id is still here.
-  if @finger is some(id) and fingers.change_of(id) == :landed { @kept_until = none }
+      // After a leap, the finger that was keeping the lead has lifted, though its id is still here.
+      some(:landed) => @kept_until = none
+      some(_) => {}
+    }
+  }
 
+  if are_followed { @follow_steps(now, fingers) } else { @slack.clear() }
+}
+
+fn Lead.follow_steps(edit self, now: Duration, fingers: Fingers) {
   // The one in the lead goes first. While it keeps the lead, the others' travel is dropped.
-  if @finger is some(id) and fingers.step_of(id) is some(step) {
-    slack = @slack_after(id, step) else return @give_to(id, now, step)
+  if @finger is some(id) and fingers.change_of(id) is some(change) {
+    slack = @slack_after(id, change.step()) else return @give_to(id, now, change.step())
     if @kept_until is some(until) and now < until {
       @slack[id] = slack
       return
@@ -67,8 +77,8 @@ pub fn Lead.follow(edit self, now: Duration, fingers: Fingers) {
   }
 
   var takers = List<(Int, Step)>()
-  for at, step in fingers.steps {
-    id = fingers.ids[at]
+  for finger in fingers.down {
+    (id, step) = (finger.id, finger.change.step())
     is_first_to_move = @finger is none and step != Step {}
     if not is_first_to_move and @slack_after(id, step) is some(slack) {
       @slack[id] = slack

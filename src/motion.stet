@@ -5,7 +5,7 @@ import ./coast { Coast }
 import ./events { Event, Pixels, pixels_moved, pixels_scrolled }
 import ./flick { Flick, Stroke }
 import ./geometry { Step }
-import ./hand { Fingers }
+import ./hand { Finger, Fingers }
 import ./lead { Lead }
 import ./settings { Settings }
 import ./speed { Speedometer, gain_at }
@@ -91,6 +91,11 @@ pub spec fn scroll_for(first: Step, second: Step, settings: Settings) -> Travel 
   Travel { x: (first.x + second.x) * gain, y: (first.y + second.y) * gain }
 }
 
+spec fn two_steps(fingers: Fingers) -> (Step, Step)? {
+  [first, second] = fingers.down else return none
+  (first.change.step(), second.change.step())
+}
+
 pub spec fn listed(event: Event?) -> [Event] {
   if event is some(only) { [only] } else { [] }
 }
@@ -113,32 +118,37 @@ pub fn Motion.follow(
   edit self,
   now: Duration,
   fingers: Fingers,
+  is_held_still: Bool,
   is_dragging: Bool,
   settings: Settings,
 ) -> Event? {
   proved require @coast is none
-    or (not @may_flick() and fingers.has_landing == (fingers.ids.size > 0))
-  spec is_coasting = old @coast is not none and fingers.ids.size == 0 and not is_dragging
+    or (not @may_flick() and fingers.has_landing == (fingers.count() > 0))
+  spec is_coasting = old @coast is not none and fingers.count() == 0 and not is_dragging
+  spec is_followed = fingers.are_steady and not is_held_still
   claim result is none | some(:move(_, _) | :scroll(_, _))
   claim if result is some(:move(x, y)) {
-    any step in fingers.steps {
+    is_followed and any finger in fingers.down {
+      step = finger.change.step()
       step != Step {} and settings.allows(x, step.x) and settings.allows(y, step.y)
     }
   }
 
   claim if result is some(:scroll(x, y)) and not is_coasting {
     not is_dragging
-      and fingers.steps is [first, second]
+      and is_followed
+      and two_steps(fingers) is some((first, second))
       and (first != Step {} or second != Step {})
       and settings.allows_scroll(x, first.x, second.x)
       and settings.allows_scroll(y, first.y, second.y)
   }
 
-  claim if fingers.steps.size > 0
-      and (is_dragging or fingers.steps.size == 1 and not @is_lifting()) {
-    any at, step in fingers.steps {
-      @moved_since(old self, listed(result)) == @move_for(step, settings)
-        and (not is_dragging or @lead.finger is none or @lead.finger == fingers.ids[at])
+  claim if is_followed
+      and fingers.count() > 0
+      and (is_dragging or fingers.count() == 1 and not @is_lifting()) {
+    any finger in fingers.down {
+      @moved_since(old self, listed(result)) == @move_for(finger.change.step(), settings)
+        and (not is_dragging or @lead.finger is none or @lead.finger == finger.id)
     }
   } else {
     @moved_since(old self, listed(result)) == Travel {}
@@ -146,64 +156,73 @@ pub fn Motion.follow(
 
   claim if is_coasting {
     @has_coasted(old self, now, listed(result), settings)
-  } else if not is_dragging and not @is_lifting() and fingers.steps is [first, second] {
+  } else if not is_dragging
+      and not @is_lifting()
+      and is_followed
+      and two_steps(fingers) is some((first, second)) {
     @scrolled_since(old self, listed(result)) == scroll_for(first, second, settings)
   } else {
     @scrolled_since(old self, listed(result)) == Travel {}
   }
 
   // Only scrolling gives momentum, and it only becomes a coast as the last finger lifts.
-  claim if @may_flick() { fingers.ids.size > 0 and not is_dragging }
+  claim if @may_flick() { fingers.count() > 0 and not is_dragging }
   claim if @may_flick() and (fingers.has_landing or not (old self).may_flick()) {
     settings.coast_time > 0s
-      and fingers.steps is [first, second]
+      and is_followed
+      and two_steps(fingers) is some((first, second))
       and (first != Step {} or second != Step {})
   }
 
   claim if @coast is some(coast) and not is_coasting {
     (old self).may_flick()
-      and fingers.ids.size == 0
+      and fingers.count() == 0
       and not is_dragging
       and coast.start == now
       and coast.duration == settings.coast_time
       and coast.elapsed == 0s
   }
 
-  claim @finger_count == fingers.ids.size
+  claim @finger_count == fingers.count()
   claim if @is_lifting() {
-    (old self).is_lifting() or fingers.ids.size < old @finger_count
+    (old self).is_lifting() or fingers.count() < old @finger_count
   }
 
-  claim if fingers.steps is [step] {
-    @speedometer.stays_slow(old @speedometer, step, fingers.changes.first())
-  }
+  claim if fingers.down is [finger] { @speedometer.stays_slow(old @speedometer, finger.change) }
 
   if fingers.has_landing or is_dragging { @drop_momentum() }
   coasted = @follow_time(now, settings)
-  @follow_flick(now, fingers.ids.size, settings)
+  @follow_flick(now, fingers.count(), settings)
 
-  if fingers.ids.size < @finger_count {
-    @lifting_until = if fingers.ids.size > 0 { now + lift_time } else { none }
+  if fingers.count() < @finger_count {
+    @lifting_until = if fingers.count() > 0 { now + lift_time } else { none }
   }
 
-  @finger_count = fingers.ids.size
+  @finger_count = fingers.count()
   if @lifting_until is some(until) and now >= until { @lifting_until = none }
-  if is_dragging { @lead.follow(now, fingers) } else { @lead = Lead() }
-  pointing = @pointing_finger(fingers, is_dragging)
+  are_followed = fingers.are_steady and not is_held_still
+  if is_dragging { @lead.follow(now, fingers, are_followed) } else { @lead = Lead() }
+  pointing = if are_followed { @pointing_finger(fingers, is_dragging) } else { none }
   @speedometer.follow(fingers, pointing)
 
-  if pointing is some(id) and fingers.step_of(id) is some(step) { return @point(step, settings) }
-  if not is_dragging and @lifting_until is none and fingers.steps is [first, second] {
-    return @scroll(now, first, second, settings)
+  if pointing is some(finger) { return @point(finger.change.step(), settings) }
+  if are_followed
+      and not is_dragging
+      and @lifting_until is none
+      and fingers.down is [first, second] {
+    return @scroll(now, first.change.step(), second.change.step(), settings)
   }
 
   coasted
 }
 
 // The pointer follows a lone finger, or in a drag, the one in the lead once any has moved.
-fn Motion.pointing_finger(self, fingers: Fingers, is_dragging: Bool) -> Int? {
-  if is_dragging { return @lead.finger }
-  if @lifting_until is none and fingers.ids is [only] { only } else { none }
+fn Motion.pointing_finger(self, fingers: Fingers, is_dragging: Bool) -> Finger? {
+  if is_dragging {
+    return fingers.down.first_where(finger => @lead.finger == finger.id)
+  }
+
+  if @lifting_until is none and fingers.down is [only] { only } else { none }
 }
 
 // Sends what a coast has come to owe by this time.

@@ -1,7 +1,7 @@
 // Measures how fast the finger is going, and chooses a gain for that speed.
 
 import ./geometry { Step }
-import ./hand { Fingers }
+import ./hand { Finger, Fingers }
 import ./settings { PixelsPerMeter, Settings }
 import ./touch { Change }
 
@@ -21,20 +21,17 @@ pub type Speedometer {
 
 pub fn Speedometer.new() -> Speedometer { Speedometer {} }
 
-// Whether the speed is still 20 mm/s at most, if it was before and this step was no faster.
-pub spec fn Speedometer.stays_slow(self, before: Speedometer, step: Step, change: Change?) -> Bool {
+// Whether the speed is still 20 mm/s at most, if it was before and this change was no faster.
+pub spec fn Speedometer.stays_slow(self, before: Speedometer, change: Change) -> Bool {
   @speed <= 20_000
     or before.speed > 20_000
-    or change is some(:moved(time)) and step.length() * 1_000_000 > 20_000 * time.micros()
+    or change is :moved(step, time) and step.length() * 1_000_000 > 20_000 * time.micros()
 }
 
 // Takes each frame, with the finger that the pointer follows in it, if any. A finger keeps its
 // speed while it stays put, but starts from rest after a move that the pointer didn't follow.
-pub fn Speedometer.follow(edit self, fingers: Fingers, followed: Int?) {
-  if followed is some(id)
-      and fingers.change_of(id) is some(:moved(time))
-      and fingers.step_of(id) is some(step)
-      and step != Step {} {
+pub fn Speedometer.follow(edit self, fingers: Fingers, followed: Finger?) {
+  if followed is some(Finger { id, change: :moved(step, time) }) {
     speed = speed_after(if @finger == id { @speed } else { 0 }, step, time)
     self = Speedometer { speed, finger: id }
   } else if @finger is some(id) and fingers.change_of(id) != :stayed_put {

@@ -62,9 +62,9 @@ pub fn Taps.follow(
   settings: Settings,
 ) -> Verdict {
   claim (result is :undecided) == @is_undecided()
-  claim if fingers.ids.size == 0 { not @is_undecided() }
+  claim if fingers.count() == 0 { not @is_undecided() }
   claim if result is :tap(_) {
-    fingers.ids.size == 0 and (old self).since() is some(since) and now - since <= settings.tap_time
+    fingers.count() == 0 and (old self).since() is some(since) and now - since <= settings.tap_time
   }
 
   claim if result is not :no_tap { (old self).is_undecided() or fingers.are_new }
@@ -80,7 +80,7 @@ pub fn Taps.follow(
     now - caught_at > settings.tap_time
   }
 
-  claim if fingers.ids.size > 0 {
+  claim if fingers.count() > 0 {
     @caught_at() == if fingers.are_new and is_coasting { now } else { (old self).caught_at() }
   }
 
@@ -88,14 +88,14 @@ pub fn Taps.follow(
   claim if @is_undecided() and not fingers.are_new { @since() == (old self).since() }
 
   // A touch that has begun stays a tap for just as long as it's calm and within `tap_time`.
-  claim if (old self).since() is some(since) and (fingers.ids.size == 0 or not fingers.are_new) {
+  claim if (old self).since() is some(since) and (fingers.count() == 0 or not fingers.are_new) {
     (result is not :no_tap)
       == (fingers.are_calm
         and now - since <= settings.tap_time
-        and (fingers.ids.size > 0 or (old self).may_click()))
+        and (fingers.count() > 0 or (old self).may_click()))
   }
 
-  count = fingers.ids.size
+  count = fingers.count()
   if count > 0 and fingers.are_new { @hold_new_fingers(now, is_coasting, settings) }
   if not fingers.are_calm or @is_overdue(now, settings) { @stop_holding() }
   if count == 0 { return @finish() }

@@ -29,22 +29,30 @@ pub data Pin { place: Point, until: Duration? }
 // Where a touch landed, and the farthest that it has ever been from there.
 pub data Trail { landing: Point, reach: Int = 0 }
 
-// What a touch did in the latest frame. A move holds the time since it had last landed or moved,
-// since the frames in between may only have been sent for other contacts.
-pub type Change = landed | stayed_put | moved(Duration)
+// What a finger did in one frame. A move is timed from when it had last landed or moved, since the
+// frames in between may only have been sent for other contacts.
+pub type Change =
+  | landed  // It wasn't a finger in the frame before, though it may have been a thumb or a palm.
+  | stayed_put
+  | wobbled  // It moved, but a pin is holding it still.
+  | moved(Step, Duration)
+
+// The part of the change that may move the pointer or the page.
+pub fn Change.step(self) -> Step {
+  if self is :moved(step, _) { step } else { Step {} }
+}
 
 pub type Touch {
   pub readonly position: Point,
   role: Role,
   landed_at: Duration,
   pub readonly moved_at: Duration,  // When it last landed or moved.
-  pub readonly change: Change = :landed,
   pub readonly trail: Trail,
   is_from_leap: Bool = false,
   pub readonly pin: Pin? = none,
 
-  // How it moved in the latest frame, if it was already acting as a finger before that.
-  pub readonly step: Step? = none,
+  // What it did in the latest frame, which only matters if it's now acting as a finger.
+  pub readonly change: Change = :landed,
 }
 
 pub fn Touch.new(now: Duration, position: Point, button_top: Coordinate?) -> Touch {
@@ -84,19 +92,19 @@ pub fn Touch.has_stayed(self) -> Bool { @trail.reach <= wobble and not @is_from_
 // Whether it's a finger that has gone farther than anything at rest does.
 pub fn Touch.is_slid_finger(self) -> Bool { @acts_as_finger() and @trail.reach > drift }
 
-pub fn Touch.finger_step(self) -> Step? {
-  if @acts_as_finger() { @step } else { none }
-}
-
 // What a pin holds back is dropped, since making up for it later would be a jump.
 pub fn Touch.move_to(edit self, now: Duration, position: Point) {
   @trail.reach = max(@trail.reach, @trail.landing.distance_to(position))
   if @pin is some(pin) and not pin.holds(now, position) { @pin = none }
-  step = if @pin is none { @position.step_to(position) } else { Step {} }
-  @step = if @acts_as_finger() { step } else { none }
-  @change = if position == @position { :stayed_put } else { :moved(now - @moved_at) }
+  @change = @change_to(now, position)
   if position != @position { @moved_at = now }
   @position = position
+}
+
+fn Touch.change_to(self, now: Duration, position: Point) -> Change {
+  if not @acts_as_finger() { return :landed }
+  if position == @position { return :stayed_put }
+  if @pin is none { :moved(@position.step_to(position), now - @moved_at) } else { :wobbled }
 }
 
 // A press pins for as long as it lasts, since the finger also rolls just before it lets go.

@@ -1,4 +1,4 @@
-// Shows that counting the fingers and their steps is enough to tell that none has landed or lifted.
+// Shows that if no finger has landed, counting them is enough to tell that none has lifted.
 
 part of hand
 
@@ -7,7 +7,8 @@ spec fn is_finger_in(touches: Map<Int, Touch>, id: Int) -> Bool {
 }
 
 spec fn step_in(touches: Map<Int, Touch>, id: Int) -> Step? {
-  if touches.get(id) is some(touch) { touch.finger_step() } else { none }
+  touch = touches.get(id) else return none
+  if touch.acts_as_finger() and touch.change is not :landed { touch.change.step() } else { none }
 }
 
 spec fn finger_ids_in(touches: Map<Int, Touch>) -> [Int] {
@@ -17,13 +18,8 @@ spec fn finger_ids_in(touches: Map<Int, Touch>) -> [Int] {
   touches.entry_list().filter(entry => entry.value.acts_as_finger()).map(entry => entry.key)
 }
 
-spec fn stepping_ids_in(touches: Map<Int, Touch>) -> [Int] {
-  claim every id: Int { result.has(id) == (step_in(touches, id) is not none) }
-  claim result.all_distinct(id => id)
-
-  touches.entry_list()
-    .filter(entry => entry.value.finger_step() is not none)
-    .map(entry => entry.key)
+spec fn has_landing_in(touches: Map<Int, Touch>) -> Bool {
+  any id: Int { is_finger_in(touches, id) and step_in(touches, id) is none }
 }
 
 spec fn have_same_fingers(before: Map<Int, Touch>, after: Map<Int, Touch>) -> Bool {
@@ -36,31 +32,14 @@ spec fn have_same_fingers(before: Map<Int, Touch>, after: Map<Int, Touch>) -> Bo
 proof fn counts_show_same_fingers(before: Map<Int, Touch>, after: Map<Int, Touch>) {
   require every id: Int { step_in(after, id) is none or is_finger_in(before, id) }
   claim have_same_fingers(before, after)
-    == (stepping_ids_in(after).size == finger_ids_in(after).size
-      and finger_ids_in(after).size == finger_ids_in(before).size)
-  claim if have_same_fingers(before, after) { stepping_ids_in(after) == finger_ids_in(after) }
+    == (finger_ids_in(after).size == finger_ids_in(before).size and not has_landing_in(after))
 
-  pigeonhole(stepping_ids_in(after), id => id, finger_ids_in(after))
-  pigeonhole(stepping_ids_in(after), id => id, finger_ids_in(before))
-  if have_same_fingers(before, after) {
-    pigeonhole(finger_ids_in(before), id => id, stepping_ids_in(after))
-    filter_same(
-      after.entry_list(),
-      entry => entry.value.finger_step() is not none,
-      entry => entry.value.acts_as_finger(),
-    )
+  if not has_landing_in(after) {
+    pigeonhole(finger_ids_in(after), id => id, finger_ids_in(before))
   }
-}
 
-proof fn counts_show_landing(touches: Map<Int, Touch>) {
-  claim (stepping_ids_in(touches).size < finger_ids_in(touches).size)
-    == any id: Int { is_finger_in(touches, id) and step_in(touches, id) is none }
-
-  pigeonhole(stepping_ids_in(touches), id => id, finger_ids_in(touches))
-  if every id: Int {
-    not is_finger_in(touches, id) or step_in(touches, id) is not none
-  } {
-    pigeonhole(finger_ids_in(touches), id => id, stepping_ids_in(touches))
+  if have_same_fingers(before, after) {
+    pigeonhole(finger_ids_in(before), id => id, finger_ids_in(after))
   }
 }
 
