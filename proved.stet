@@ -322,7 +322,7 @@ pub fn coast_undisturbed(edit pad: Touchpad, calls: [Call], end: Duration) -> Li
     (now, events) = match call {
       :update(now, contacts, false) => {
         events = pad.update(now, contacts, false) catch _ { continue }
-        if pad.motion.finger_count > 0 { return none }
+        if pad.motion.pause.finger_count > 0 { return none }
         (now, events)
       }
       :tick(now) => (now, pad.tick(now))

@@ -131,7 +131,7 @@ pub fn Touchpad.update(
     @hand.finger_ids().size == 2 and any id in @hand.finger_ids() { @hand.pin_of(id) is none }
   }
 
-  claim if succeeds { @motion.finger_count == @hand.finger_ids().size }
+  claim if succeeds { @motion.pause.finger_count == @hand.finger_ids().size }
 
   // Once a lone contact has moved the pointer, it's followed until a leap, a click or a key.
   claim if succeeds
@@ -262,8 +262,8 @@ pub fn Touchpad.update(
 
   // A tap has to click where the pointer was before the finger landed.
   is_held_still = verdict is :undecided
-  is_dragging = @buttons.held() is not none
-  motion = @motion.follow(now, fingers, is_held_still, is_dragging, @settings)
+  is_button_down = @buttons.held() is not none
+  motion = @motion.follow(now, fingers, is_held_still, is_button_down, @settings)
 
   // A move comes from one finger's own travel, which keeps the proof about jumps quick.
   prove if motion is some(:move(x, y)) {
@@ -427,7 +427,7 @@ spec fn Touchpad.has_scrolled_exactly(self, before: Touchpad, events: [Event]) -
 spec fn Touchpad.is_following_since(self, before: Touchpad) -> Bool {
   @hand.is_steady_since(before.hand)
     and not @taps.is_undecided()
-    and (@held_button() is not none or not @motion.is_lifting())
+    and (@held_button() is not none or not @motion.pause.is_on())
 }
 
 internal spec fn Touchpad.is_quiet_until(self, until: Duration) -> Bool {
@@ -444,8 +444,8 @@ internal spec fn Touchpad.is_tracking(self, id: Int) -> Bool {
     and @hand.pin_of(id) is none
     and @hand.typing_until is none
     and not @taps.is_undecided()
-    and (@buttons.is_gripped() or not @motion.is_lifting())
-    and @motion.finger_count == 1
+    and (@buttons.is_gripped() or not @motion.pause.is_on())
+    and @motion.pause.finger_count == 1
 }
 
 internal spec fn Touchpad.has_tracked(self, before: Touchpad, id: Int, events: [Event]) -> Bool {

@@ -154,7 +154,7 @@ proof fn motion_ignores_swap(
   now: Duration,
   fingers: Fingers,
   is_held_still: Bool,
-  is_dragging: Bool,
+  is_button_down: Bool,
   a: Settings,
   b: Settings,
 ) {
@@ -162,8 +162,8 @@ proof fn motion_ignores_swap(
   require motion.coast is none
     or (not motion.may_flick() and fingers.has_landing == (fingers.count() > 0))
   claim identical(
-    motion_after(motion, now, fingers, is_held_still, is_dragging, a),
-    motion_after(motion, now, fingers, is_held_still, is_dragging, b),
+    motion_after(motion, now, fingers, is_held_still, is_button_down, a),
+    motion_after(motion, now, fingers, is_held_still, is_button_down, b),
   )
 }
 
@@ -185,13 +185,13 @@ fn motion_after(
   now: Duration,
   fingers: Fingers,
   is_held_still: Bool,
-  is_dragging: Bool,
+  is_button_down: Bool,
   settings: Settings,
 ) -> (Motion, Event?) {
   proved require motion.coast is none
     or (not motion.may_flick() and fingers.has_landing == (fingers.count() > 0))
 
   var after = copy motion
-  event = after.follow(now, fingers, is_held_still, is_dragging, settings)
+  event = after.follow(now, fingers, is_held_still, is_button_down, settings)
   (after, event)
 }

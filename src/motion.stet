@@ -7,20 +7,19 @@ import ./flick { Flick, Stroke }
 import ./geometry { Step }
 import ./hand { Finger, Fingers }
 import ./lead { Lead }
+import ./pause { LiftPause }
 import ./settings { Settings }
 import ./speed { Speedometer, gain_at }
 
-// Fingers seldom lift together. For this long after one of several lifts, the rest are taken to be
-// on their way up, so that the end of a scroll doesn't throw the pointer.
-const lift_time = 100ms
+// What a frame's steps are used for.
+type Gesture = nothing | point(Finger) | scroll(Step, Step)
 
 pub type Motion {
+  pub readonly pause: LiftPause = LiftPause(),
+  pub readonly lead: Lead = Lead(),
   pub readonly speedometer: Speedometer = Speedometer(),
   pointer_carry: Carry = Carry(),
   scroll_carry: Carry = Carry(),
-  pub readonly finger_count: Size = 0,
-  lifting_until: Duration? = none,
-  pub readonly lead: Lead = Lead(),
 
   // A stroke becomes a flick as its first finger lifts, and a coast as its last one does.
   stroke: Stroke = Stroke(),
@@ -29,9 +28,6 @@ pub type Motion {
 }
 
 pub fn Motion.new() -> Motion { Motion {} }
-
-// Whether one of several fingers has only just lifted.
-pub spec fn Motion.is_lifting(self) -> Bool { @lifting_until is not none }
 
 // Whether the page is coasting, and isn't yet due to have stopped.
 pub fn Motion.is_coasting_at(self, now: Duration) -> Bool {
@@ -102,8 +98,7 @@ pub spec fn listed(event: Event?) -> [Event] {
 
 // The fingers have stopped counting, so the next frame mustn't take them to have just lifted.
 pub fn Motion.forget_fingers(edit self) {
-  @finger_count = 0
-  @lifting_until = none
+  @pause = LiftPause()
   @lead = Lead()
   @drop_momentum()
 }
@@ -114,17 +109,19 @@ fn Motion.drop_momentum(edit self) {
   @coast = none
 }
 
+// Takes each frame. Its fingers are held still while they may be a tap, or are a catch. A button
+// can be down with no finger at all, as when a drag is waiting for one.
 pub fn Motion.follow(
   edit self,
   now: Duration,
   fingers: Fingers,
   is_held_still: Bool,
-  is_dragging: Bool,
+  is_button_down: Bool,
   settings: Settings,
 ) -> Event? {
   proved require @coast is none
     or (not @may_flick() and fingers.has_landing == (fingers.count() > 0))
-  spec is_coasting = old @coast is not none and fingers.count() == 0 and not is_dragging
+  spec is_coasting = old @coast is not none and fingers.count() == 0 and not is_button_down
   spec is_followed = fingers.are_steady and not is_held_still
   claim result is none | some(:move(_, _) | :scroll(_, _))
   claim if result is some(:move(x, y)) {
@@ -135,7 +132,7 @@ pub fn Motion.follow(
   }
 
   claim if result is some(:scroll(x, y)) and not is_coasting {
-    not is_dragging
+    not is_button_down
       and is_followed
       and two_steps(fingers) is some((first, second))
       and (first != Step {} or second != Step {})
@@ -145,10 +142,10 @@ pub fn Motion.follow(
 
   claim if is_followed
       and fingers.count() > 0
-      and (is_dragging or fingers.count() == 1 and not @is_lifting()) {
+      and (is_button_down or fingers.count() == 1 and not @pause.is_on()) {
     any finger in fingers.down {
       @moved_since(old self, listed(result)) == @move_for(finger.change.step(), settings)
-        and (not is_dragging or @lead.finger is none or @lead.finger == finger.id)
+        and (not is_button_down or @lead.finger is none or @lead.finger == finger.id)
     }
   } else {
     @moved_since(old self, listed(result)) == Travel {}
@@ -156,8 +153,8 @@ pub fn Motion.follow(
 
   claim if is_coasting {
     @has_coasted(old self, now, listed(result), settings)
-  } else if not is_dragging
-      and not @is_lifting()
+  } else if not is_button_down
+      and not @pause.is_on()
       and is_followed
       and two_steps(fingers) is some((first, second)) {
     @scrolled_since(old self, listed(result)) == scroll_for(first, second, settings)
@@ -166,7 +163,7 @@ pub fn Motion.follow(
   }
 
   // Only scrolling gives momentum, and it only becomes a coast as the last finger lifts.
-  claim if @may_flick() { fingers.count() > 0 and not is_dragging }
+  claim if @may_flick() { fingers.count() > 0 and not is_button_down }
   claim if @may_flick() and (fingers.has_landing or not (old self).may_flick()) {
     settings.coast_time > 0s
       and is_followed
@@ -177,52 +174,64 @@ pub fn Motion.follow(
   claim if @coast is some(coast) and not is_coasting {
     (old self).may_flick()
       and fingers.count() == 0
-      and not is_dragging
+      and not is_button_down
       and coast.start == now
       and coast.duration == settings.coast_time
       and coast.elapsed == 0s
   }
 
-  claim @finger_count == fingers.count()
-  claim if @is_lifting() {
-    (old self).is_lifting() or fingers.count() < old @finger_count
+  claim @pause.finger_count == fingers.count()
+  claim if @pause.is_on() {
+    (old @pause).is_on() or fingers.count() < old @pause.finger_count
   }
 
   claim if fingers.down is [finger] { @speedometer.stays_slow(old @speedometer, finger.change) }
 
-  if fingers.has_landing or is_dragging { @drop_momentum() }
-  coasted = @follow_time(now, settings)
-  @follow_flick(now, fingers.count(), settings)
+  if fingers.has_landing or is_button_down { @drop_momentum() }
+  has_outstayed_pause = @pause.follow(now, fingers.count())
 
-  if fingers.count() < @finger_count {
-    @lifting_until = if fingers.count() > 0 { now + lift_time } else { none }
-  }
+  // A coast that has got this far has no finger on the pad, so the frame only acts as a tick.
+  if @coast is not none { return @follow_time(now, settings) }
 
-  @finger_count = fingers.count()
-  if @lifting_until is some(until) and now >= until { @lifting_until = none }
-  are_followed = fingers.are_steady and not is_held_still
-  if is_dragging { @lead.follow(now, fingers, are_followed) } else { @lead = Lead() }
-  pointing = if are_followed { @pointing_finger(fingers, is_dragging) } else { none }
-  @speedometer.follow(fingers, pointing)
-
-  if pointing is some(finger) { return @point(finger.change.step(), settings) }
-  if are_followed
-      and not is_dragging
-      and @lifting_until is none
-      and fingers.down is [first, second] {
-    return @scroll(now, first.change.step(), second.change.step(), settings)
-  }
-
-  coasted
+  // This may start a coast, which sends nothing until the next call.
+  @follow_flick(now, fingers.count(), has_outstayed_pause, settings)
+  @follow_steps(now, fingers, fingers.are_steady and not is_held_still, is_button_down, settings)
 }
 
-// The pointer follows a lone finger, or in a drag, the one in the lead once any has moved.
-fn Motion.pointing_finger(self, fingers: Fingers, is_dragging: Bool) -> Finger? {
-  if is_dragging {
-    return fingers.down.first_where(finger => @lead.finger == finger.id)
+// Points or scrolls. The lead chooses the finger, whose speed then chooses the gain. Both also
+// need the frames whose steps aren't followed, since those make them start afresh.
+fn Motion.follow_steps(
+  edit self,
+  now: Duration,
+  fingers: Fingers,
+  are_followed: Bool,
+  is_button_down: Bool,
+  settings: Settings,
+) -> Event? {
+  if is_button_down { @lead.follow(now, fingers, are_followed) } else { @lead = Lead() }
+  gesture = if are_followed { @gesture_of(fingers, is_button_down) } else { :nothing }
+  @speedometer.follow(fingers, if gesture is :point(finger) { finger } else { none })
+
+  match gesture {
+    :nothing => none
+    :point(finger) => @point(finger.change.step(), settings)
+    :scroll(first, second) => @scroll(now, first, second, settings)
+  }
+}
+
+fn Motion.gesture_of(self, fingers: Fingers, is_button_down: Bool) -> Gesture {
+  // A drag doesn't pause, and has no finger in the lead until one has moved.
+  if is_button_down {
+    leader = fingers.down.first_where(finger => @lead.finger == finger.id) else return :nothing
+    return :point(leader)
   }
 
-  if @lifting_until is none and fingers.down is [only] { only } else { none }
+  if @pause.is_on() { return :nothing }
+  match fingers.down {
+    [only] => :point(only)
+    [first, second] => :scroll(first.change.step(), second.change.step())
+    else => :nothing
+  }
 }
 
 // Sends what a coast has come to owe by this time.
@@ -241,9 +250,15 @@ pub fn Motion.follow_time(edit self, now: Duration, settings: Settings) -> Event
   @scroll_by(x, y)
 }
 
-fn Motion.follow_flick(edit self, now: Duration, count: Size, settings: Settings) {
+fn Motion.follow_flick(
+  edit self,
+  now: Duration,
+  count: Size,
+  has_outstayed_pause: Bool,
+  settings: Settings,
+) {
   // A finger that stays down after the pause is there to point.
-  if @lifting_until is some(until) and now >= until { @flick = none }
+  if has_outstayed_pause { @flick = none }
   if count < 2 and not @stroke.is_empty() {
     @flick = @stroke.flick_at(now)
     @stroke.clear()
