@@ -415,6 +415,7 @@ fn Hand.touches_at(
   }
 
   var touches = Map<Int, Touch>()
+  touches.reserve(positions.size)
   for id, position in positions {
     touches[id] = @touch_at(id, now, position, is_pressed, settings)
   }
@@ -487,7 +488,12 @@ fn list_fingers(touches: Map<Int, Touch>) -> List<Finger> {
     finger.id == finger_ids_in(touches)[at] and finger.change == touches.get(finger.id)?.change
   }
 
-  touches.filter_map((id, touch) => {
-    if touch.acts_as_finger() { Finger { id, change: touch.change } } else { none }
-  })
+  // Growing the list a finger at a time would take a tenth of a frame's work.
+  var fingers = List<Finger>()
+  fingers.reserve(finger_count(touches))
+  for id, touch in touches {
+    if touch.acts_as_finger() { fingers.push(Finger { id, change: touch.change }) }
+  }
+
+  fingers
 }

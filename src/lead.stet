@@ -63,10 +63,11 @@ pub fn Lead.follow(edit self, now: Duration, fingers: Fingers, are_followed: Boo
     }
   }
 
-  if are_followed { @follow_steps(now, fingers) } else { @slack.clear() }
-}
+  if not are_followed {
+    @slack.clear()
+    return
+  }
 
-fn Lead.follow_steps(edit self, now: Duration, fingers: Fingers) {
   // The one in the lead goes first. While it keeps the lead, the others' travel is dropped.
   if @finger is some(id) and fingers.change_of(id) is some(change) {
     slack = @slack_after(id, change.step()) else return @give_to(id, now, change.step())
@@ -78,6 +79,10 @@ fn Lead.follow_steps(edit self, now: Duration, fingers: Fingers) {
 
   var takers = List<(Int, Step)>()
   for finger in fingers.down {
+    invariant every taker in takers {
+      taker.1 != Step {} and any other in fingers.down { taker == (other.id, other.change.step()) }
+    }
+
     (id, step) = (finger.id, finger.change.step())
     is_first_to_move = @finger is none and step != Step {}
     if not is_first_to_move and @slack_after(id, step) is some(slack) {
