@@ -1,8 +1,60 @@
-// Shows that one frame keeps a swapped pad in step with a plain one, for `swap_at_will`.
-//
-// Two whole updates are too much to compare at once, so they're compared a stage at a time.
+// Swapping the buttons changes only which button an event names.
 
 part of proved
+
+// Whenever the switch is set, a pad gives the events and deadlines of one that's never swapped,
+// except for the buttons' names. Each press goes by the latest choice, even after a reset.
+pub fn swap_at_will(settings: Settings, calls: [Call]) -> ProofOnly<Bool> {
+  claim result
+
+  var pad = Touchpad(settings)
+  var plain = Touchpad(Settings { ..settings, are_buttons_swapped: false })
+  spec var is_swapped = settings.are_buttons_swapped
+  spec var have_agreed = true
+  for call in calls {
+    invariant have_agreed and are_alike(pad, plain)
+    invariant pad.are_buttons_swapped() == is_swapped and not plain.are_buttons_swapped()
+
+    (events, expected) = match call {
+      :update(now, contacts, is_pressed) => {
+        update_both(edit pad, edit plain, now, contacts, is_pressed) catch _ { continue }
+      }
+      :key_typed(now) => (pad.key_typed(now), plain.key_typed(now))
+      :tick(now) => (pad.tick(now), plain.tick(now))
+      :reset => (pad.reset(), plain.reset())
+      :set_buttons_swapped(choice) => {
+        pad.set_buttons_swapped(choice)
+        spec is_swapped = choice
+        (List<Event>(), List<Event>())
+      }
+    }
+
+    spec have_agreed = have_agreed
+      and are_renamed(events, expected, is_swapped)
+      and pad.deadline() == plain.deadline()
+  }
+
+  proof_only(have_agreed)
+}
+
+// A release only has to come at the same point, since `use_and_walk_away` settles its name.
+spec fn are_renamed(events: [Event], plain: [Event], is_swapped: Bool) -> Bool {
+  events.size == plain.size and every at, event in plain {
+    match event {
+      :press(button) => events[at] == :press(if is_swapped { opposite(button) } else { button })
+      :release(_) => events[at] is :release(_)
+      :move(_, _) | :scroll(_, _) => events[at] == event
+    }
+  }
+}
+
+spec fn opposite(button: Button) -> Button {
+  match button {
+    :left => :right
+    :right => :left
+    :middle => :middle
+  }
+}
 
 // Whether two pads differ only in the swap, and in which button they pressed last.
 spec fn are_alike(a: Touchpad, b: Touchpad) -> Bool {
@@ -13,6 +65,8 @@ spec fn are_alike(a: Touchpad, b: Touchpad) -> Bool {
     and a.buttons.has_same_hold(b.buttons)
 }
 
+// One frame keeps a swapped pad in step with a plain one. Two whole updates are too much to compare
+// at once, so they're compared a stage at a time, by a dry run of each.
 fn update_both(
   edit pad: Touchpad,
   edit plain: Touchpad,
