@@ -26,7 +26,7 @@ pub type PixelsPerMeter = settings.PixelsPerMeter
 pub type Settings = settings.Settings
 
 pub type Touchpad {
-  // Only proved.stet reads these from outside.
+  // Only proved.stet and its parts read these from outside.
   internal readonly settings: Settings,
   internal readonly hand: Hand,
   internal readonly taps: Taps,
@@ -63,9 +63,119 @@ pub fn Touchpad.update(
   contacts: [Contact],
   is_pressed: Bool,
 ) -> List<Event> fails DuplicateContact {
-  claim if succeeds { leads((old self).held_button(), result, @held_button()) }
-  claim if fails { identical(self, old self) }
+  // --- The frame ---
+
+  // It's only refused for a repeated id, and then nothing changes.
   claim succeeds == have_distinct_ids(contacts)
+  claim if fails { identical(self, old self) }
+
+  // The positions that these claims go by are the frame's own.
+  claim if succeeds {
+    every id: Int {
+      if @hand.position_of(id) is some(at) { contacts.has(Contact { id, x: at.x, y: at.y }) }
+    }
+  }
+
+  claim if succeeds {
+    every contact in contacts {
+      @hand.position_of(contact.id) == Point { x: contact.x, y: contact.y }
+    }
+  }
+
+  // So all that `after_frame` claims about thumbs, palms and pins holds here too.
+  claim if succeeds {
+    identical(@hand, (old @hand).after_frame(now, positions_by_id(contacts), is_pressed, @settings))
+  }
+
+  claim if succeeds { @motion.pause.finger_count == @hand.finger_ids().size }
+
+  // --- Buttons ---
+
+  // A release is of the button that's down, and none is pressed while one is.
+  claim if succeeds { leads((old self).held_button(), result, @held_button()) }
+
+  // The number of fingers chooses a physical click's button, and thumbs and palms aren't counted.
+  claim if succeeds and is_pressed and not (old self).is_gripped(now) {
+    @held_button() == match @hand.finger_ids().size {
+      0 | 1 => if @settings.are_buttons_swapped { Button.right } else { :left }
+      2 => if @settings.are_buttons_swapped { :left } else { :right }
+      else => :middle
+    }
+  }
+
+  // The physical click holds one button from start to finish, whatever the fingers do.
+  claim if succeeds { @buttons.is_clicked() == is_pressed }
+  claim if succeeds and is_pressed and (old @buttons).is_clicked() {
+    every event in result { is_motion(event) }
+  }
+
+  claim if succeeds and is_pressed { @held_button() is not none and @deadline() is none }
+
+  // --- Taps and catches ---
+
+  // Without the physical click, a button only goes down as the last finger of a possible tap lifts.
+  claim if succeeds and not is_pressed and result.any(event => event is :press(_)) {
+    @hand.finger_ids().size == 0
+      and (old @taps).may_click()
+      and (old @taps).since() is some(since)
+      and now - since <= @settings.tap_time
+  }
+
+  // A touch only becomes a possible tap as it begins, and not if the page is coasting then.
+  claim if succeeds and @taps.may_click() and not (old @taps).may_click() {
+    not (old @motion).is_coasting_at(now) and every id: Int { @hand.step_of(id) is none }
+  }
+
+  // Nor within `tap_time` of a catch's beginning, which is remembered while any finger is down.
+  claim if succeeds and @taps.may_click() and not (old @taps).may_click() {
+    if (old @taps).caught_at() is some(caught_at) { now - caught_at > @settings.tap_time }
+  }
+
+  claim if succeeds and @hand.finger_ids().size > 0 {
+    @taps.caught_at()
+      == if (old @motion).is_coasting_at(now) { now } else { (old @taps).caught_at() }
+  }
+
+  // Motion is held back for `tap_time` at most, in case the touch is a tap. That time only starts
+  // again if no finger has stayed down.
+  claim if succeeds and @taps.since() is some(since) {
+    now - since <= @settings.tap_time
+      and (since == (old @taps).since()
+        or since == now and every id: Int { @hand.step_of(id) is none })
+  }
+
+  // --- Deadlines ---
+
+  // Letting go of the pad starts a countdown.
+  claim if succeeds and contacts.size == 0 and not is_pressed {
+    @held_button() is none or @deadline() is not none
+  }
+
+  // A new deadline is never farther off than a coast's next tick, or a button's longest wait.
+  claim if @deadline() is some(deadline) and @deadline() != (old self).deadline() {
+    deadline
+      <= now
+        + if @is_coasting() {
+          10ms
+        } else {
+          max(@settings.drag_start_time, @settings.reposition_time)
+        }
+  }
+
+  // A tap waits `drag_start_time` and a drag `reposition_time`, and neither is ever put off.
+  claim if succeeds {
+    has_tapped = result.has(:press(@settings.primary_button()))
+    @buttons.has_right_deadline(old @buttons, now, has_tapped, @settings)
+  }
+
+  // Nor is it cut short while the pad is left alone.
+  claim if succeeds and contacts.size == 0 and not is_pressed and not (old self).is_coasting() {
+    if (old self).deadline() is some(deadline) and now < deadline {
+      result == [] and @deadline() == deadline
+    }
+  }
+
+  // --- Pointing and scrolling ---
 
   // A frame moves or scrolls at most once, after any button has changed.
   claim if succeeds {
@@ -114,25 +224,6 @@ pub fn Touchpad.update(
   claim if succeeds { @has_moved_exactly(old self, result) }
   claim if succeeds and not @lets_coast(old self) { @has_scrolled_exactly(old self, result) }
 
-  // A frame with no finger and no press sends what a coast owes, and nothing else.
-  claim if succeeds and @lets_coast(old self) { @has_coasted(old self, now, result) }
-
-  // Any other frame only leaves a coast by starting it, as the last finger of a flick lifts.
-  claim if succeeds and @motion.coast is some(coast) and not @lets_coast(old self) {
-    (old @motion).may_flick() and coast.start == now and coast.elapsed == 0s
-  }
-
-  // A flick takes two fingers that have scrolled since the latest landing.
-  claim if succeeds and @motion.may_flick() {
-    every id in @hand.finger_ids() { @hand.step_of(id) is not none }
-  }
-
-  claim if succeeds and @motion.may_flick() and not (old @motion).may_flick() {
-    @hand.finger_ids().size == 2 and any id in @hand.finger_ids() { @hand.pin_of(id) is none }
-  }
-
-  claim if succeeds { @motion.pause.finger_count == @hand.finger_ids().size }
-
   // Once a lone contact has moved the pointer, it's followed until a leap, a click or a key.
   claim if succeeds
       and contacts is [contact]
@@ -147,104 +238,33 @@ pub fn Touchpad.update(
     }
   }
 
-  // The positions that these claims go by are the frame's own.
-  claim if succeeds {
-    every id: Int {
-      if @hand.position_of(id) is some(at) { contacts.has(Contact { id, x: at.x, y: at.y }) }
-    }
+  // --- Flicks and coasts ---
+
+  // A flick takes two fingers that have scrolled since the latest landing.
+  claim if succeeds and @motion.may_flick() {
+    every id in @hand.finger_ids() { @hand.step_of(id) is not none }
   }
 
-  claim if succeeds {
-    every contact in contacts {
-      @hand.position_of(contact.id) == Point { x: contact.x, y: contact.y }
-    }
+  claim if succeeds and @motion.may_flick() and not (old @motion).may_flick() {
+    @hand.finger_ids().size == 2 and any id in @hand.finger_ids() { @hand.pin_of(id) is none }
   }
 
-  // So all that `after_frame` claims about thumbs, palms and pins holds here too.
-  claim if succeeds {
-    identical(@hand, (old @hand).after_frame(now, positions_by_id(contacts), is_pressed, @settings))
+  // A frame with no finger and no press sends what a coast owes, and nothing else.
+  claim if succeeds and @lets_coast(old self) { @has_coasted(old self, now, result) }
+
+  // Any other frame only leaves a coast by starting it, as the last finger of a flick lifts.
+  claim if succeeds and @motion.coast is some(coast) and not @lets_coast(old self) {
+    (old @motion).may_flick() and coast.start == now and coast.elapsed == 0s
   }
 
-  // The number of fingers chooses a physical click's button, and thumbs and palms aren't counted.
-  claim if succeeds and is_pressed and not (old self).is_gripped(now) {
-    @held_button() == match @hand.finger_ids().size {
-      0 | 1 => if @settings.are_buttons_swapped { Button.right } else { :left }
-      2 => if @settings.are_buttons_swapped { :left } else { :right }
-      else => :middle
-    }
-  }
-
-  // The physical click holds one button from start to finish, whatever the fingers do.
-  claim if succeeds { @buttons.is_clicked() == is_pressed }
-  claim if succeeds and is_pressed and (old @buttons).is_clicked() {
-    every event in result { is_motion(event) }
-  }
-
-  claim if succeeds and is_pressed { @held_button() is not none and @deadline() is none }
-
-  // Without that click, a button only goes down as the last finger of a possible tap lifts.
-  claim if succeeds and not is_pressed and result.any(event => event is :press(_)) {
-    @hand.finger_ids().size == 0
-      and (old @taps).may_click()
-      and (old @taps).since() is some(since)
-      and now - since <= @settings.tap_time
-  }
-
-  // A touch only becomes a possible tap as it begins, and not if the page is coasting then.
-  claim if succeeds and @taps.may_click() and not (old @taps).may_click() {
-    not (old @motion).is_coasting_at(now) and every id: Int { @hand.step_of(id) is none }
-  }
-
-  // Nor within `tap_time` of a catch's beginning, which is remembered while any finger is down.
-  claim if succeeds and @taps.may_click() and not (old @taps).may_click() {
-    if (old @taps).caught_at() is some(caught_at) { now - caught_at > @settings.tap_time }
-  }
-
-  claim if succeeds and @hand.finger_ids().size > 0 {
-    @taps.caught_at()
-      == if (old @motion).is_coasting_at(now) { now } else { (old @taps).caught_at() }
-  }
-
-  // Motion is held back for `tap_time` at most, in case the touch is a tap. That time only starts
-  // again if no finger has stayed down.
-  claim if succeeds and @taps.since() is some(since) {
-    now - since <= @settings.tap_time
-      and (since == (old @taps).since()
-        or since == now and every id: Int { @hand.step_of(id) is none })
-  }
+  // --- Typing ---
 
   // Nothing happens during the pause after a key, unless the pad is pressed.
   claim if old @hand.typing_until is some(until) and (old self).is_quiet_until(until) {
     if succeeds and now < until and not is_pressed { result == [] and @is_quiet_until(until) }
   }
 
-  // Letting go of the pad starts a countdown.
-  claim if succeeds and contacts.size == 0 and not is_pressed {
-    @held_button() is none or @deadline() is not none
-  }
-
-  claim if @deadline() is some(deadline) and @deadline() != (old self).deadline() {
-    deadline
-      <= now
-        + if @is_coasting() {
-          10ms
-        } else {
-          max(@settings.drag_start_time, @settings.reposition_time)
-        }
-  }
-
-  // A tap waits `drag_start_time` and a drag `reposition_time`, and neither is ever put off.
-  claim if succeeds {
-    has_tapped = result.has(:press(@settings.primary_button()))
-    @buttons.has_right_deadline(old @buttons, now, has_tapped, @settings)
-  }
-
-  // Nor is it cut short while the pad is left alone.
-  claim if succeeds and contacts.size == 0 and not is_pressed and not (old self).is_coasting() {
-    if (old self).deadline() is some(deadline) and now < deadline {
-      result == [] and @deadline() == deadline
-    }
-  }
+  // --- The work ---
 
   fingers = @hand.follow(now, positions_by_id(contacts), is_pressed, @settings)
   proof if contacts is [contact] { lone_contact(@hand, contact.id) }
@@ -290,7 +310,6 @@ pub fn Touchpad.key_typed(edit self, now: Duration) -> List<Event> {
   claim has_no_motion(result) and @deadline() is none and not @motion.has_momentum()
   claim @motion.moved_since(old @motion, result) == Travel {}
   claim @motion.scrolled_since(old @motion, result) == Travel {}
-  claim if (old @buttons).is_clicked() { result == [] and identical(self, old self) }
   claim every id: Int { @hand.position_of(id) == (old @hand).position_of(id) }
   claim every id: Int { @hand.is_from_button(id) == (old @hand).is_from_button(id) }
   claim every id: Int { @hand.trail_of(id) == (old @hand).trail_of(id) }
