@@ -1,6 +1,9 @@
 # touchpad
-A Stet package that turns finger contacts on a one-button touchpad into the events of an ordinary
-mouse. You give it contacts, the physical click, typing and the time. It gives you motion, buttons,
+This Stet package turns finger contacts on a one-button touchpad into the events of an ordinary
+mouse. It's for a program that has finger positions and needs a mouse, such as a remote-control app
+or the driver of a custom laptop.
+
+You give it the contacts, the physical click, typing and the time. It gives you motion, buttons,
 scrolling and its next deadline. It reads no clock or device itself.
 
 | The hand | The mouse |
@@ -13,26 +16,41 @@ scrolling and its next deadline. It reads no clock or device itself.
 | Rests a thumb on the button, wobbles in a click, or brushes the pad while typing | Does nothing |
 
 ## Using it
-Add the package with `stet add PATH_TO_THIS_FOLDER input/touchpad`.
+In your own project, add the package with `stet add PATH_TO_THIS_FOLDER input/touchpad`. Then save
+this program as src/main.stet, and run it with `stet run`. The comments show what it prints.
 
 ```stet
 import input/touchpad { Contact, Settings, Touchpad }
 
 fn main() {
-  // Positions are in micrometers, with y growing toward the user. The button begins at 50 mm.
+  // Positions are in micrometers, with y growing toward the user. The strip of the pad that's its
+  // button, where a thumb may rest, begins at 50 mm.
   var pad = Touchpad(Settings { button_top: 50_000 })
 
   // Each frame has the time, everything that's touching, and whether the pad is pressed.
-  finger = Contact { id: 1, x: 30_000, y: 20_000 }
-  Console.print("{pad.update(0ms, [finger], false)}")  // []
-  Console.print("{pad.update(60ms, [], false)}")  // [press(left)]
+  landed = Contact { id: 1, x: 30_000, y: 20_000 }
+  Console.print("{pad.update(0ms, [landed], false)}")  // []
 
-  // A real program waits for the deadline, unless another frame comes first.
-  if pad.deadline() is some(deadline) { Console.print("{pad.tick(deadline)}") }  // [release(left)]
+  // The finger slides 5 mm to the right, which moves the pointer, and then it lifts.
+  slid = Contact { ..landed, x: 35_000 }
+  Console.print("{pad.update(300ms, [slid], false)}")  // [move(20, 0)]
+  Console.print("{pad.update(310ms, [], false)}")  // []
+
+  // Later it taps. The button stays down for a moment, in case the finger comes back to drag.
+  Console.print("{pad.update(1_000ms, [slid], false)}")  // []
+  Console.print("{pad.update(1_060ms, [], false)}")  // [press(left)]
+
+  // A real program waits until each deadline before it ticks, unless another frame comes first.
+  while pad.deadline() is some(deadline) {
+    Console.print("{deadline}: {pad.tick(deadline)}")  // 1.26s: [release(left)]
+  }
 }
 ```
 
-demo/main.stet has a whole event loop, and plays a recording of each gesture through it.
+demo/main.stet has a whole event loop, and plays a recording of each gesture through it. To see it,
+run `stet run demo/main.stet` in this folder.
+
+These are all of the pad's calls.
 
 | Call | When |
 |-|-|
@@ -52,6 +70,8 @@ demo/main.stet has a whole event loop, and plays a recording of each gesture thr
 clock for all calls. A contact keeps its id until it lifts. Don't give that id to another until
 a frame has gone without it, or the pointer may jump. A coordinate has to be within a kilometer of
 0, so check one that comes from a network with `Coordinate.of(n)`.
+
+These are the settings.
 
 | Setting | Default | Meaning |
 |-|-|-|
@@ -94,55 +114,96 @@ fn main() {
 ```
 
 ## Known limits
-The input can't always say what the hand meant. The buttons named here are before any swap.
-- **A palm that lands just after a tap or a drag** is taken for a dragging finger until the next
-  key. If it has slid over 4 mm by then, keys are ignored and it drags until it lifts. The other way
-  round, a key ends a real drag whose finger hasn't yet gone over 4 mm since it last landed.
-- **A scroll just after a tap or a drag can drag.** Until its second finger lands, the first one's
-  motion is sent with the button down. If that's over 80 ms, and the first has gone over 1.5 mm, it
-  stays a drag. The other way round, a second finger within 80 ms ends a drag that was meant,
-  unless the pad is pressed.
-- **A finger that's reported over 80 ms after the press** isn't held, so its wobble drags. One that
-  comes sooner loses the first 1.5 mm of a drag that it meant, and isn't counted in choosing the
-  button.
-- **A thumb and a finger that land on the strip together** scroll and right-click until the finger
+The input can't always say what the hand meant. Each group has its likeliest limits first, and the
+buttons are named as they are before any swap.
+
+### Pointing and scrolling
+- **Motion that's held back is dropped,** as in a possible tap or a click's wobble, since making up
+  for it would be a jump.
+- **The first step after a rest is measured as slower,** since it's timed from when that finger last
+  moved.
+- **Frames that are timed in bunches speed the pointer up,** by half in one test. So time each frame
+  by when it was made, and not by when it came over a network.
+- **An id that's reused with no frame in between can throw the pointer** by hundreds of pixels. It's
+  only noticed as a leap of over 20 mm at over 2 m/s. That misses a finger that lands anywhere after
+  a silence, or up to 200 mm away if the old one landed or moved in the last 100 ms.
+- **A first step of over 20 mm may be taken for a leap,** and move nothing, after a rest of over
+  100 ms. It's timed from the frame before, even if that was only a thumb's.
+
+### Taps and clicks
+- **A click can slip.** Wobble isn't suppressed before the press is reported, so a roll of 1 mm
+  clicks 4 pixels off. Nor is it for a finger that's reported over 80 ms after the press.
+- **A finger that's reported after the press doesn't help choose the button,** so two of them give a
+  left click. Within 80 ms, it also loses the first 1.5 mm of a drag that it meant.
+- **A contact that flickers clicks,** since a tap has no shortest time. It may go on to drag, and
+  two that flicker after a scroll give a right click.
+- **A quick click can become a double click,** if its finger is only reported after the pad is let
+  up, and so taps too.
+- **A right click just after a tap can be lost.** If the first finger has rested for long enough to
+  drag, the second joins it, and the press only ends that drag.
+- **A reset can lead to a click.** A finger that was resting seems to have just landed, so it can
+  tap. A pad that's still pressed clicks again, perhaps with another button.
+
+### Drags
+- **A scroll just after a tap or a drag can drag.** The first finger drags until the second lands,
+  and it stays a drag if that takes over 80 ms and the first has gone over 1.5 mm. The other way
+  round, a second finger within 80 ms ends a drag that was meant, unless the pad is pressed.
+- **A drag is dropped if its finger comes back on the strip,** unless it slides over 4 mm in time.
+  The other way round, a thumb that rolls that far keeps a waiting drag going until it lifts.
+- **Changing fingers loses up to 0.5 mm of the new one's travel,** and up to 100 ms more unless the
+  old one lifts.
+- **Two dragging fingers can take turns,** so that their travel adds up, if each takes over 100 ms
+  to go 0.5 mm or rests that long between steps.
+- **A drag keeps its tap's button,** even if the swap is flipped after the tap.
+
+### Thumbs and the strip
+- **One finger can't tap on the strip,** or catch a coast by resting there, since it's taken for a
+  thumb.
+- **Fingers on both sides of the strip's edge are miscounted.** Two of them point instead of
+  scrolling, and their tap is a left click. A tap by three may be a left or a right click.
+- **A thumb and a finger that land on the strip together scroll and right-click,** until the finger
   has gone over 4 mm, and the pointer then waits 100 ms. A thumb that has gone over 1.5 mm by then
   goes on counting as a finger. The other way round, a scroll from the strip turns into pointing if
   one finger goes over 4 mm before the other has gone over 1.5 mm.
-- **A tap in a coast's last slow moments doesn't click,** even if the page seems to have stopped.
-  Any touch before `coast_time` is up only catches the page. Tap again, or press the pad.
-- **A finger that replaces a catch over `tap_time` after it began can tap.** So if you stop the page
-  with two contacts on the strip, and a third lands above it that late, lifting them may click. The
-  other way round, a real tap that comes sooner doesn't click unless the catch has lifted first.
-- **In a coast, a thumb's frame acts as a tick.** So a coast that's stopped between two ticks may
-  have gone up to 10 ms farther beside a thumb.
-- **One finger can't tap on the strip,** or catch a coast by resting there, since it's taken for a
-  thumb.
-- **Wobble before the press is reported isn't suppressed.** A finger that rolls 1 mm by then clicks
-  4 pixels off.
-- **Motion that's held back is dropped:** in a possible tap, in a click's wobble, and up to 0.5 mm
-  when another finger takes over a drag.
-- **Changing fingers in a drag loses up to 100 ms of the new one's travel,** unless the old one
-  lifts. The other way round, two fingers that each take over 100 ms to go 0.5 mm, or rest that long
-  between steps, can take turns, and then their travel adds up.
-- **The first step after a rest is measured as slower,** since it's timed from when that finger last
-  moved. It makes no difference whether frames came meanwhile.
+- **Two thumbs count as fingers if they land within 80 ms of each other.** A press is then a right
+  click, however much later it comes. If they land during a finger's tap, that tap is lost.
+
+### Typing and palms
 - **Fingers that landed in the typing pause don't count until they slide,** so a click with two of
   them is a left click.
-- **An id that's reused with no frame in between** is only noticed as a leap. A finger that lands
-  19 mm away, or anywhere after a silence, can throw the pointer by hundreds of pixels. So can one
-  up to 200 mm away, if the old one landed or moved in the last 100 ms.
-- **A first step of over 20 mm, after a rest of over 100 ms, may be taken for a leap** and move
-  nothing. It's timed from the frame before, even if that was only a thumb's.
+- **A brush that outlasts the pause points,** once it has slid over 4 mm more.
+- **A palm that lands just after a tap or a drag is taken for a dragging finger** until the next
+  key. If it has slid over 4 mm by then, keys are ignored and it drags until it lifts. The other way
+  round, a key ends a real drag whose finger hasn't yet gone over 4 mm since it last landed.
+- **A palm that creeps over 4 mm becomes a finger,** however slowly it goes. A real finger beside it
+  then can't tap, scrolls instead of pointing, and right-clicks.
+- **A key in a physical click starts no pause,** even just before the pad is let up, so a brush that
+  follows can click.
+- **A `typing_pause` of 0 doesn't turn the pause off.** Each key still makes a finger slide over
+  4 mm afresh, so a key that repeats can all but stop the pointer.
+- **A key that's reported out of order shortens the pause,** which is timed from the key that was
+  reported last.
+
+### Coasting
+- **A tap in a coast's last slow moments doesn't click,** even if the page seems to have stopped.
+  Tap again, or press the pad.
+- **A catch that bounces clicks.** If its finger is missing for one frame, it can tap as it returns.
+- **A thumb's frame acts as a tick,** so a coast that's stopped between two ticks may have gone up
+  to 10 ms farther beside a thumb.
+- **A finger that replaces a catch over `tap_time` after it began can tap.** That happens if two
+  contacts stop the page from the strip, and a third lands above it that late. The other way round,
+  a real tap doesn't click if it comes sooner, or replaces fingers that are still being held.
+- **With coasting on, a scroll's memory grows while your clock is stuck,** by about 50 bytes a
+  frame. The pad keeps the last 80 ms of a scroll, in case it ends in a flick.
 
 ## What's proved
-These hold for any settings. The claims about one call are in touchpad.stet, and those about many
-are in proved.stet.
+Stet has proved the rules below for any settings, and `stet prove` checks them again. The claims
+about one call are in touchpad.stet. Those about many are in proofs/, with a file for each subject.
 
 Here a finger is a contact that the pad counts, and not one that it takes for a thumb or a palm.
 That an ordinary contact does count is only tested.
 
-Buttons
+### Buttons
 - **A button is released as the same button that was pressed,** and none is pressed while one is
   down. A physical click holds one button from start to finish, unless you call `reset`. The number
   of fingers and the swap choose that button, unless the click comes in the middle of a drag. All
@@ -159,7 +220,7 @@ Buttons
   after a tap, and otherwise `reposition_time` after the fingers have gone. Empty frames don't move
   it.
 
-Motion
+### Motion
 - **Nothing moves or scrolls in a frame in which a finger lands or lifts,** a contact turns back
   into a thumb, or the physical button changes. If the pad gives a new finger the old one's id,
   that's only noticed when it seems to leap over 20 mm at over 2 m/s, timed as NOTES.md says.
@@ -177,7 +238,7 @@ Motion
   That's for any distance, in a drag too, until a key is typed or the physical button changes. It's
   proved with nothing else on the pad, not even a thumb.
 
-Coasting
+### Coasting
 - **A coast that nothing stops goes the same number of pixels,** however often, late or out of order
   the ticks and frames come. Each sends what the formula in NOTES.md has made due, in one scroll at
   most, whatever thumbs or palms are down.
@@ -193,7 +254,7 @@ Coasting
 - **A flick follows the rules in NOTES.md about its slant and its length.** Adding up the fingers'
   travel is only tested, and so is giving the coast the flick's speed and direction.
 
-What's ignored
+### What's ignored
 - **Wobble in a click.** From the frame that presses the pad, nothing moves or scrolls while the
   same contacts stay within 1.5 mm of where they were. The same holds for 200 ms from the release.
   While the pad stays pressed, it also holds if contacts lift, or land up to 80 ms after the press
@@ -210,29 +271,30 @@ What's ignored
 - **Nor does a contact that has stayed within 1.5 mm of where it landed on the strip,** while a
   finger that's down has ever been over 4 mm from where it landed.
 
+### Every call
 No call changes the settings, except `set_buttons_swapped`, which changes its one setting and
 nothing else in the pad. `reset` leaves the pad just like a new one with the settings that it has
 then. A touch is held back as a possible tap for `tap_time` at most. No call panics.
 
 ## What's only tested
-- Which touches are taps, which button a tap chooses, and which landings start, resume or end a
-  drag.
-- Which of several fingers a drag follows, that it's just one while they keep moving, and that the
-  others' trembling changes nothing.
-- How fast a finger is measured to go above 20 mm/s, and so which gain between the two it gets.
-- That a contact which lands above the strip counts as a finger, and when a thumb or a palm becomes
-  one.
-- The other rules for several contacts on the strip, such as that two which slide or rest there
-  together stay fingers.
-- That the fingers which are left pause for 100 ms after one lifts, and no longer.
-- Which frames count toward a flick, that a flick does start a coast, and the 100 ms between the two
-  lifts. These are compared with a plain model on generated sessions.
-- That a catch is held still, that a finger which replaces it meanwhile doesn't click even after the
-  first `tap_time`, and that the next touch can tap, even before the coast's end time.
-- With coasting off, that a resting thumb changes no event at all, even with frames of its own, and
-  that missed ticks and the order of contacts don't. Nor does leaving out frames in which nothing
-  changed. These are tried on generated sessions whose steps are under 20 mm. Longer steps are tried
-  beside a thumb's frames too, up to 100 ms apart.
+The rest is checked by the tests in tests/, which `stet test` runs, and isn't proved.
+- Tests check which touches are taps, which button a tap chooses, and which landings start, resume
+  or end a drag.
+- They check which of several fingers a drag follows, that it's just one while they keep moving, and
+  that the others' trembling changes nothing.
+- They check how fast a finger is measured to go above 20 mm/s, and so which gain it gets.
+- They check that a contact which lands above the strip counts as a finger, and when a thumb or a
+  palm becomes one. That includes the other rules for several contacts on the strip, such as that
+  two which slide or rest there together stay fingers.
+- They check that when a lift leaves fewer fingers, the rest pause for 100 ms and no longer.
+- A plain model of coasting is compared with the pad on generated sessions. That checks which frames
+  count toward a flick, that a flick does start a coast, and the 100 ms between the two lifts.
+- Tests check that a catch is held still, that a finger which replaces it meanwhile doesn't click
+  even after the first `tap_time`, and that the next touch can tap, even before the coast's end.
+- With coasting off, generated sessions check that a resting thumb changes no event at all, even
+  with frames of its own. Nor do missed ticks, the order of contacts, or leaving out frames in which
+  nothing changed. Their steps are under 20 mm, though longer ones are also tried beside a thumb's
+  frames, up to 100 ms apart.
 
 The tests try each distance and time at its limit and just past it, and each of the caller's times
 both above and below its default. The values have only been tried on made-up input, and not on a
