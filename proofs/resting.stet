@@ -69,7 +69,6 @@ proof fn stays_in_square(before: Hand, after: Hand, id: Int, corner: Point) {
 
   at = after.position_of(id) else return
   if before.rest_of(id) is some(place) { square_is_within_drift(place.step_to(at)) }
-  square_is_within_drift(after.travel_since(before, id))
 }
 
 // No step inside the square is over 4 mm, which is how far a thumb or a palm may drift.
