@@ -286,6 +286,10 @@ pub fn Touchpad.update(
   motion = @motion.follow(now, fingers, is_held_still, is_button_down, @settings)
 
   // A move comes from one finger's own travel, which keeps the proof about jumps quick.
+  prove every finger in fingers.down {
+    if finger.change is :moved(step, _) { step == @hand.travel_since(old @hand, finger.id) }
+  }
+
   prove if motion is some(:move(x, y)) {
     any contact in contacts {
       step = @hand.travel_since(old @hand, contact.id)
@@ -446,7 +450,7 @@ spec fn Touchpad.has_scrolled_exactly(self, before: Touchpad, events: [Event]) -
 spec fn Touchpad.is_following_since(self, before: Touchpad) -> Bool {
   @hand.is_steady_since(before.hand)
     and not @taps.is_undecided()
-    and (@held_button() is not none or not @motion.pause.is_on())
+    and (@held_button() is not none or not @motion.is_lifting())
 }
 
 internal spec fn Touchpad.is_quiet_until(self, until: Duration) -> Bool {
@@ -463,7 +467,7 @@ internal spec fn Touchpad.is_tracking(self, id: Int) -> Bool {
     and @hand.pin_of(id) is none
     and @hand.typing_until is none
     and not @taps.is_undecided()
-    and (@buttons.is_gripped() or not @motion.pause.is_on())
+    and (@buttons.is_gripped() or not @motion.is_lifting())
     and @motion.pause.finger_count == 1
 }
 

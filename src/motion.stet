@@ -29,6 +29,9 @@ pub type Motion {
 
 pub fn Motion.new() -> Motion { Motion {} }
 
+// Whether one of several fingers has only just lifted.
+pub spec fn Motion.is_lifting(self) -> Bool { @pause.until is not none }
+
 // Whether the page is coasting, and isn't yet due to have stopped.
 pub fn Motion.is_coasting_at(self, now: Duration) -> Bool {
   @coast is some(coast) and now < coast.end()
@@ -125,7 +128,7 @@ pub fn Motion.follow(
   spec is_followed = fingers.are_steady and not is_held_still
   claim result is none | some(:move(_, _) | :scroll(_, _))
   claim if result is some(:move(x, y)) {
-    is_followed and any finger in fingers.down {
+    is_followed and (is_button_down or not @is_lifting()) and any finger in fingers.down {
       step = finger.change.step()
       step != Step {} and settings.allows(x, step.x) and settings.allows(y, step.y)
     }
@@ -142,7 +145,7 @@ pub fn Motion.follow(
 
   claim if is_followed
       and fingers.count() > 0
-      and (is_button_down or fingers.count() == 1 and not @pause.is_on()) {
+      and (is_button_down or fingers.count() == 1 and not @is_lifting()) {
     any finger in fingers.down {
       @moved_since(old self, listed(result)) == @move_for(finger.change.step(), settings)
         and (not is_button_down or @lead.finger is none or @lead.finger == finger.id)
@@ -154,7 +157,7 @@ pub fn Motion.follow(
   claim if is_coasting {
     @has_coasted(old self, now, listed(result), settings)
   } else if not is_button_down
-      and not @pause.is_on()
+      and not @is_lifting()
       and is_followed
       and two_steps(fingers) is some((first, second)) {
     @scrolled_since(old self, listed(result)) == scroll_for(first, second, settings)
@@ -181,8 +184,8 @@ pub fn Motion.follow(
   }
 
   claim @pause.finger_count == fingers.count()
-  claim if @pause.is_on() {
-    (old @pause).is_on() or fingers.count() < old @pause.finger_count
+  claim if @is_lifting() {
+    (old self).is_lifting() or fingers.count() < old @pause.finger_count
   }
 
   claim if fingers.down is [finger] { @speedometer.stays_slow(old @speedometer, finger.change) }

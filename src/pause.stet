@@ -5,7 +5,7 @@ const lift_time = 100ms
 
 pub type LiftPause {
   pub readonly finger_count: Size = 0,  // In the latest frame.
-  until: Duration? = none,
+  pub readonly until: Duration? = none,
 }
 
 pub fn LiftPause.new() -> LiftPause { LiftPause {} }

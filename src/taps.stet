@@ -36,14 +36,16 @@ pub type Taps { attempt: Attempt? = none, caught: Catch? = none }
 pub fn Taps.new() -> Taps { Taps {} }
 
 // When the fingers that are being held still landed, whether they may tap or are a catch.
-pub fn Taps.since(self) -> Duration? { @attempt?.since else @caught?.held_since }
+pub spec fn Taps.since(self) -> Duration? {
+  if @attempt is some(attempt) { attempt.since } else { @caught?.held_since }
+}
 
 // Whether the fingers that are down are being held still.
-pub fn Taps.is_undecided(self) -> Bool { @since() is not none }
+pub spec fn Taps.is_undecided(self) -> Bool { @since() is not none }
 
 // Whether the touch has lasted too long to be a tap, though no frame has come to show it yet.
 pub fn Taps.is_overdue(self, now: Duration, settings: Settings) -> Bool {
-  @since() is some(since) and now - since > settings.tap_time
+  @held_since() is some(since) and now - since > settings.tap_time
 }
 
 // Whether the fingers that are down would click if they lifted now.
@@ -101,8 +103,10 @@ pub fn Taps.follow(
   if count == 0 { return @finish() }
 
   if edit @attempt is some(attempt) { attempt.most_fingers = max(attempt.most_fingers, count) }
-  if @is_undecided() { :undecided } else { :no_tap }
+  if @held_since() is none { :no_tap } else { :undecided }
 }
+
+fn Taps.held_since(self) -> Duration? { @attempt?.since else @caught?.held_since }
 
 fn Taps.hold_new_fingers(edit self, now: Duration, is_coasting: Bool, settings: Settings) {
   if is_coasting {
