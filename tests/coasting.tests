@@ -367,6 +367,19 @@ test "replacing a catch that has moved doesn't start its time again, but a still
   expect rig.new_events().has(:press(:left)) == has_moved
 }
 
+test "a chain of still replacements keeps a catch going, if each comes within the tap time" {
+  (time, clicks) = each((200ms, false), (200_001us, true))
+  var rig = halfway_through_a_coast()
+  rig.land(3, 20 * mm, 20 * mm)
+  for (id, gap) in [(4, 200ms), (5, 200ms), (6, time)] {
+    rig.wait(gap)
+    rig.replace_all([contact(id, 20 * mm, 20 * mm)])
+  }
+
+  rig.lift(6)
+  expect rig.new_events() == if clicks { [:press(:left)] } else { [] }
+}
+
 test "a key ends a catch, so the next finger can tap" {
   var rig = flicked(Settings { ..coasting, typing_pause: 0s })
   rig.land(3, 20 * mm, 20 * mm)
